@@ -1,0 +1,57 @@
+// Refits a groove into another meter. The claims here are the page's promises.
+import ./groove { Groove, Moment, groove_steps }
+import ./meter { Meter }
+import ./planner
+import ./recipe { Recipe }
+import ./seating { Landings }
+
+pub data Refit { bar: List<Moment>, landings: Landings }
+
+// The pinned steps can't all have a step of their own, so one would be lost or merged.
+pub data TooManyPins { pinned_steps: Int, steps: Int }
+
+pub fn cook(groove: Groove, meter: Meter, recipe: Recipe) -> Refit {
+  spec steps = meter.signature.counts * meter.signature.steps_per_count
+
+  // A refit is refused only when no bar of that length could hold the pins.
+  claim fails == (groove.moments.count(moment => moment.has_pin()) > steps)
+  claim if succeeds { result.bar.size == steps }
+  claim if succeeds { seating.keep_the_pins(result.landings, groove) }
+  claim if succeeds { seating.are_in_order(result.landings) }
+
+  // The landings tell the truth: each survivor is there unchanged, and the bar has nothing else.
+  claim if succeeds {
+    every from in 0..groove_steps {
+      if result.landings[from] is some(to) { result.bar.get(to) == groove.moments[from] }
+    }
+  }
+
+  claim if succeeds {
+    every to, moment in result.bar { moment.is_rest() or result.landings.has(to) }
+  }
+
+  claim if meter.signature == :four_four { succeeds and result.bar == groove.moments }
+
+  pinned_steps = groove.pinned_steps()
+  if pinned_steps > meter.steps() { fail TooManyPins { pinned_steps, steps: meter.steps() } }
+  landings = if meter.is_original() {
+    in_place(groove)
+  } else {
+    seating.seat(groove, meter.steps(), planner.wishes(groove, meter, recipe))
+  }
+
+  Refit { bar: seating.plate(groove, meter.steps(), landings), landings }
+}
+
+fn in_place(groove: Groove) -> Landings {
+  claim every step in 0..groove_steps {
+    result[step] == if groove.moments[step].is_rest() { none } else { some(step) }
+  }
+
+  var landings: Landings = [none; groove_steps]
+  for step, moment in groove.moments {
+    if not moment.is_rest() { landings[step] = step }
+  }
+
+  landings
+}

@@ -1,0 +1,72 @@
+import ./groove { Hit }
+import ./meter { Signature }
+import ./notation
+import ./specials { Special }
+
+const odd_meters = Signature.all.flat_map(it => it.meters()).filter(it => not it.is_original())
+
+// Gives the spatula, shell and toaster lanes of the rock groove, refitted.
+fn rock_in(signature: Signature, recipe: Recipe, grouping: Int = 0) -> List<Text> {
+  notation.write(cook(Special.rock.groove(), signature.meters()[grouping], recipe).bar)[1..]
+}
+
+test "sunny side up puts the extra beat in whichever group has three" {
+  expect rock_in(:five_four, :sunny)[1..] == ["----L-----------l---", "L-----------m-m-----"]
+  expect rock_in(:five_four, :sunny, grouping: 1)[1..]
+    == ["----L-------l-------", "L-------m-m---------"]
+}
+
+test "a backbeat that's cut off takes the place of a lighter hit" {
+  expect rock_in(:five_eight, :sunny) == ["m-s-m-m-m-", "----L---l-", "L-----m---"]
+}
+
+test "if that lighter hit is pinned, it shuffles up to make room" {
+  var groove = Special.rock.groove()
+  groove.set_pin(:toaster, 10, true)
+  bar = cook(groove, Signature.five_eight.usual_meter(), :sunny).bar
+  expect notation.write(bar)[2..] == ["----L---l-", "L-----mM--"]
+}
+
+test "scrambled spreads two beats evenly over three" {
+  expect rock_in(:five_four, :scrambled)
+    == ["m--s--m--s--m-s-m-s-", "------L---------l---", "L-----------m-m-----"]
+}
+
+test "hard-boiled leaves the heavy hits, on the counts" {
+  expect rock_in(:five_four, :boiled)
+    == ["m-------m---m---m---", "--------L-------l---", "L-----------m-------"]
+}
+
+test "every special comes out three different ways in every odd meter" {
+  groove = each(Special.all).groove()
+  for meter in odd_meters {
+    bars = Recipe.all.map(recipe => cook(groove, meter, recipe).bar)
+    expect bars[0] != bars[1] and bars[1] != bars[2] and bars[2] != bars[0]
+  }
+}
+
+test "ten pins fit in ten steps, and eleven are refused" {
+  (meter, recipe) = (Signature.five_eight.usual_meter(), each(Recipe.all))
+  var groove = Groove {}
+  for step in 6..16 {
+    groove.put(:spatula, step, Hit { accent: :soft, is_pinned: true })
+  }
+
+  expect notation.write_lane(cook(groove, meter, recipe).bar, :spatula) == "SSSSSSSSSS"
+  groove.put(:bell, 0, Hit { accent: :soft, is_pinned: true })
+  expect cook(groove, meter, recipe) fails TooManyPins { pinned_steps: 11, steps: 10 }
+}
+
+test "an empty groove gives an empty bar" {
+  expect cook(Groove {}, each(odd_meters), each(Recipe.all)).bar.all(it => it.is_rest())
+}
+
+test "the planner never needs to be overruled" (groove: Groove, recipe: Recipe, pick: u8) {
+  meter = odd_meters[pick % odd_meters.size]
+  refit = cook(groove, meter, recipe) catch refusal {
+    expect refusal.pinned_steps > meter.steps()
+    return
+  }
+
+  expect refit.landings == planner.wishes(groove, meter, recipe)
+}
