@@ -1,4 +1,5 @@
 // Refits a groove into another meter. The claims here are the page's promises.
+import ./garnish
 import ./groove { Groove, Moment, groove_steps }
 import ./meter { Meter }
 import ./planner
@@ -19,7 +20,8 @@ pub fn cook(groove: Groove, meter: Meter, recipe: Recipe) -> Refit {
   claim if succeeds { seating.keep_the_pins(result.landings, groove) }
   claim if succeeds { seating.are_in_order(result.landings) }
 
-  // The landings tell the truth: each survivor is there unchanged, and the bar has nothing else.
+  // The landings tell the truth: each survivor is there unchanged, and all else is rests or
+  // garnish.
   claim if succeeds {
     every from in 0..groove_steps {
       if result.landings[from] is some(to) { result.bar.get(to) == groove.moments[from] }
@@ -27,20 +29,22 @@ pub fn cook(groove: Groove, meter: Meter, recipe: Recipe) -> Refit {
   }
 
   claim if succeeds {
-    every to, moment in result.bar { moment.is_rest() or result.landings.has(to) }
+    every to, moment in result.bar {
+      result.landings.has(to) or moment.is_rest() or moment == garnish.scrape
+    }
   }
 
   claim if meter.signature == :four_four { succeeds and result.bar == groove.moments }
 
-  pinned_steps = groove.pinned_steps()
-  if pinned_steps > meter.steps() { fail TooManyPins { pinned_steps, steps: meter.steps() } }
-  landings = if meter.is_original() {
-    in_place(groove)
-  } else {
-    seating.seat(groove, meter.steps(), planner.wishes(groove, meter, recipe))
+  if meter.is_original() {
+    return Refit { bar: groove.moments, landings: in_place(groove) }
   }
 
-  Refit { bar: seating.plate(groove, meter.steps(), landings), landings }
+  pinned_steps = groove.pinned_steps()
+  if pinned_steps > meter.steps() { fail TooManyPins { pinned_steps, steps: meter.steps() } }
+  landings = seating.seat(groove, meter.steps(), planner.wishes(groove, meter, recipe))
+  plated = seating.plate(groove, meter.steps(), landings)
+  Refit { bar: garnish.sprinkle(plated, garnish.steps(groove, meter, recipe)), landings }
 }
 
 fn in_place(groove: Groove) -> Landings {

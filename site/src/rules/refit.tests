@@ -16,6 +16,15 @@ test "sunny side up puts the extra beat in whichever group has three" {
     == ["----L-------l-------", "L-------m-m---------"]
 }
 
+test "sunny side up keeps time through the extra beat, unless the groove has no scrapes" {
+  expect rock_in(:five_four, :sunny)[0] == "m-s-m-s-s-s-m-s-m-s-"
+  expect rock_in(:nine_eight, :sunny)[0] == "m-s-m-s-m-s-m-s-s-"
+  var groove = Groove {}
+  groove.toggle_hit(:toaster, 0, :loud)
+  expect cook(groove, Signature.five_four.usual_meter(), :sunny).bar.count(it => not it.is_rest())
+    == 1
+}
+
 test "a backbeat that's cut off takes the place of a lighter hit" {
   expect rock_in(:five_eight, :sunny) == ["m-s-m-m-m-", "----L---l-", "L-----m---"]
 }

@@ -26,11 +26,18 @@ pub spec fn keep_the_pins(landings: Landings, groove: Groove) -> Bool {
   }
 }
 
+pub spec fn skip_the_rests(landings: Landings, groove: Groove) -> Bool {
+  every from in 0..groove_steps {
+    if groove.moments[from].is_rest() { landings[from] is none }
+  }
+}
+
 // Grants each wish that's in order and leaves room for the pins after it. Where it can't, a pinned
 // step takes the nearest free place, and any other is dropped.
 pub fn seat(groove: Groove, steps: Size, wishes: Landings) -> Landings {
   proved require groove.pinned_steps() <= steps
   claim are_inside(result, steps) and are_in_order(result) and keep_the_pins(result, groove)
+  claim skip_the_rests(result, groove)
 
   var landings: Landings = [none; groove_steps]
   var first_free = 0, pins_left = groove.pinned_steps()
@@ -38,11 +45,13 @@ pub fn seat(groove: Groove, steps: Size, wishes: Landings) -> Landings {
     invariant pins_left == groove.moments[from..].count(later => later.has_pin())
     invariant 0 <= first_free <= steps - pins_left
     invariant are_inside(landings, first_free) and are_in_order(landings)
+    invariant skip_the_rests(landings, groove)
     invariant every step in from..groove_steps { landings[step] is none }
     invariant every step in 0..from {
       if groove.moments[step].has_pin() { landings[step] is not none }
     }
 
+    if moment.is_rest() { continue }
     if moment.has_pin() {
       to = (wishes[from] else first_free).clamp(first_free, steps - pins_left)
       landings[from] = to

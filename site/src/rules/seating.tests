@@ -12,8 +12,10 @@ test "wishes that break the rules are overruled" {
   expect notation.write(bar) == ["--------m-", "--------mm", "---------L", "--------L-"]
 }
 
-test "wishes that keep the rules are granted" (groove: Groove) {
+test "wishes that keep the rules are granted, but a rest takes no seat" (groove: Groove) {
   var wishes: Landings = [none; groove_steps]
   for step in 0..groove_steps { wishes[step] = 2 * step + 1 }
-  expect seat(groove, 32, wishes) == wishes
+  for step, landing in seat(groove, 32, wishes) {
+    expect landing == if groove.moments[step].is_rest() { none } else { wishes[step] }
+  }
 }
