@@ -1,0 +1,51 @@
+// Helpers that read the drawings back, by where things are drawn and not by any label.
+import test_tabs { BrowserTab, css }
+
+fn percent(style: Str, property: Str) -> F64 {
+  (_, some(rest)) = style.cut_text("{property}:") else panic("no {property} in the style")
+  rest.cut('%').0.trim().to_float() else panic("not a percentage")
+}
+
+fn letter(tab: BrowserTab, place: Str) -> Text {
+  accent = ["soft", "medium", "loud"].first_where(it => tab.count(css("{place} .{it}")) > 0)
+    else return "-"
+  if tab.count(css("{place} .pin")) > 0 { accent[..1].upper_ascii() } else { accent[..1] }
+}
+
+// A lane of the old bar, in the letters of rules/notation.
+pub fn old_lane(tab: BrowserTab, voice: Str) -> Text {
+  List.filled_by(16, step => letter(tab, ".lane.{voice} > :nth-child({step + 2})")).join("")
+}
+
+pub fn new_lane(tab: BrowserTab, voice: Str) -> Text {
+  var lane: List<Text> = List.filled(tab.count(css(".plate i")), "-")
+  for child in 1..=tab.count(css(".new-bar > *")) {
+    place = ".new-bar > .serving.{voice}:nth-child({child})"
+    if tab.count(css(place)) == 0 { continue }
+    style = tab.attribute(css(place), "style") else panic("a serving has no place")
+    step = (percent(style, "left") / percent(style, "width")).round().to_int_clamped()
+    lane[step] = letter(tab, place)
+  }
+
+  lane.join("")
+}
+
+// Each of a voice's lines, as "4>6" for one from step 4 to step 6, or "4x" for one that stops
+// short. The board is 20 old steps wide, and `columns` new ones.
+pub fn lines(tab: BrowserTab, voice: Str, columns: Int = 20) -> Text {
+  var found = List<Text>()
+  for child in 1..=tab.count(css(".lines path")) {
+    line = css(".lines .line.{voice}:nth-child({child})")
+    if tab.count(line) == 0 { continue }
+    path = tab.attribute(line, "d") else panic("a line has no path")
+    words = path.split(' ').list()
+    end = if words.last() == "100" { ">{column(words[words.size - 2], columns)}" } else { "x" }
+    found.push("{column(words[1], 20)}{end}")
+  }
+
+  found.join(" ")
+}
+
+fn column(x: Str, columns: Int) -> Int {
+  ((x.to_float() else panic("not a number")) * F64(columns) / 100.0).floor().to_int_clamped()
+}

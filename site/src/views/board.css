@@ -1,0 +1,23 @@
+.board { --gutter: 4.6rem; --lane: 34px; --lines: 88px }
+header { display: flex; flex-wrap: wrap; align-items: center; gap: 0.4rem 0.6rem }
+h2 small { font: 400 0.8rem var(--font-sans); color: var(--faded-ink) }
+.bars { margin: 0.3rem 0 0 var(--gutter) }
+.served { position: relative }
+
+.signature {
+  position: absolute;
+  right: 100%;
+  width: var(--gutter);
+  height: calc(4 * var(--lane));
+  display: grid;
+  align-content: center;
+}
+
+.signature b { color: var(--cherry); font-size: 1.9rem }
+
+@media (max-width: 640px) {
+  .board { --gutter: 0px; --lane: 36px; --lines: 70px }
+  .served { display: flex; flex-direction: column }
+  .signature { position: static; order: 1; width: auto; height: auto; display: flex; gap: 0.6rem; align-items: baseline }
+  .signature b { font-size: 1.2rem }
+}

@@ -1,0 +1,42 @@
+// The old bar above the new one, with lines between them.
+import ../state/diner
+import ./lines { Lines }
+import ./new_bar { NewBar }
+import ./old_bar { OldBar }
+import ./scale
+
+const narrow_screen = "(max-width: 640px)"
+
+var is_narrow = Window.matches_media(narrow_screen)
+
+task follow_window {
+  loop {
+    await Window.wait_for(["resize"])
+    @is_narrow = Window.matches_media(narrow_screen)
+  }
+}
+
+pub view Board() {
+  live meter = diner.order.meter
+  live fitted = scale.fit(@meter.steps(), @is_narrow)
+
+  <section class="panel board" aria-label="The two bars">
+    <header>
+      <h2>"Your groove " <small>"4/4, 16 steps"</small></h2>
+    </header>
+    <div class="bars">
+      <OldBar scale={@fitted}/>
+      if diner.outcome is :served(refit) {
+        <Lines scale={@fitted}/>
+        <div class="served">
+          <h2 class="signature">
+            <b>{@meter.signature.label()}</b>
+            <small>" {@meter.grouping_label()}"</small>
+            <small>" {refit.bar.size} steps"</small>
+          </h2>
+          <NewBar refit={refit} meter={@meter} scale={@fitted}/>
+        </div>
+      }
+    </div>
+  </section>
+}

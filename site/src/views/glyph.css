@@ -1,0 +1,22 @@
+.glyph {
+  display: block;
+  flex: none;
+  width: 28px;
+  max-width: 125%;
+  overflow: visible;
+  stroke: var(--ink);
+  stroke-width: 1.3;
+  stroke-linejoin: round;
+  stroke-linecap: round;
+  pointer-events: none;
+}
+
+.food { transform-origin: 12px 12px }
+.medium .food { scale: 0.78 }
+.soft .food { scale: 0.54 }
+.solid { fill: var(--voice) }
+.slots { stroke: white }
+.yolk { fill: var(--yolk); stroke: var(--voice) }
+.crumb { fill: #f3c987; stroke: none }
+.needle { stroke-width: 1.8 }
+.pin { fill: #ee2d2a; stroke: white }
