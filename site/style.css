@@ -18,10 +18,10 @@
 
 body { background: var(--night); color: var(--ink) }
 
-.bell { --voice: #7c53b8 }
-.spatula { --voice: #17868c }
-.shell { --voice: #dc9400 }
-.toaster { --voice: #a9501e }
+.voice-bell { --voice: #7c53b8 }
+.voice-spatula { --voice: #17868c }
+.voice-shell { --voice: #dc9400 }
+.voice-toaster { --voice: #a9501e }
 
 .panel {
   background: var(--cream);
@@ -31,7 +31,7 @@ body { background: var(--night); color: var(--ink) }
   min-width: 0;
 }
 
-h2 { font-size: 1.05rem; margin: 0 }
+h2 { font-family: var(--font-heading); font-size: 1.05rem; margin: 0 }
 
 .choices { display: flex; flex-wrap: wrap; gap: 0.3rem }
 

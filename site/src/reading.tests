@@ -14,13 +14,13 @@ fn letter(tab: BrowserTab, place: Str) -> Text {
 
 // A lane of the old bar, in the letters of rules/notation.
 pub fn old_lane(tab: BrowserTab, voice: Str) -> Text {
-  List.filled_by(16, step => letter(tab, ".lane.{voice} > :nth-child({step + 2})")).join("")
+  List.filled_by(16, step => letter(tab, ".lane.voice-{voice} > :nth-child({step + 2})")).join("")
 }
 
 pub fn new_lane(tab: BrowserTab, voice: Str) -> Text {
   var lane: List<Text> = List.filled(tab.count(css(".plate i")), "-")
   for child in 1..=tab.count(css(".new-bar > *")) {
-    place = ".new-bar > .serving.{voice}:nth-child({child})"
+    place = ".new-bar > .serving.voice-{voice}:nth-child({child})"
     if tab.count(css(place)) == 0 { continue }
     style = tab.attribute(css(place), "style") else panic("a serving has no place")
     step = (percent(style, "left") / percent(style, "width")).round().to_int_clamped()
@@ -35,7 +35,7 @@ pub fn new_lane(tab: BrowserTab, voice: Str) -> Text {
 pub fn lines(tab: BrowserTab, voice: Str, columns: Int = 20) -> Text {
   var found = List<Text>()
   for child in 1..=tab.count(css(".lines path")) {
-    line = css(".lines .line.{voice}:nth-child({child})")
+    line = css(".lines .line.voice-{voice}:nth-child({child})")
     if tab.count(line) == 0 { continue }
     path = tab.attribute(line, "d") else panic("a line has no path")
     words = path.split(' ').list()

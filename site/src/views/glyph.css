@@ -1,7 +1,8 @@
 .glyph {
   display: block;
   flex: none;
-  width: 28px;
+  width: 30px;
+  height: 30px;
   max-width: 125%;
   overflow: visible;
   stroke: var(--ink);
@@ -13,7 +14,7 @@
 
 .food { transform-origin: 12px 12px }
 .medium .food { scale: 0.78 }
-.soft .food { scale: 0.54 }
+.soft .food { scale: 0.56 }
 .solid { fill: var(--voice) }
 .slots { stroke: white }
 .yolk { fill: var(--yolk); stroke: var(--voice) }

@@ -2,7 +2,7 @@ import ../rules/groove { Hit, Voice }
 
 // A hit is drawn as the thing that it cooks, and is larger the louder it is.
 pub view Glyph(voice: Voice, hit: Hit = Hit { accent: :medium }) {
-  <svg class="glyph {voice.name} {hit.accent.name}" viewBox="0 0 24 24" aria-hidden="true">
+  <svg class="glyph voice-{voice.name} {hit.accent.name}" viewBox="0 0 24 24" aria-hidden="true">
     <g class="food"><Food voice={voice}/></g>
     if hit.is_pinned {
       <path class="needle" d="M19 4l-6 8"/>

@@ -15,7 +15,7 @@ pub view Lines(scale: Scale) {
       }
       for trip in diner.journeys key trip.id() {
         <path
-          class="line {trip.voice.name} {trip.fate.name}"
+          class="line voice-{trip.voice.name} {trip.fate.name}"
           d={line(trip, scale)}
           stroke-width={1.25 + F64(trip.weight()) / 4.0}
         />
@@ -24,7 +24,7 @@ pub view Lines(scale: Scale) {
     // The drawing is stretched to fit, which would bend these out of shape if they were in it.
     for trip in diner.journeys if trip.to is none key trip.id() {
       <span
-        class="cross {trip.voice.name}"
+        class="cross voice-{trip.voice.name}"
         aria-hidden="true"
         style.left="{across(trip, trip.from, scale.old_step)}%"
         style.top="{drop_depth}%"

@@ -40,7 +40,7 @@ pub view NewBar(refit: Refit, meter: Meter, scale: Scale) {
 
 view Serving(voice: Voice, hit: Hit, step: Int, scale: Scale, is_garnish: Bool = false) {
   <span
-    class="serving {voice.name}"
+    class="serving voice-{voice.name}"
     class.garnish={is_garnish}
     style.left="{scale.new_span(step)}%"
     style.top="{Int(voice) * 25}%"

@@ -15,7 +15,7 @@ pub view OldBar(scale: Scale) {
   >
     <Counts steps={groove_steps} steps_per_count={steps_per_beat}/>
     for voice in Voice.all {
-      <div class="lane {voice.name}">
+      <div class="lane voice-{voice.name}">
         <span class="name"><b>{voice.label}</b><small>{voice.drum}</small></span>
         for step in 0..groove_steps { <Cell voice={voice} step={step}/> }
       </div>
