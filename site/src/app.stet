@@ -1,5 +1,6 @@
 import ./views/board { Board }
 import ./views/meter_menu { MeterMenu }
+import ./views/recipe_cards { RecipeCards }
 
 view Page() {
   <div class="diner light">
@@ -9,7 +10,7 @@ view Page() {
     </header>
     <main>
       <div class="kitchen-side"><MeterMenu/></div>
-      <div class="counter-side"><Board/></div>
+      <div class="counter-side"><Board/><RecipeCards/></div>
     </main>
   </div>
 }

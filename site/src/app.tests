@@ -42,3 +42,21 @@ test "dropped hits are crossed out, and come back in 4/4" {
   expect new_lane(tab, "toaster") == "L-------m-m-----"
   expect tab.count(css(".cross")) == 0
 }
+
+test "three recipes are offered, and choosing one redraws the bar" {
+  tab = open_tab("/")
+  expect tab.texts(css(".tally"))
+    == ["14 kept, 2 added", "10 kept, 4 stretched", "7 kept, 2 stretched, 5 dropped"]
+  expect ["sunny", "scrambled", "boiled"].map(it => tab.count(css(".recipe-{it} circle")))
+    == [16, 14, 9]
+
+  // Each step of a preview is 12 wide, so the middle of step 6 is at 78.
+  expect tab.count(css(".recipe-scrambled .voice-shell[cx='78']")) == 1
+
+  tab.click(css(".recipe-scrambled"))
+  expect new_lane(tab, "shell") == "------L---------l---"
+  expect lines(tab, "shell") == "4>6 12>16"
+  tab.press("right")
+  expect new_lane(tab, "shell") == "--------L-------l---"
+  expect lines(tab, "toaster") == "0>0 8>12 10x"
+}

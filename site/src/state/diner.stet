@@ -2,6 +2,7 @@
 import ../rules/journey
 import ../rules/meter { Meter, Signature }
 import ../rules/order { Order }
+import ../rules/recipe { Recipe }
 import ../rules/specials { Special }
 
 pub var order = Order {
@@ -20,3 +21,5 @@ pub live journeys: List<journey.Journey> = match @outcome {
 pub fn choose_signature(signature: Signature) { @order.choose_signature(signature) }
 
 pub fn choose_meter(meter: Meter) { @order.meter = meter }
+
+pub fn choose_recipe(recipe: Recipe) { @order.recipe = recipe }

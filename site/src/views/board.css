@@ -2,6 +2,7 @@
 header { display: flex; flex-wrap: wrap; align-items: center; gap: 0.4rem 0.6rem }
 h2 small { font: 400 0.8rem var(--font-sans); color: var(--faded-ink) }
 .bars { margin: 0.3rem 0 0 var(--gutter) }
+.outcome { display: block; margin: 0; padding: 0 }
 .served { position: relative }
 
 .signature {

@@ -1,9 +1,11 @@
 // The old bar above the new one, with lines between them.
+import widgets/tabs
+import ../rules/refit { Refit }
 import ../state/diner
 import ./lines { Lines }
 import ./new_bar { NewBar }
 import ./old_bar { OldBar }
-import ./scale
+import ./scale { Scale }
 
 const narrow_screen = "(max-width: 640px)"
 
@@ -17,8 +19,7 @@ task follow_window {
 }
 
 pub view Board() {
-  live meter = diner.order.meter
-  live fitted = scale.fit(@meter.steps(), @is_narrow)
+  live fitted = scale.fit(diner.order.meter.steps(), @is_narrow)
 
   <section class="panel board" aria-label="The two bars">
     <header>
@@ -26,17 +27,23 @@ pub view Board() {
     </header>
     <div class="bars">
       <OldBar scale={@fitted}/>
-      if diner.outcome is :served(refit) {
-        <Lines scale={@fitted}/>
-        <div class="served">
-          <h2 class="signature">
-            <b>{@meter.signature.label()}</b>
-            <small>" {@meter.grouping_label()}"</small>
-            <small>" {refit.bar.size} steps"</small>
-          </h2>
-          <NewBar refit={refit} meter={@meter} scale={@fitted}/>
-        </div>
-      }
+      <tabs.Panel id="recipes" class="outcome">
+        if diner.outcome is :served(refit) { <Served refit={refit} fitted={@fitted}/> }
+      </tabs.Panel>
     </div>
   </section>
+}
+
+view Served(refit: Refit, fitted: Scale) {
+  live meter = diner.order.meter
+
+  <Lines scale={fitted}/>
+  <div class="served">
+    <h2 class="signature">
+      <b>{@meter.signature.label()}</b>
+      <small>" {@meter.grouping_label()}"</small>
+      <small>" {refit.bar.size} steps"</small>
+    </h2>
+    <NewBar refit={refit} meter={@meter} scale={fitted}/>
+  </div>
 }

@@ -1,0 +1,64 @@
+// The three ways to refit the groove, each with a small picture of how it would come out.
+import widgets/tabs
+import ../rules/journey
+import ../rules/meter { Meter }
+import ../rules/order { Order }
+import ../rules/recipe { Recipe }
+import ../rules/refit { Refit }
+import ../state/diner
+
+pub view RecipeCards() {
+  <div class="recipes">
+    <tabs.Tabs
+      id="recipes"
+      aria-label="Three ways to cook it"
+      items={Recipe.all}
+      selected={diner.order.recipe}
+      on.select={diner.choose_recipe(value)}
+    >
+      view label(recipe) { <Card recipe={recipe}/> }
+    </tabs.Tabs>
+  </div>
+}
+
+view Card(recipe: Recipe) {
+  live offer = Order { ..diner.order, recipe }
+  live outcome = @offer.outcome()
+
+  <span class="recipe recipe-{recipe.name}">
+    <span class="title"><b>{recipe.label}</b>" "<span class="verb">{recipe.verb}</span></span>
+    <span class="blurb">{recipe.blurb}</span>
+    match @outcome {
+      :served(refit) => {
+        <Preview refit={refit} meter={@offer.meter}/>
+        <span class="tally">{journey.tally(@offer.groove, @offer.meter, refit)}</span>
+      }
+      :refused(_) => <span class="tally">"Too many pins"</span>
+    }
+  </span>
+}
+
+view Preview(refit: Refit, meter: Meter) {
+  live step_width = 240.0 / F64(refit.bar.size)
+
+  <svg viewBox="0 0 240 38" aria-hidden="true">
+    for index, group in meter.groups() key index {
+      <rect
+        x={F64(group.target.start) * @step_width}
+        width={F64(group.target.length) * @step_width - 2.0}
+        height="38"
+        rx="5"
+      />
+    }
+    for step, moment in refit.bar key step {
+      for (voice, hit) in moment.hits() key voice {
+        <circle
+          class="voice-{voice.name}"
+          cx={(F64(step) + 0.5) * @step_width}
+          cy={7 + 8 * Int(voice)}
+          r={1 + hit.accent.weight}
+        />
+      }
+    }
+  </svg>
+}
