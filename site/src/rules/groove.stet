@@ -71,8 +71,13 @@ pub fn Groove.set_pin(edit self, voice: Voice, step: Step, is_pinned: Bool) {
   @put(voice, step, Hit { ..hit, is_pinned })
 }
 
-pub fn Groove.set_lane_pins(edit self, voice: Voice, is_pinned: Bool) {
-  for step in 0..groove_steps { @set_pin(voice, step, is_pinned) }
+pub fn Groove.with_all_pins(self, is_pinned: Bool) -> Groove {
+  var pinned = self
+  for voice in Voice.all {
+    for step in 0..groove_steps { pinned.set_pin(voice, step, is_pinned) }
+  }
+
+  pinned
 }
 
 pub fn Groove.lane_hits(self, voice: Voice) -> List<Hit> {

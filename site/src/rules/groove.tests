@@ -12,9 +12,8 @@ test "a hit is added, given another accent, and taken out" {
   expect groove.is_empty()
 }
 
-test "pinning a lane leaves its rests empty, and pins on one step count once" {
-  var groove = Special.rock.groove()
-  groove.set_lane_pins(:spatula, true)
+test "pinning everything leaves the rests empty, and pins on one step count once" {
+  groove = Special.rock.groove().with_all_pins(true)
   expect notation.write_lane(groove.moments, :spatula) == "M-S-M-S-M-S-M-S-"
   expect groove.pinned_steps() == 8
 }

@@ -1,9 +1,14 @@
 // The order that's on the counter, and what the cook has made of it.
+import extra/undo
+import ../rules/groove { Accent, Groove, Step, Voice }
 import ../rules/journey
 import ../rules/meter { Meter, Signature }
 import ../rules/order { Order }
 import ../rules/recipe { Recipe }
 import ../rules/specials { Special }
+
+// What a tap on the old bar does.
+pub type Tool = strike(Accent) | pin
 
 pub var order = Order {
   groove: Special.rock.groove(),
@@ -11,6 +16,11 @@ pub var order = Order {
   recipe: :sunny,
 }
 
+pub var tool = Tool.strike(:medium)
+var history = undo.History<Groove>.new()
+
+pub live can_undo = @history.can_undo()
+pub live can_redo = @history.can_redo()
 pub live outcome = @order.outcome()
 
 pub live journeys: List<journey.Journey> = match @outcome {
@@ -23,3 +33,27 @@ pub fn choose_signature(signature: Signature) { @order.choose_signature(signatur
 pub fn choose_meter(meter: Meter) { @order.meter = meter }
 
 pub fn choose_recipe(recipe: Recipe) { @order.recipe = recipe }
+
+pub fn choose_tool(chosen: Tool) { @tool = chosen }
+
+pub fn use_tool(voice: Voice, step: Step) {
+  var edited = @order.groove
+  match @tool {
+    :strike(accent) => edited.toggle_hit(voice, step, accent)
+    :pin => edited.set_pin(voice, step, edited.hit(voice, step)?.is_pinned == false)
+  }
+
+  set_groove(edited)
+}
+
+pub fn set_all_pins(is_pinned: Bool) { set_groove(@order.groove.with_all_pins(is_pinned)) }
+
+pub fn clear() { set_groove(Groove {}) }
+
+pub fn set_groove(take edited: Groove) {
+  if edited != @order.groove { @history.record(replace(edit @order.groove, edited)) }
+}
+
+pub fn undo_edit() { @history.undo(edit @order.groove) }
+
+pub fn redo_edit() { @history.redo(edit @order.groove) }

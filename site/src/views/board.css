@@ -1,7 +1,8 @@
 .board { --gutter: 4.6rem; --lane: 34px; --lines: 88px }
 header { display: flex; flex-wrap: wrap; align-items: center; gap: 0.4rem 0.6rem }
 h2 small { font: 400 0.8rem var(--font-sans); color: var(--faded-ink) }
-.bars { margin: 0.3rem 0 0 var(--gutter) }
+.tool-pad { position: absolute; right: 0; width: calc(20% - 0.8rem) }
+.bars { position: relative; margin: 0.3rem 0 0 var(--gutter) }
 .outcome { display: block; margin: 0; padding: 0 }
 .served { position: relative }
 
@@ -18,6 +19,7 @@ h2 small { font: 400 0.8rem var(--font-sans); color: var(--faded-ink) }
 
 @media (max-width: 640px) {
   .board { --gutter: 0px; --lane: 36px; --lines: 70px }
+  .tool-pad { position: relative; width: auto; margin-bottom: 0.3rem }
   .served { display: flex; flex-direction: column }
   .signature { position: static; order: 1; width: auto; height: auto; display: flex; gap: 0.6rem; align-items: baseline }
   .signature b { font-size: 1.2rem }

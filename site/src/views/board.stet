@@ -5,7 +5,9 @@ import ../state/diner
 import ./lines { Lines }
 import ./new_bar { NewBar }
 import ./old_bar { OldBar }
+import ./refusal { Refusal }
 import ./scale { Scale }
+import ./tools { GrooveMenu, ToolPad }
 
 const narrow_screen = "(max-width: 640px)"
 
@@ -24,11 +26,16 @@ pub view Board() {
   <section class="panel board" aria-label="The two bars">
     <header>
       <h2>"Your groove " <small>"4/4, 16 steps"</small></h2>
+      <GrooveMenu/>
     </header>
     <div class="bars">
+      <ToolPad class="tool-pad"/>
       <OldBar scale={@fitted}/>
       <tabs.Panel id="recipes" class="outcome">
-        if diner.outcome is :served(refit) { <Served refit={refit} fitted={@fitted}/> }
+        match diner.outcome {
+          :served(refit) => <Served refit={refit} fitted={@fitted}/>
+          :refused(reason) => <Refusal reason={reason}/>
+        }
       </tabs.Panel>
     </div>
   </section>

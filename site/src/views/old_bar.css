@@ -30,7 +30,9 @@
 }
 
 .cell.on-beat { background: #ebdab3 }
+.cell:hover { border-color: var(--ink) }
 
 @media (max-width: 640px) {
-  .name { display: none }
+  .lane { margin-top: 15px }
+  .name { inset: -14px auto auto 0; width: auto; height: 13px; display: block; font-size: 0.7rem }
 }

@@ -1,10 +1,13 @@
-// The four-beat groove.
-import ../rules/groove { Step, Voice, groove_steps, steps_per_beat }
+// The four-beat groove, as a grid of buttons. It's one stop for Tab, and the arrows move within it.
+import widgets/list_keys
+import ../rules/groove { Hit, Step, Voice, groove_steps, steps_per_beat }
 import ../rules/journey
 import ../state/diner
 import ./counts { Counts }
 import ./glyph { Glyph }
 import ./scale { Scale }
+
+var tab_stop: (Voice, Step) = (:bell, 0)
 
 pub view OldBar(scale: Scale) {
   <div
@@ -12,11 +15,12 @@ pub view OldBar(scale: Scale) {
     role="group"
     aria-label="Your groove"
     style.width="{scale.old_span(groove_steps)}%"
+    on.keydown={move_focus(event)}
   >
     <Counts steps={groove_steps} steps_per_count={steps_per_beat}/>
     for voice in Voice.all {
       <div class="lane voice-{voice.name}">
-        <span class="name"><b>{voice.label}</b><small>{voice.drum}</small></span>
+        <span class="name"><b>{voice.label}</b><small>" {voice.drum}"</small></span>
         for step in 0..groove_steps { <Cell voice={voice} step={step}/> }
       </div>
     }
@@ -26,11 +30,38 @@ pub view OldBar(scale: Scale) {
 view Cell(voice: Voice, step: Step) {
   live hit = diner.order.groove.hit(voice, step)
 
-  <span
-    class="cell"
+  <button
+    id="cell-{Int(voice)}-{step}"
+    class="cell plain"
     class.on-beat={step % steps_per_beat == 0}
-    title="{voice.label} on {journey.count_name(step)}"
+    aria-label="{voice.label} on {journey.count_name(step)}: {describe(@hit)}"
+    tabindex={if @tab_stop == (voice, step) { 0 } else { -1 }}
+    on.focus={@tab_stop = (voice, step)}
+    on.click={diner.use_tool(voice, step)}
   >
     if @hit is some(hit) { <Glyph voice={voice} hit={hit}/> }
-  </span>
+  </button>
+}
+
+fn describe(place: Hit?) -> Text {
+  hit = place else return "rest"
+  if hit.is_pinned { "{hit.accent.name}, pinned" } else { hit.accent.name }
+}
+
+fn move_focus(event: KeyEvent) {
+  if event.alt or event.ctrl or event.meta { return }
+  (lane, step) = (Int(@tab_stop.0), @tab_stop.1)
+  if list_keys.move_for(event.key, :row) is some(move) {
+    Window.focus("cell-{lane}-{moved(move, step, groove_steps)}")
+  } else if list_keys.move_for(event.key, :column) is some(move) {
+    Window.focus("cell-{moved(move, lane, Voice.all.size)}-{step}")
+  } else {
+    return
+  }
+
+  event.prevent_default()
+}
+
+fn moved(move: list_keys.Move, from: Size, count: Size) -> Size {
+  list_keys.item_after(move, from, count, :stop, _ => true) else from
 }

@@ -1,0 +1,78 @@
+// The controls for changing the groove.
+import icons { Icon }
+import ../rules/groove { Hit }
+import ../rules/specials { Special }
+import ../state/diner { Tool }
+import ./glyph { Glyph }
+
+pub view GrooveMenu() {
+  live current = Special.all.first_where(special => special.groove() == diner.order.groove)
+
+  <div class="groove-menu">
+    <select
+      aria-label="Today's specials"
+      value={@current?.name else ""}
+      on.change={
+        if Special.from_name(value) is some(special) { diner.set_groove(special.groove()) }
+      }
+    >
+      <option value="" disabled>"Your own recipe"</option>
+      for special in Special.all { <option value={special.name}>{special.label}</option> }
+    </select>
+    <button
+      class="ghost icon"
+      aria-label="Undo"
+      disabled={not diner.can_undo}
+      on.click={diner.undo_edit()}
+    >
+      <Icon name={icons.undo_2}/>
+    </button>
+    <button
+      class="ghost icon"
+      aria-label="Redo"
+      disabled={not diner.can_redo}
+      on.click={diner.redo_edit()}
+    >
+      <Icon name={icons.redo_2}/>
+    </button>
+    <button class="ghost" disabled={diner.order.groove.is_empty()} on.click={diner.clear()}>
+      "Clear"
+    </button>
+  </div>
+}
+
+pub view ToolPad(...div) {
+  live groove = diner.order.groove
+
+  <div ...>
+    <p id="tool-label">"Tap a step to place"</p>
+    <div class="choices" role="group" aria-labelledby="tool-label">
+      <ToolButton tool={:strike(:soft)} label="Soft" sample={Hit { accent: :soft }}/>
+      <ToolButton tool={:strike(:medium)} label="Mid" sample={Hit { accent: :medium }}/>
+      <ToolButton tool={:strike(:loud)} label="Loud" sample={Hit { accent: :loud }}/>
+      <ToolButton tool={:pin} label="Pin" sample={Hit { accent: :medium, is_pinned: true }}/>
+    </div>
+    <div class="all-pins">
+      <button
+        class="link"
+        disabled={@groove.with_all_pins(true) == @groove}
+        on.click={diner.set_all_pins(true)}
+      >
+        "Pin all"
+      </button>
+      <button
+        class="link"
+        disabled={@groove.pinned_steps() == 0}
+        on.click={diner.set_all_pins(false)}
+      >
+        "Unpin all"
+      </button>
+    </div>
+  </div>
+}
+
+view ToolButton(tool: Tool, label: Str, sample: Hit) {
+  <button aria-pressed={diner.tool == tool} on.click={diner.choose_tool(tool)}>
+    <span class="sample"><Glyph voice={:shell} hit={sample}/></span>{label}
+  </button>
+}
