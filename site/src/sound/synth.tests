@@ -1,0 +1,42 @@
+fn peak(samples: [F32]) -> F64 {
+  samples.map(it => F64(it).abs()).max() else panic("no samples")
+}
+
+// A rough pitch, from how often the first twentieth of a second crosses zero.
+fn brightness(voice: Voice) -> Int {
+  samples = render(:stroke(voice, :medium))
+  var crossings = 0
+  for at in 1..sample_rate / 20 {
+    if (samples[at - 1] < 0.0) != (samples[at] < 0.0) { crossings += 1 }
+  }
+
+  crossings * 10
+}
+
+test "every sound speaks within ten milliseconds, and dies away" {
+  samples = render(each(all_sounds()))
+  expect samples.all(it => it.is_finite())
+  expect peak(samples[..441]) > 0.7 * peak(samples) > 0.02
+  expect peak(samples[samples.size - 441..]) < 0.005
+}
+
+test "a stronger accent is louder" {
+  voice = each(Voice.all)
+  peaks = Accent.all.map(accent => peak(render(:stroke(voice, accent))))
+  expect peaks[0] < peaks[1] < peaks[2]
+}
+
+test "the toaster is low, the shell is in the middle and the spatula is high" {
+  expect brightness(:toaster) < 300
+  expect 1000 < brightness(:shell) < 4500
+  expect brightness(:spatula) > 5000
+}
+
+test "everything at once doesn't clip" {
+  var mix = render(:high_tap)
+  for voice in Voice.all {
+    for at, sample in render(:stroke(voice, :loud))[..mix.size] { mix[at] += sample }
+  }
+
+  expect peak(mix) < 1.0
+}
