@@ -1,6 +1,11 @@
+import widgets/toasts
+import ./sound/speaker { Speaker, WebAudio }
 import ./views/board { Board }
 import ./views/meter_menu { MeterMenu }
 import ./views/recipe_cards { RecipeCards }
+import ./views/transport { Transport }
+
+with Speaker = WebAudio {}
 
 view Page() {
   <div class="diner light">
@@ -9,8 +14,9 @@ view Page() {
       <p>"Bring a four-beat groove. The cook refits it into five, seven or nine."</p>
     </header>
     <main>
-      <div class="kitchen-side"><MeterMenu/></div>
+      <div class="kitchen-side"><Transport/><MeterMenu/></div>
       <div class="counter-side"><Board/><RecipeCards/></div>
     </main>
+    <toasts.ToastList/>
   </div>
 }

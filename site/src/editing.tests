@@ -1,7 +1,9 @@
 import test_tabs { css, open_tab, role }
 import ./reading { new_lane, old_lane }
+import ./sound/fake_speaker { FakeSpeaker }
+import ./sound/speaker { Speaker }
 
-with test_tabs
+with test_tabs, Speaker = FakeSpeaker {}
 
 test "a tap adds a hit to both bars, and another takes it out" {
   tab = open_tab("/")

@@ -10,7 +10,10 @@
   stroke-linejoin: round;
   stroke-linecap: round;
   pointer-events: none;
+  transition: scale 0.25s ease-out;
 }
+
+:global(.struck) > .glyph { scale: 1.55; transition-duration: 0.03s; filter: drop-shadow(0 0 4px var(--yolk)) }
 
 .food { transform-origin: 12px 12px }
 .medium .food { scale: 0.78 }

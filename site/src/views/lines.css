@@ -3,6 +3,7 @@ svg { display: block; width: 100%; height: 100% }
 path { transition: d 0.35s ease }
 .ribbon { fill: var(--mint); opacity: 0.4 }
 .line { fill: none; stroke: var(--voice); vector-effect: non-scaling-stroke; opacity: 0.8 }
+.lit { opacity: 1; stroke-width: 7; filter: saturate(1.5) }
 .dropped { stroke-dasharray: 3 3 }
 
 .cross {

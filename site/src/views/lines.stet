@@ -2,6 +2,7 @@
 import ../rules/journey { Journey }
 import ../rules/meter { Group }
 import ../state/diner
+import ../state/player
 import ./scale { Scale }
 
 // A dropped hit's line gets this far down.
@@ -16,6 +17,7 @@ pub view Lines(scale: Scale) {
       for trip in diner.journeys key trip.id() {
         <path
           class="line voice-{trip.voice.name} {trip.fate.name}"
+          class.lit={player.is_at(:old_bar, trip.from) or player.is_at(:new_bar, trip.to)}
           d={line(trip, scale)}
           stroke-width={1.25 + F64(trip.weight()) / 4.0}
         />

@@ -4,6 +4,7 @@ import ../rules/journey
 import ../rules/meter { Meter }
 import ../rules/refit { Refit }
 import ../state/diner
+import ../state/player
 import ./counts { Counts }
 import ./glyph { Glyph }
 import ./scale { Scale }
@@ -34,7 +35,11 @@ pub view NewBar(refit: Refit, meter: Meter, scale: Scale) {
     }
   </div>
   <div style.width="{scale.new_span(refit.bar.size)}%">
-    <Counts steps={refit.bar.size} steps_per_count={meter.signature.steps_per_count}/>
+    <Counts
+      side={:new_bar}
+      steps={refit.bar.size}
+      steps_per_count={meter.signature.steps_per_count}
+    />
   </div>
 }
 
@@ -42,6 +47,7 @@ view Serving(voice: Voice, hit: Hit, step: Int, scale: Scale, is_garnish: Bool =
   <span
     class="serving voice-{voice.name}"
     class.garnish={is_garnish}
+    class.struck={player.is_at(:new_bar, step)}
     style.left="{scale.new_span(step)}%"
     style.top="{Int(voice) * 25}%"
     style.width="{scale.new_span(1)}%"

@@ -3,6 +3,7 @@ import widgets/list_keys
 import ../rules/groove { Hit, Step, Voice, groove_steps, steps_per_beat }
 import ../rules/journey
 import ../state/diner
+import ../state/player
 import ./counts { Counts }
 import ./glyph { Glyph }
 import ./scale { Scale }
@@ -17,7 +18,7 @@ pub view OldBar(scale: Scale) {
     style.width="{scale.old_span(groove_steps)}%"
     on.keydown={move_focus(event)}
   >
-    <Counts steps={groove_steps} steps_per_count={steps_per_beat}/>
+    <Counts side={:old_bar} steps={groove_steps} steps_per_count={steps_per_beat}/>
     for voice in Voice.all {
       <div class="lane voice-{voice.name}">
         <span class="name"><b>{voice.label}</b><small>" {voice.drum}"</small></span>
@@ -34,13 +35,21 @@ view Cell(voice: Voice, step: Step) {
     id="cell-{Int(voice)}-{step}"
     class="cell plain"
     class.on-beat={step % steps_per_beat == 0}
+    class.struck={@hit is not none and player.is_at(:old_bar, step)}
     aria-label="{voice.label} on {journey.count_name(step)}: {describe(@hit)}"
     tabindex={if @tab_stop == (voice, step) { 0 } else { -1 }}
     on.focus={@tab_stop = (voice, step)}
-    on.click={diner.use_tool(voice, step)}
+    on.click={tap(voice, step)}
   >
     if @hit is some(hit) { <Glyph voice={voice} hit={hit}/> }
   </button>
+}
+
+fn tap(voice: Voice, step: Step) {
+  diner.use_tool(voice, step)
+  if diner.order.groove.hit(voice, step) is some(hit) {
+    player.audition(:stroke(voice, hit.accent))
+  }
 }
 
 fn describe(place: Hit?) -> Text {

@@ -1,0 +1,111 @@
+import clock { FakeClock }
+import test_tabs { css, open_tab, wait }
+import ./sound/fake_speaker { FakeSpeaker }
+import ./sound/speaker { Speaker }
+import ./sound/synth { Sound }
+
+with Clock = FakeClock()
+with test_tabs, Speaker = FakeSpeaker {}
+
+// The fake speaker's clock moves only at the end of a wait, so time has to pass in small pieces.
+fn listen_for(time: Duration) {
+  for _ in 0..time.ms() / 25 { wait(25ms) }
+}
+
+// The steps on which a sound was played, counted from the first sound of all. At 100 beats a minute
+// a step lasts 0.15 seconds.
+fn heard(sound: Sound, step_seconds: F64 = 0.15) -> List<F64> {
+  played = Speaker.play.calls.map(call => call.args)
+  played
+    .filter(it => it.sound == sound)
+    .map(it => ((it.at - played[0].at) / step_seconds).round_to(2))
+}
+
+test "the cook alternates a bar of 16 steps with one of 20" {
+  tab = open_tab("/")
+  tab.click("Play")
+  listen_for(10.5s)
+  expect heard(:stroke(:toaster, :loud)) == [0, 16, 36, 52]
+  expect heard(:stroke(:shell, :loud)) == [4, 12, 20, 32, 40, 48, 56, 68]
+}
+
+test "the new bar alone, faster, with its groups tapped out" {
+  tab = open_tab("/")
+  tab.click("7/8")
+  tab.click("2+3+2")
+  tab.click("New bar")
+  tab.type("Tempo", "150")
+  tab.click("Play")
+  listen_for(1.5s)
+  expect heard(:high_tap, step_seconds: 0.1) == [0, 4, 10, 14]
+  expect heard(:low_tap, step_seconds: 0.1) == [2, 6, 8, 12]
+}
+
+test "the old bar alone, with no taps" {
+  tab = open_tab("/")
+  tab.click("Old bar")
+  tab.click("Tap the count")
+  tab.click("Play")
+  listen_for(6s)
+  expect heard(:stroke(:toaster, :loud)) == [0, 16, 32] and heard(:high_tap).is_empty()
+}
+
+test "the hits and lines that are lit are the ones being heard, and Stop ends it all" {
+  tab = open_tab("/")
+  tab.click("Play")
+
+  // This is halfway through step 12 of the new bar, which came from step 8.
+  listen_for(150ms + 150ms * 28 + 75ms)
+  expect tab.texts(css(".counts .now")) == ["4"] and tab.count(css(".served .counts .now")) == 1
+  expect tab.count(css(".serving.struck")) == 2 and tab.count(css(".cell.struck")) == 0
+  expect tab.count(css(".line.lit[d^='M 4']")) == 2 and tab.count(css(".line.lit")) == 2
+
+  tab.click("Stop")
+  played = Speaker.play.calls.size
+  listen_for(2s)
+  expect Speaker.play.calls.size == played and Speaker.hush.calls.size == 1
+  expect tab.count(css(".struck, .lit, .now")) == 0
+}
+
+test "a bar that's shortened while it's playing ends at once" {
+  tab = open_tab("/")
+  tab.click("9/4")
+  tab.click("New bar")
+  tab.click("Play")
+  listen_for(150ms * 19 + 75ms)
+  tab.click("5/8")
+  listen_for(2s)
+  expect heard(:stroke(:toaster, :loud)) == [0, 20, 30]
+}
+
+test "while a refit is refused, the cook plays the old bar" {
+  tab = open_tab("/")
+  tab.type("Today's specials", "Lunch Rush")
+  for label in ["Pin all", "7/8", "New bar", "Play"] { tab.click(label) }
+  listen_for(6s)
+  expect heard(:stroke(:toaster, :loud)) == [0, 16, 32]
+}
+
+test "after a stall the cook goes on, and doesn't play all that he missed at once" {
+  tab = open_tab("/")
+  tab.click("Play")
+  wait(30s)
+  listen_for(500ms)
+  expect heard(:stroke(:toaster, :loud)) == [0] and heard(:stroke(:shell, :loud)).size == 1
+}
+
+test "a hit is heard as it's placed, but not over the groove" {
+  tab = open_tab("/")
+  tab.click("Shell on 4a: rest")
+  expect heard(:stroke(:shell, :medium)).size == 1
+  tab.click("Play")
+  tab.click("Shell on 4e: rest")
+  expect heard(:stroke(:shell, :medium)).size == 1
+}
+
+test "a browser with no sound says so" {
+  Speaker.switch_on.answer_next(:unavailable)
+  tab = open_tab("/")
+  tab.click("Play")
+  expect tab.is_visible("This browser won't make any sound just now.") and tab.is_visible("Play")
+}

@@ -1,0 +1,67 @@
+// What the cook plays on each step, and which step comes next.
+import ../rules/groove { Moment }
+import ../rules/meter { Meter, Signature }
+import ../rules/order { Order, Outcome }
+import ./synth { Sound }
+
+pub table Routine | label: Str {
+  alternate       | "Alternate"
+  old_only        | "Old bar"
+  new_only        | "New bar"
+}
+
+pub type Side = old_bar | new_bar
+pub data Position { side: Side, step: Size }
+
+// One step of the performance.
+pub data Cue { position: Position, moment: Moment, meter: Meter }
+
+// Gives the step that follows `last`, or the first one. The order may have changed since `last`, so
+// that its bar is now shorter or has been refused. Then there's only the old bar to play.
+pub fn next_cue(last: Position?, routine: Routine, order: Order, outcome: Outcome) -> Cue {
+  // The cook only ever plays what's in one of the two bars.
+  claim match result.position.side {
+    :old_bar => order.groove.moments.get(result.position.step) == result.moment
+    :new_bar => outcome is :served(dish) and dish.bar.get(result.position.step) == result.moment
+  }
+
+  new_steps = if outcome is :served(refit) { refit.bar.size } else { 0 }
+  position = next_position(last, routine, order.groove.moments.size, new_steps)
+  if position.side == :new_bar and outcome is :served(refit) {
+    return Cue { position, moment: refit.bar[position.step], meter: order.meter }
+  }
+
+  Cue {
+    position,
+    moment: order.groove.moments[position.step],
+    meter: Signature.four_four.usual_meter(),
+  }
+}
+
+fn next_position(last: Position?, routine: Routine, old_steps: Size, new_steps: Size) -> Position {
+  if last is some(at) {
+    steps = if at.side == :old_bar { old_steps } else { new_steps }
+    if at.step + 1 < steps { return Position { ..at, step: at.step + 1 } }
+  }
+
+  Position { side: if new_steps == 0 { :old_bar } else { next_side(routine, last?.side) }, step: 0 }
+}
+
+fn next_side(routine: Routine, finished: Side?) -> Side {
+  match routine {
+    :alternate => if finished == :old_bar { :new_bar } else { :old_bar }
+    :old_only => :old_bar
+    :new_only => :new_bar
+  }
+}
+
+pub fn Cue.sounds(self, taps_the_count: Bool) -> List<Sound> {
+  var sounds = @moment.hits().map(((voice, hit)) => Sound.stroke(voice, hit.accent))
+  step = @position.step
+  if taps_the_count and step % @meter.signature.steps_per_count == 0 {
+    starts_group = @meter.groups().any(group => group.target.start == step)
+    sounds.push(if starts_group { :high_tap } else { :low_tap })
+  }
+
+  sounds
+}
