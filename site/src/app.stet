@@ -1,6 +1,7 @@
 import widgets/toasts
 import ./sound/speaker { Speaker, WebAudio }
 import ./views/board { Board }
+import ./views/kitchen { Kitchen }
 import ./views/meter_menu { MeterMenu }
 import ./views/recipe_cards { RecipeCards }
 import ./views/transport { Transport }
@@ -14,7 +15,7 @@ view Page() {
       <p>"Bring a four-beat groove. The cook refits it into five, seven or nine."</p>
     </header>
     <main>
-      <div class="kitchen-side"><Transport/><MeterMenu/></div>
+      <div class="kitchen-side"><Kitchen/><Transport/><MeterMenu/></div>
       <div class="counter-side"><Board/><RecipeCards/></div>
     </main>
     <toasts.ToastList/>

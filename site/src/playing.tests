@@ -67,6 +67,20 @@ test "the hits and lines that are lit are the ones being heard, and Stop ends it
   expect tab.count(css(".struck, .lit, .now")) == 0
 }
 
+test "the kitchen moves with the strokes, and lights the slip of the bar being played" {
+  tab = open_tab("/")
+  tab.click("Play")
+  listen_for(225ms)
+  expect tab.texts(css(".slip.playing .meter")) == ["4/4"]
+  expect tab.count(css(".toaster.moving, .service-bell.moving, .spatula-arm.moving")) == 3
+  expect tab.count(css(".egg-arm.moving")) == 0
+  listen_for(150ms * 16)
+  expect tab.texts(css(".slip.playing .meter")) == ["5/4"]
+    and tab.count(css(".egg-arm.moving")) == 1
+  tab.click("Stop")
+  expect tab.count(css(".moving, .playing")) == 0
+}
+
 test "a bar that's shortened while it's playing ends at once" {
   tab = open_tab("/")
   tab.click("9/4")

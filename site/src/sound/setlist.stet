@@ -55,11 +55,12 @@ fn next_side(routine: Routine, finished: Side?) -> Side {
   }
 }
 
+pub fn Cue.is_on_count(self) -> Bool { @position.step % @meter.signature.steps_per_count == 0 }
+
 pub fn Cue.sounds(self, taps_the_count: Bool) -> List<Sound> {
   var sounds = @moment.hits().map(((voice, hit)) => Sound.stroke(voice, hit.accent))
-  step = @position.step
-  if taps_the_count and step % @meter.signature.steps_per_count == 0 {
-    starts_group = @meter.groups().any(group => group.target.start == step)
+  if taps_the_count and @is_on_count() {
+    starts_group = @meter.groups().any(group => group.target.start == @position.step)
     sounds.push(if starts_group { :high_tap } else { :low_tap })
   }
 

@@ -1,6 +1,7 @@
 // Plays the two bars. Sounds are handed to the speaker a little ahead of time, so that they stay
 // steady while the page is busy, and each is shown when it's heard.
 import widgets/toasts
+import ../rules/groove { Voice }
 import ../sound/setlist { Cue, Position, Routine, Side }
 import ../sound/speaker { Speaker }
 import ../sound/synth { Sound }
@@ -17,6 +18,7 @@ pub var taps_the_count = true
 
 // The step that's being heard.
 pub var cue: Cue? = none
+var stroke_counts = Map<Voice, Int>()
 
 pub live is_playing = perform.running
 
@@ -30,11 +32,14 @@ pub fn is_at(side: Side, step: Int?) -> Bool {
   @cue is some(heard) and heard.position.side == side and heard.position.step == step
 }
 
+pub fn strokes_heard(voice: Voice) -> Int { @stroke_counts.get(voice) else 0 }
+
 pub fn play_or_stop() {
   if not perform.running { return perform() }
   perform.stop()
   Speaker.hush()
   @cue = none
+  @stroke_counts = Map()
 }
 
 action perform() {
@@ -60,11 +65,16 @@ action perform() {
     }
 
     while not waiting.is_empty() and waiting[0].0 + Speaker.delay() <= now {
-      @cue = waiting.remove(0).1
+      show(waiting.remove(0).1)
     }
 
     await sleep(15ms)
   }
+}
+
+fn show(heard: Cue) {
+  for (voice, _) in heard.moment.hits() { @stroke_counts.get_or_insert(voice, 0) += 1 }
+  @cue = heard
 }
 
 // Lets someone hear a hit that they've just placed, unless it would spoil the groove.
