@@ -26,9 +26,11 @@ main { display: grid; grid-template-columns: 372px minmax(0, 1fr); gap: 0.9rem; 
 
 @media (max-width: 1060px) {
   main { grid-template-columns: minmax(0, 1fr) }
-  .kitchen-side { grid-template-columns: repeat(auto-fit, minmax(min(300px, 100%), 1fr)) }
+  .kitchen-side { grid-template-columns: minmax(0, 1fr) minmax(372px, 1.4fr) }
+  .scene { grid-row: span 2 }
 }
 
-@media (max-width: 640px) {
+@media (max-width: 760px) {
+  .kitchen-side { grid-template-columns: minmax(0, 1fr) }
   .diner { padding-inline: 0.45rem }
 }

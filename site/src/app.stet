@@ -4,6 +4,7 @@ import ./views/board { Board }
 import ./views/kitchen { Kitchen }
 import ./views/meter_menu { MeterMenu }
 import ./views/recipe_cards { RecipeCards }
+import ./views/speech { Speech }
 import ./views/transport { Transport }
 
 with Speaker = WebAudio {}
@@ -15,7 +16,11 @@ view Page() {
       <p>"Bring a four-beat groove. The cook refits it into five, seven or nine."</p>
     </header>
     <main>
-      <div class="kitchen-side"><Kitchen/><Transport/><MeterMenu/></div>
+      <div class="kitchen-side">
+        <div class="scene"><Kitchen/><Speech/></div>
+        <Transport/>
+        <MeterMenu/>
+      </div>
       <div class="counter-side"><Board/><RecipeCards/></div>
     </main>
     <toasts.ToastList/>

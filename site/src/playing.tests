@@ -81,6 +81,15 @@ test "the kitchen moves with the strokes, and lights the slip of the bar being p
   expect tab.count(css(".moving, .playing")) == 0
 }
 
+test "the cook chants the grouping, a syllable to each count" {
+  tab = open_tab("/")
+  expect tab.texts(css(".word")) == ["BUTtermilk", "PANcake"]
+  for label in ["7/8", "New bar", "Play"] { tab.click(label) }
+  expect tab.texts(css(".word")) == ["BAcon", "PANcake", "HAMburger"]
+  listen_for(150ms + 150ms * 10 + 75ms)
+  expect tab.texts(css(".spoken")) == ["bur"]
+}
+
 test "a bar that's shortened while it's playing ends at once" {
   tab = open_tab("/")
   tab.click("9/4")
