@@ -5,6 +5,7 @@ import ./views/kitchen { Kitchen }
 import ./views/meter_menu { MeterMenu }
 import ./views/recipe_cards { RecipeCards }
 import ./views/speech { Speech }
+import ./views/ticket { Ticket }
 import ./views/transport { Transport }
 
 with Speaker = WebAudio {}
@@ -21,7 +22,7 @@ view Page() {
         <Transport/>
         <MeterMenu/>
       </div>
-      <div class="counter-side"><Board/><RecipeCards/></div>
+      <div class="counter-side"><Board/><RecipeCards/><Ticket/></div>
     </main>
     <toasts.ToastList/>
   </div>

@@ -60,3 +60,29 @@ test "three recipes are offered, and choosing one redraws the bar" {
   expect new_lane(tab, "shell") == "--------L-------l---"
   expect lines(tab, "toaster") == "0>0 8>12 10x"
 }
+
+test "pointing at a hit lights its line and tells its story" {
+  tab = open_tab("/")
+  tab.click("5/8")
+  tab.hover("Shell on 4: loud")
+  expect tab.texts(css(".caption"))
+    == ["Shell crack on 4: a loud backbeat, weight 15. It was squeezed, and lands on 5."]
+  expect tab.count(css(".lit")) == 1 and tab.count(css(".lit.voice-shell.squeezed")) == 1
+  tab.hover("Toaster on 3&: medium")
+  expect tab.texts(css(".caption"))
+    == ["Toaster pop on 3&: a medium syncopation, weight 4. It was dropped. Pin it to keep it."]
+  tab.hover("Play")
+  expect tab.count(css(".lit")) == 0
+}
+
+test "the ticket has each hit's weight and fate" {
+  tab = open_tab("/")
+  tab.click("5/8")
+  tab.click("The ticket: how each hit was weighed")
+  rows = tab.texts(css(".ticket tbody tr", showing: "("))
+  expect rows.size == 14
+  expect rows[2] == "1 Toaster pop, pinned anchor (6) loud (×3) 18 kept 1"
+  expect rows[8] == "3 Toaster pop pulse (4) medium (×2) 8 kept 4"
+  expect rows[12] == "4 Shell crack backbeat (5) loud (×3) 15 squeezed 5"
+  expect rows[13] == "4& Spatula scrape timekeeper (1) soft (×1) 1 dropped –"
+}

@@ -17,6 +17,9 @@ pub var order = Order {
 }
 
 pub var tool = Tool.strike(:medium)
+
+// The place in the old bar that has the pointer or the focus.
+pub var pointed_at: (Voice, Int)? = none
 var history = undo.History<Groove>.new()
 
 pub live can_undo = @history.can_undo()
@@ -35,6 +38,8 @@ pub fn choose_meter(meter: Meter) { @order.meter = meter }
 pub fn choose_recipe(recipe: Recipe) { @order.recipe = recipe }
 
 pub fn choose_tool(chosen: Tool) { @tool = chosen }
+
+pub fn point_at(place: (Voice, Int)?) { @pointed_at = place }
 
 pub fn use_tool(voice: Voice, step: Step) {
   var edited = @order.groove

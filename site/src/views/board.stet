@@ -2,6 +2,7 @@
 import widgets/tabs
 import ../rules/refit { Refit }
 import ../state/diner
+import ./caption { Caption }
 import ./lines { Lines }
 import ./new_bar { NewBar }
 import ./old_bar { OldBar }
@@ -38,6 +39,7 @@ pub view Board() {
         }
       </tabs.Panel>
     </div>
+    <Caption/>
   </section>
 }
 

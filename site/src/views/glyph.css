@@ -3,7 +3,7 @@
   flex: none;
   width: 30px;
   height: 30px;
-  max-width: 125%;
+  max-width: max(125%, 18px);
   overflow: visible;
   stroke: var(--ink);
   stroke-width: 1.3;

@@ -17,7 +17,7 @@ pub view Lines(scale: Scale) {
       for trip in diner.journeys key trip.id() {
         <path
           class="line voice-{trip.voice.name} {trip.fate.name}"
-          class.lit={player.is_at(:old_bar, trip.from) or player.is_at(:new_bar, trip.to)}
+          class.lit={is_lit(trip)}
           d={line(trip, scale)}
           stroke-width={1.25 + F64(trip.weight()) / 4.0}
         />
@@ -35,6 +35,12 @@ pub view Lines(scale: Scale) {
       </span>
     }
   </div>
+}
+
+fn is_lit(trip: Journey) -> Bool {
+  trip.id() == diner.pointed_at
+    or player.is_at(:old_bar, trip.from)
+    or player.is_at(:new_bar, trip.to)
 }
 
 // Each voice has its own track within a step, so that hits that travel together can all be seen.

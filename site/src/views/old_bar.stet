@@ -38,7 +38,13 @@ view Cell(voice: Voice, step: Step) {
     class.struck={@hit is not none and player.is_at(:old_bar, step)}
     aria-label="{voice.label} on {journey.count_name(step)}: {describe(@hit)}"
     tabindex={if @tab_stop == (voice, step) { 0 } else { -1 }}
-    on.focus={@tab_stop = (voice, step)}
+    on.focus={
+      @tab_stop = (voice, step)
+      diner.point_at((voice, step))
+    }
+    on.blur={diner.point_at(none)}
+    on.pointerenter={diner.point_at((voice, step))}
+    on.pointerleave={diner.point_at(none)}
     on.click={tap(voice, step)}
   >
     if @hit is some(hit) { <Glyph voice={voice} hit={hit}/> }

@@ -1,0 +1,30 @@
+// A line under the board, which tells the story of the hit that's pointed at.
+import ../rules/journey { Journey }
+import ../rules/meter { Meter }
+import ../rules/weight
+import ../state/diner
+
+pub view Caption() {
+  <p class="caption">
+    if diner.journeys.first_where(it => it.id() == diner.pointed_at) is some(trip) {
+      <b>{story(trip, diner.order.meter)}</b>
+    } else if diner.order.groove.is_empty() {
+      "The griddle is bare. Tap some steps above, or pick one of today's specials."
+    } else if diner.outcome is :refused(_) {
+      "Choose Pin and tap a pinned hit to unpin it. A step is free once none of its hits is pinned."
+    } else if diner.order.meter.is_original() {
+      "Back in four, with every hit just where you left it."
+    } else {
+      "Heavier hits have thicker lines. An × is a dropped hit, and a dashed ring is a scrape added to keep time."
+    }
+  </p>
+}
+
+fn story(trip: Journey, meter: Meter) -> Text {
+  role = weight.role(trip.voice, trip.from)
+  weighing = "{trip.voice.stroke} on {journey.count_name(trip.from)}: "
+    + "a {trip.hit.accent.name} {role.name}, weight {trip.weight()}."
+  to = trip.to else return "{weighing} It was dropped. Pin it to keep it."
+  landing = journey.count_name(to, meter.signature.steps_per_count)
+  "{weighing} It was {trip.fate.name}, and lands on {landing}."
+}
