@@ -11,6 +11,10 @@ header, main { max-width: 1400px; margin-inline: auto }
 header { display: flex; flex-wrap: wrap; align-items: center; gap: 0.2rem 1.4rem; padding-block: 0.65rem }
 header p { flex: 1 1 16rem; margin: 0; color: var(--mint) }
 
+.extras { display: flex; gap: 0.4rem }
+.extras > :global(button) { border: 1.5px solid #5fa99a; background: none; color: var(--cream) }
+.extras > :global(button:hover) { background: #ffffff22 }
+
 h1 {
   margin: 0;
   font-size: clamp(1.6rem, 7vw, 2.15rem);

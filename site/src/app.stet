@@ -6,6 +6,7 @@ import ./views/meter_menu { MeterMenu }
 import ./views/recipe_cards { RecipeCards }
 import ./views/speech { Speech }
 import ./views/ticket { Ticket }
+import ./views/to_go { ToGo }
 import ./views/transport { Transport }
 
 with Speaker = WebAudio {}
@@ -15,6 +16,7 @@ view Page() {
     <header>
       <h1>"Eggs " <span>"in"</span> " Five-Four"</h1>
       <p>"Bring a four-beat groove. The cook refits it into five, seven or nine."</p>
+      <div class="extras"><ToGo/></div>
     </header>
     <main>
       <div class="kitchen-side">

@@ -31,6 +31,8 @@ pub live journeys: List<journey.Journey> = match @outcome {
   :refused(_) => []
 }
 
+pub fn start_from(linked: Order) { @order = linked }
+
 pub fn choose_signature(signature: Signature) { @order.choose_signature(signature) }
 
 pub fn choose_meter(meter: Meter) { @order.meter = meter }

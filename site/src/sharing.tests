@@ -1,0 +1,36 @@
+import test_tabs { css, open_tab, wait }
+import ./reading { new_lane, old_lane }
+
+with test_tabs
+
+test "a copied link opens the same order in another browser" {
+  tab = open_tab("/")
+  tab.type("Today's specials", "Greasy Funk")
+  for target in ["7/8", "3+2+2", css(".recipe-scrambled"), "Pin all"] { tab.click(target) }
+  tab.type("Tempo", "132")
+  tab.click("Copy link")
+  copied = tab.copied() else ""
+  expect copied.starts_with("http")
+
+  friend = open_tab("/?{copied.cut('?').1 else ""}", browser: "phone")
+  expect old_lane(friend, "shell") == "----L--S-S--L--S"
+  expect new_lane(friend, "shell") == new_lane(tab, "shell")
+  expect friend.texts(css(".signature")) == ["7/8 3+2+2 14 steps"]
+  expect friend.value("Tempo") == "132"
+}
+
+test "a reload keeps the order" {
+  tab = open_tab("/")
+  tab.click("7/4")
+  wait(1s)
+  tab.click("9/8")
+  wait(1s)
+  tab.reload()
+  expect tab.texts(css(".signature")) == ["9/8 2+2+2+3 18 steps"]
+}
+
+test "a damaged link says so, and opens the usual" {
+  tab = open_tab("/?order=toast&bpm=9000")
+  expect tab.is_visible("The cook couldn't read the order in that link, so here's the usual.")
+  expect old_lane(tab, "toaster") == "L-------m-m-----" and tab.value("Tempo") == "100"
+}

@@ -1,0 +1,48 @@
+// The order and the tempo are kept in the page's address, so a reload, a bookmark or a shared link
+// brings them back.
+import browser
+import router
+import widgets/toasts
+import ../rules/link
+import ./diner
+import ./player { Tempo }
+
+live current = (link.write(diner.order), player.tempo)
+
+task follow_the_order {
+  restore()
+  loop {
+    written = @current
+    await until @current != written
+
+    // Browsers limit how often the address may change, and dragging the tempo would pass that.
+    await sleep(350ms)
+    write_address()
+  }
+}
+
+fn restore() {
+  if Tempo.of(router.query("bpm")?.to_int() else 0) is some(tempo) { player.set_tempo(tempo) }
+  code = router.query("order") else return
+  if link.parse(code) is some(order) {
+    diner.start_from(order)
+  } else {
+    toasts.show(
+      "The cook couldn't read the order in that link, so here's the usual.",
+      kind: :warning,
+    )
+  }
+}
+
+fn write_address() { router.replace("?order={@current.0}&bpm={@current.1}") }
+
+pub action copy_link() {
+  skip if running
+
+  write_address()
+  if await Clipboard.write("{window.origin}{Window.address()}") {
+    toasts.show("Link copied.", kind: :success)
+  } else {
+    toasts.show("This browser wouldn't copy the link. It's in the address bar.", kind: :warning)
+  }
+}
