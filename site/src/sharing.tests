@@ -34,3 +34,12 @@ test "a damaged link says so, and opens the usual" {
   expect tab.is_visible("The cook couldn't read the order in that link, so here's the usual.")
   expect old_lane(tab, "toaster") == "L-------m-m-----" and tab.value("Tempo") == "100"
 }
+
+test "the MIDI file has the new bar" {
+  tab = open_tab("/")
+  tab.click(css(".recipe-boiled"))
+  tab.click("MIDI to go")
+  [file] = tab.downloads() else panic("there should be one download")
+  expect file.name == "eggs-in-five-four-boiled.mid"
+  expect file.body.count(byte => byte == 0x99) == 9
+}

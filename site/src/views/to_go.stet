@@ -1,7 +1,21 @@
 // The ways to take a groove away.
+import browser
 import icons { Icon }
+import ../sound/midi
 import ../state/address
+import ../state/diner
+import ../state/player
 
 pub view ToGo() {
   <button on.click={address.copy_link()}><Icon name={icons.link}/>"Copy link"</button>
+  <button disabled={diner.outcome is :refused(_)} on.click={download_midi()}>
+    <Icon name={icons.download}/>"MIDI to go"
+  </button>
+}
+
+fn download_midi() {
+  :served(refit) = diner.outcome else return
+  signature = diner.order.meter.signature
+  name = "eggs-in-{signature.name.replace("_", "-")}-{diner.order.recipe.name}.mid"
+  Files.download(File([midi.file(refit.bar, signature, player.tempo)], name))
 }
