@@ -1,6 +1,8 @@
 import widgets/toasts
 import ./sound/speaker { Speaker, WebAudio }
+import ./state/keyboard
 import ./views/board { Board }
+import ./views/help { Help }
 import ./views/kitchen { Kitchen }
 import ./views/meter_menu { MeterMenu }
 import ./views/recipe_cards { RecipeCards }
@@ -12,11 +14,11 @@ import ./views/transport { Transport }
 with Speaker = WebAudio {}
 
 view Page() {
-  <div class="diner light">
+  <div class="diner light" on.keydown={keyboard.press(event)}>
     <header>
       <h1>"Eggs " <span>"in"</span> " Five-Four"</h1>
       <p>"Bring a four-beat groove. The cook refits it into five, seven or nine."</p>
-      <div class="extras"><ToGo/></div>
+      <div class="extras"><ToGo/><Help/></div>
     </header>
     <main>
       <div class="kitchen-side">

@@ -71,3 +71,19 @@ test "the arrows move round the grid and stop at its edges" {
   for key in ["up", "left", "down", "right", "enter"] { tab.press(key) }
   expect old_lane(tab, "spatula") == "mms-m-s-m-s-m-s-"
 }
+
+test "the keys do what the help says" {
+  tab = open_tab("/")
+  tab.click("Help")
+  expect tab.has_text(role(:dialog), "Play or stop")
+  tab.click("Got it")
+  tab.press("2")
+  expect new_lane(tab, "shell") == "------L---------l---"
+  tab.click("Clear")
+  tab.press("ctrl+z")
+  expect old_lane(tab, "shell") == "----L-------l---"
+  tab.press("ctrl+shift+z")
+  expect old_lane(tab, "shell") == "----------------"
+  tab.press("p")
+  expect tab.is_visible("Stop")
+}

@@ -1,0 +1,27 @@
+import widgets/shortcuts { Command }
+import ../rules/recipe { Recipe }
+import ./diner
+import ./player
+
+pub type Shortcut = play_or_stop | cook(Recipe) | undo | redo
+
+pub const commands: List<Command<Shortcut>> = [
+  Command { id: Shortcut.play_or_stop, label: "Play or stop", keys: "p" },
+  Command { id: Shortcut.cook(:sunny), label: Recipe.sunny.label, keys: "1" },
+  Command { id: Shortcut.cook(:scrambled), label: Recipe.scrambled.label, keys: "2" },
+  Command { id: Shortcut.cook(:boiled), label: Recipe.boiled.label, keys: "3" },
+  Command { id: Shortcut.undo, label: "Undo", keys: "mod+z" },
+  Command { id: Shortcut.redo, label: "Redo", keys: "mod+shift+z" },
+]
+
+var listener = shortcuts.Listener()
+
+pub fn press(event: KeyEvent) {
+  shortcut = @listener.press(event, commands) else return
+  match shortcut {
+    :play_or_stop => if not event.repeat { player.play_or_stop() }
+    :cook(recipe) => diner.choose_recipe(recipe)
+    :undo => diner.undo_edit()
+    :redo => diner.redo_edit()
+  }
+}
