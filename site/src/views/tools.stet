@@ -16,7 +16,7 @@ pub view GrooveMenu() {
         if Special.from_name(value) is some(special) { diner.set_groove(special.groove()) }
       }
     >
-      <option value="" disabled>"Your own recipe"</option>
+      <option value="" disabled>"Your own groove"</option>
       for special in Special.all { <option value={special.name}>{special.label}</option> }
     </select>
     <button
