@@ -34,6 +34,13 @@ pub fn cook(groove: Groove, meter: Meter, recipe: Recipe) -> Refit {
     }
   }
 
+  // Whatever the landings say, nobody is ever served a bar that lacks something they pinned.
+  claim if succeeds {
+    every moment in groove.moments {
+      if moment.has_pin() { result.bar.has(moment) }
+    }
+  }
+
   claim if meter.signature == :four_four { succeeds and result.bar == groove.moments }
 
   if meter.is_original() {
