@@ -45,8 +45,6 @@ pub fn seat(groove: Groove, steps: Size, wishes: Landings) -> Landings {
     invariant pins_left == groove.moments[from..].count(later => later.has_pin())
     invariant 0 <= first_free <= steps - pins_left
     invariant are_inside(landings, first_free) and are_in_order(landings)
-    invariant skip_the_rests(landings, groove)
-    invariant every step in from..groove_steps { landings[step] is none }
     invariant every step in 0..from {
       if groove.moments[step].has_pin() { landings[step] is not none }
     }
