@@ -1,5 +1,5 @@
 import test_tabs { css, open_tab }
-import ./reading { lines, new_lane, old_lane }
+import ./reading { left_edge, lines, new_lane, old_lane }
 
 with test_tabs
 
@@ -59,6 +59,30 @@ test "three recipes are offered, and choosing one redraws the bar" {
   tab.press("right")
   expect new_lane(tab, "shell") == "--------L-------l---"
   expect lines(tab, "toaster") == "0>0 8>12 10x"
+}
+
+test "heavier hits have thicker lines" {
+  tab = open_tab("/")
+
+  // Each backbeat weighs 15, and each of the four soft scrapes weighs 1.
+  expect tab.count(css(".line.voice-shell[stroke-width='5']")) == 2
+  expect tab.count(css(".line.voice-spatula[stroke-width='1.5']")) == 4
+}
+
+test "in a long bar, plates go by the new bar's scale and crosses by the old one's" {
+  tab = open_tab("/")
+  tab.click("9/4")
+  tab.click(css(".recipe-boiled"))
+  expect [1, 2, 3, 4].map(it => left_edge(tab, ".plate:nth-child({it})")) == [0, 22, 44, 67]
+
+  // The last hit that's dropped is on step 14, which runs from 70% to 75%.
+  expect left_edge(tab, ".cross:last-child") == 72
+}
+
+test "a bar of eighths is counted in eighths" {
+  tab = open_tab("/")
+  tab.click("7/8")
+  expect tab.texts(css(".served .counts span")).join("") == "1&2&3&4&5&6&7&"
 }
 
 test "pointing at a hit lights its line and tells its story" {

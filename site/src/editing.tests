@@ -51,6 +51,16 @@ test "too many pins are refused with a reason and a way out" {
   expect tab.count(css(".refusal")) == 0 and tab.count(css(".plate i")) == 10
 }
 
+test "the way out of a refusal may be a bar that only just holds the pins" {
+  tab = open_tab("/")
+  tab.type("Today's specials", "Lunch Rush")
+  for label in ["Pin all", "5/8", "Pin", "Spatula on 1e: soft, pinned"] { tab.click(label) }
+  expect tab.is_visible("Make it 9/8") and tab.is_disabled("MIDI to go")
+  tab.click("Spatula on 1a: soft, pinned")
+  tab.click("Make it 7/8")
+  expect new_lane(tab, "spatula") == "LMLSMSLSMSLSMS"
+}
+
 test "clearing and choosing a special can be undone and redone" {
   tab = open_tab("/")
   tab.click("Bell on 3: rest")

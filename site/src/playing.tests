@@ -67,6 +67,13 @@ test "the hits and lines that are lit are the ones being heard, and Stop ends it
   expect tab.count(css(".struck, .lit, .now")) == 0
 }
 
+test "the picture waits for slow headphones" with Speaker = FakeSpeaker { lag: 0.3 } {
+  tab = open_tab("/")
+  tab.click("Play")
+  listen_for(150ms + 300ms + 150ms * 4 + 75ms)
+  expect tab.texts(css(".counts .now")) == ["2"]
+}
+
 test "the kitchen moves with the strokes, and lights the slip of the bar being played" {
   tab = open_tab("/")
   tab.click("Play")

@@ -6,6 +6,11 @@ fn percent(style: Str, property: Str) -> F64 {
   rest.cut('%').0.trim().to_float() else panic("not a percentage")
 }
 
+// How far across the board something is, to the nearest percent.
+pub fn left_edge(tab: BrowserTab, selector: Str) -> F64 {
+  percent(tab.attribute(css(selector), "style") else panic("it has no place"), "left").round()
+}
+
 fn letter(tab: BrowserTab, place: Str) -> Text {
   accent = ["soft", "medium", "loud"].first_where(it => tab.count(css("{place} .{it}")) > 0)
     else return "-"
