@@ -1,17 +1,35 @@
 import widgets/toasts
+import ./rules/order { Order }
 import ./sound/speaker { Speaker, WebAudio }
+import ./state/address
+import ./state/diner
 import ./state/keyboard
 import ./views/board { Board }
 import ./views/help { Help }
 import ./views/kitchen { Kitchen }
 import ./views/meter_menu { MeterMenu }
+import ./views/old_bar
 import ./views/recipe_cards { RecipeCards }
 import ./views/speech { Speech }
 import ./views/ticket { Ticket }
 import ./views/to_go { ToGo }
+import ./views/tools
 import ./views/transport { Transport }
 
 with Speaker = WebAudio {}
+
+// Only the controls for editing change the groove. Nothing else can, such as playing it, or
+// choosing a meter, a grouping or a recipe.
+claim never uses Order.swap_groove except [
+  old_bar.tap,
+  tools.GrooveMenu,
+  tools.ToolPad,
+  keyboard.undo_or_redo,
+]
+
+// The whole order is replaced only by the one in the address, as the page opens.
+claim never uses diner.start_from except [address.restore]
+claim never uses Order.new except [address.restore]
 
 view Page() {
   <div class="diner light" on.keydown={keyboard.press(event)}>

@@ -1,5 +1,6 @@
 import clock { FakeClock }
 import test_tabs { css, open_tab, wait }
+import ./reading { new_lane, old_lane }
 import ./sound/fake_speaker { FakeSpeaker }
 import ./sound/speaker { Speaker }
 import ./sound/synth { Sound }
@@ -138,4 +139,30 @@ test "a browser with no sound says so" {
   tab = open_tab("/")
   tab.click("Play")
   expect tab.is_visible("This browser won't make any sound just now.") and tab.is_visible("Play")
+}
+
+test "a groove comes home unchanged from being played in every meter, grouping and recipe" {
+  set_time_limit(120s)
+  lanes: List<Text> = [
+    "l-------S-----m-", "msMsmsMsmsLsmsMs", "-S--L--S-S--L--s", "L--M-M--m--M----",
+  ]
+  tab = open_tab("/?order={lanes.join(".")}.five_four_32.sunny")
+  tab.click("Play")
+  for signature in ["5/4", "7/4", "9/4", "5/8", "7/8", "9/8"] {
+    tab.click(css(".signatures button", text: signature))
+    expect tab.is_visible("Can't do it, hon.") == (signature == "5/8")
+    for grouping in tab.texts(css(".groupings button")) {
+      tab.click(css(".groupings button", text: grouping))
+      for key in ["1", "2", "3"] {
+        tab.press(key)
+        listen_for(75ms)
+      }
+    }
+  }
+
+  tab.click("Back to 4/4")
+  voices = ["bell", "spatula", "shell", "toaster"]
+  expect voices.map(voice => old_lane(tab, voice)) == lanes
+  expect voices.map(voice => new_lane(tab, voice)) == lanes
+  expect tab.is_visible("Stop") and tab.is_disabled("Undo")
 }

@@ -12,11 +12,11 @@ pub fn write(order: Order) -> Text {
 pub fn parse(code: Str) -> Order? {
   [bell, spatula, shell, toaster, meter, recipe] = code.split('.').list() else return none
   meters = Signature.all.flat_map(signature => signature.meters())
-  Order {
-    groove: try notation.parse([bell, spatula, shell, toaster]),
-    meter: try meters.first_where(it => meter_code(it) == meter),
-    recipe: try Recipe.from_name(recipe),
-  }
+  Order(
+    try notation.parse([bell, spatula, shell, toaster]),
+    try meters.first_where(it => meter_code(it) == meter),
+    try Recipe.from_name(recipe),
+  )
 }
 
 fn meter_code(meter: Meter) -> Text {

@@ -5,7 +5,21 @@ import ./meter { Meter, Signature }
 import ./recipe { Recipe }
 import ./refit { Refit, TooManyPins }
 
-pub data Order { groove: Groove, meter: Meter, recipe: Recipe }
+// Other files can change the groove only by `swap_groove`, and app.stet says which of them may.
+pub type Order {
+  pub readonly groove: Groove,
+  pub readonly meter: Meter,
+  pub readonly recipe: Recipe,
+}
+
+pub fn Order.new(take groove: Groove, take meter: Meter, recipe: Recipe) -> Order {
+  Order { groove, meter, recipe }
+}
+
+// Returns the groove that was there before.
+pub fn Order.swap_groove(edit self, take groove: Groove) -> ignorable Groove {
+  replace(edit @groove, groove)
+}
 
 pub type Outcome = served(Refit) | refused(TooManyPins)
 
@@ -17,31 +31,41 @@ pub fn Outcome.refit(self) -> Refit? {
   if self is :served(dish) { dish } else { none }
 }
 
-// The grouping stays if it still adds up, as it does from 7/4 to 7/8.
-pub fn Order.choose_signature(edit self, signature: Signature) {
-  claim @meter.signature == signature and @groove == old @groove
+// All that can be asked for about how the groove is cooked.
+pub type Choice = signature(Signature) | grouping(Meter) | recipe(Recipe)
 
-  @meter = if signature.counts == @meter.signature.counts {
-    // allow(slow-guard): a grouping has at most four numbers to add up.
-    Meter { signature, grouping: @meter.grouping }
-  } else {
-    signature.usual_meter()
+pub fn Order.after(self, choice: Choice) -> Order {
+  claim result.groove == @groove
+  claim match choice {
+    :signature(signature) => result.meter.signature == signature and result.recipe == @recipe
+    :grouping(meter) => result.meter == meter and result.recipe == @recipe
+    :recipe(recipe) => result.meter == @meter and result.recipe == recipe
+  }
+
+  match choice {
+    :signature(signature) => Order { ..self, meter: @meter_in(signature) }
+    :grouping(meter) => Order { ..self, meter }
+    :recipe(recipe) => Order { ..self, recipe }
   }
 }
 
-pub proof fn coming_home_restores_the_bar(start: Order, trip: [(Signature, Recipe)]) {
-  claim after_round_trip(start, trip).outcome() is :served(dish)
+// The grouping stays if it still adds up, as it does from 7/4 to 7/8.
+fn Order.meter_in(self, signature: Signature) -> Meter {
+  if signature.counts != @meter.signature.counts { return signature.usual_meter() }
+
+  // allow(slow-guard): a grouping has at most four numbers to add up.
+  Meter { signature, grouping: @meter.grouping }
+}
+
+// Each of the page's choices is one call of `after`, as `diner.choose` claims.
+pub proof fn coming_home_restores_the_bar(start: Order, trip: [Choice]) {
+  claim after_all(start, trip).after(:signature(:four_four)).outcome() is :served(dish)
     and dish.bar == start.groove.moments
 }
 
-fn after_round_trip(take order: Order, trip: [(Signature, Recipe)]) -> Order {
-  claim result.groove == old order.groove and result.meter.signature == :four_four
+spec fn after_all(start: Order, trip: [Choice]) -> Order {
+  claim result.groove == start.groove
 
-  for (signature, recipe) in trip {
-    order.choose_signature(signature)
-    order.recipe = recipe
-  }
-
-  order.choose_signature(:four_four)
-  order
+  first = trip.first() else return start
+  after_all(start.after(first), trip[1..])
 }

@@ -3,19 +3,15 @@ import extra/undo
 import ../rules/groove { Accent, Groove, Step, Voice }
 import ../rules/journey
 import ../rules/meter { Meter, Signature }
-import ../rules/order { Order }
-import ../rules/recipe { Recipe }
+import ../rules/order { Choice, Order }
 import ../rules/specials { Special }
 
 // What a tap on the old bar does.
 pub type Tool = strike(Accent) | pin
 
-pub var order = Order {
-  groove: Special.rock.groove(),
-  meter: Signature.five_four.usual_meter(),
-  recipe: :sunny,
-}
+const the_usual = Order(Special.rock.groove(), Signature.five_four.usual_meter(), :sunny)
 
+pub var order = the_usual
 pub var tool = Tool.strike(:medium)
 
 // The place in the old bar that has the pointer or the focus.
@@ -33,11 +29,15 @@ pub live journeys: List<journey.Journey> = match @outcome {
 
 pub fn start_from(linked: Order) { @order = linked }
 
-pub fn choose_signature(signature: Signature) { @order.choose_signature(signature) }
+pub fn choose(choice: Choice) {
+  claim @order == (old @order).after(choice)
+  claim @order.groove == old @order.groove
+  claim if choice is :signature(:four_four) and @order.outcome() returns cooked {
+    cooked is :served(dish) and dish.bar == old @order.groove.moments
+  }
 
-pub fn choose_meter(meter: Meter) { @order.meter = meter }
-
-pub fn choose_recipe(recipe: Recipe) { @order.recipe = recipe }
+  @order = @order.after(choice)
+}
 
 pub fn choose_tool(chosen: Tool) { @tool = chosen }
 
@@ -58,9 +58,15 @@ pub fn set_all_pins(is_pinned: Bool) { set_groove(@order.groove.with_all_pins(is
 pub fn clear() { set_groove(Groove {}) }
 
 pub fn set_groove(take edited: Groove) {
-  if edited != @order.groove { @history.record(replace(edit @order.groove, edited)) }
+  if edited != @order.groove { @history.record(@order.swap_groove(edited)) }
 }
 
-pub fn undo_edit() { @history.undo(edit @order.groove) }
+pub fn undo_edit() {
+  var restored = @order.groove
+  if @history.undo(edit restored) { @order.swap_groove(restored) }
+}
 
-pub fn redo_edit() { @history.redo(edit @order.groove) }
+pub fn redo_edit() {
+  var restored = @order.groove
+  if @history.redo(edit restored) { @order.swap_groove(restored) }
+}

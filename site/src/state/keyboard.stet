@@ -20,8 +20,14 @@ pub fn press(event: KeyEvent) {
   shortcut = @listener.press(event, commands) else return
   match shortcut {
     :play_or_stop => if not event.repeat { player.play_or_stop() }
-    :cook(recipe) => diner.choose_recipe(recipe)
-    :undo => diner.undo_edit()
-    :redo => diner.redo_edit()
+    :cook(recipe) => diner.choose(:recipe(recipe))
+    :undo | :redo => undo_or_redo(shortcut)
   }
+}
+
+// This stands apart so that app.stet can claim that no other key changes the groove.
+fn undo_or_redo(shortcut: Shortcut) {
+  proved require shortcut is :undo | :redo
+
+  if shortcut is :undo { diner.undo_edit() } else { diner.redo_edit() }
 }

@@ -12,7 +12,7 @@ pub view MeterMenu() {
         <button
           class.home={signature == :four_four}
           aria-pressed={signature == @chosen.signature}
-          on.click={diner.choose_signature(signature)}
+          on.click={diner.choose(:signature(signature))}
         >
           if signature == :four_four { "Back to 4/4" } else { {signature.label()} }
         </button>
@@ -21,7 +21,7 @@ pub view MeterMenu() {
     <h3 id="grouped">"Grouped as"</h3>
     <div class="choices groupings" role="group" aria-labelledby="grouped">
       for meter in @chosen.signature.meters() key meter.grouping_label() {
-        <button aria-pressed={meter == @chosen} on.click={diner.choose_meter(meter)}>
+        <button aria-pressed={meter == @chosen} on.click={diner.choose(:grouping(meter))}>
           {meter.grouping_label()}
         </button>
       }

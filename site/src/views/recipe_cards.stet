@@ -14,7 +14,7 @@ pub view RecipeCards() {
       aria-label="Three ways to cook it"
       items={Recipe.all}
       selected={diner.order.recipe}
-      on.select={diner.choose_recipe(value)}
+      on.select={diner.choose(:recipe(value))}
     >
       view label(recipe) { <Card recipe={recipe}/> }
     </tabs.Tabs>
@@ -22,7 +22,7 @@ pub view RecipeCards() {
 }
 
 view Card(recipe: Recipe) {
-  live offer = Order { ..diner.order, recipe }
+  live offer = diner.order.after(:recipe(recipe))
   live outcome = @offer.outcome()
 
   <span class="recipe recipe-{recipe.name}">

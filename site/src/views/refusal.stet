@@ -16,7 +16,7 @@ pub view Refusal(reason: TooManyPins) {
       "Unpin {(reason.pinned_steps - reason.steps).with_noun("step", "steps")}, or order a longer bar."
     </p>
     if @roomier is some(signature) {
-      <button class="primary" on.click={diner.choose_signature(signature)}>
+      <button class="primary" on.click={diner.choose(:signature(signature))}>
         "Make it {signature.label()}"
       </button>
     }
