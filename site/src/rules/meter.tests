@@ -20,3 +20,36 @@ test "the groups cover both bars with no gap, and each gets at least a beat" {
     expect ends == (16, meter.steps())
   }
 }
+
+// The claims about added time rest on `groups`, so each meter's are worked out by hand here.
+fn beats_served(signature: Signature) -> List<Text> {
+  signature.meters().map(meter => {
+    beats = meter.groups().map(group => "{F64(group.source.length) / 4.0}")
+    "{meter.grouping_label()}: {beats.join(" ")}"
+  })
+}
+
+test "each group serves its share of the four beats" {
+  expect beats_served(:four_four) == ["2+2: 2 2"]
+  for five in [Signature.five_four, :five_eight] {
+    expect beats_served(five) == ["3+2: 2 2", "2+3: 2 2"]
+  }
+
+  for seven in [Signature.seven_four, :seven_eight] {
+    expect beats_served(seven) == ["2+2+3: 1 1 2", "2+3+2: 1 2 1", "3+2+2: 2 1 1"]
+  }
+
+  for nine in [Signature.nine_four, :nine_eight] {
+    expect beats_served(nine) == [
+      "2+2+2+3: 1 1 1 1", "2+2+3+2: 1 1 1 1", "2+3+2+2: 1 1 1 1", "3+2+2+2: 1 1 1 1",
+      "3+3+3: 1 2 1",
+    ]
+  }
+}
+
+test "each group lasts for as many counts as the grouping says" {
+  for meter in each(Signature.all).meters() {
+    expect meter.groups().map(group => group.target.length)
+      == meter.grouping.map(counts => counts * meter.signature.steps_per_count)
+  }
+}

@@ -19,6 +19,7 @@ pub fn cook(groove: Groove, meter: Meter, recipe: Recipe) -> Refit {
   claim if succeeds { result.bar.size == steps }
   claim if succeeds { seating.keep_the_pins(result.landings, groove) }
   claim if succeeds { seating.are_in_order(result.landings) }
+  claim if succeeds { seating.skip_the_rests(result.landings, groove) }
 
   // The landings tell the truth: each survivor is there unchanged, and all else is rests or
   // garnish.
@@ -31,6 +32,14 @@ pub fn cook(groove: Groove, meter: Meter, recipe: Recipe) -> Refit {
   claim if succeeds {
     every to, moment in result.bar {
       result.landings.has(to) or moment.is_rest() or moment == garnish.scrape
+    }
+  }
+
+  // A free step has a scrape just where one belongs.
+  claim if succeeds and meter.signature != :four_four {
+    every to, moment in result.bar {
+      result.landings.has(to)
+        or (moment == garnish.scrape) == garnish.belongs(groove, meter, recipe, to)
     }
   }
 
