@@ -28,6 +28,15 @@ pub data Moment { lanes: [Hit?; 4] = [none; 4] }
 pub fn Moment.hit(self, voice: Voice) -> Hit? { @lanes[Int(voice)] }
 
 pub fn Moment.hits(self) -> List<(Voice, Hit)> {
+  claim every (voice, hit) in result { @hit(voice) == hit }
+  claim every voice: Voice {
+    if @hit(voice) is some(hit) { result.has((voice, hit)) }
+  }
+
+  claim every later in 0..result.size {
+    every earlier in 0..later { result[earlier].0 != result[later].0 }
+  }
+
   Voice.all.filter_map(voice => @hit(voice).map(hit => (voice, hit)))
 }
 

@@ -1,5 +1,5 @@
 // What became of each hit in a refit.
-import ./groove { Groove, Hit, Step, Voice, steps_per_beat }
+import ./groove { Groove, Hit, Step, Voice, groove_steps, steps_per_beat }
 import ./meter { Meter }
 import ./refit { Refit }
 import ./weight
@@ -14,11 +14,45 @@ pub fn Journey.id(self) -> (Voice, Int) { (@voice, @from) }
 
 pub fn Journey.weight(self) -> Int { weight.of_hit(@voice, @from, @hit) }
 
+// The lines, the crosses, the tally and the ticket are all drawn from these.
 pub fn trace_all(groove: Groove, meter: Meter, refit: Refit) -> List<Journey> {
+  // Each hit of the groove has exactly one journey, and nothing else has any.
+  claim every from in 0..groove_steps {
+    every voice: Voice {
+      if groove.hit(voice, from) is not none {
+        any trip in result { trip.voice == voice and trip.from == from }
+      }
+    }
+  }
+
+  claim every later, trip in result {
+    every earlier in 0..later { result[earlier].id() != trip.id() }
+  }
+
+  claim every trip in result { groove.hit(trip.voice, trip.from) == trip.hit }
+
+  // It ends where that hit landed, so the bar that's played has the hit there.
+  claim every trip in result {
+    trip.to == refit.landings[trip.from] and (trip.fate == :dropped) == (trip.to is none)
+  }
+
+  claim if refit.is_true_to(groove) {
+    every trip in result {
+      if trip.to is some(to) { refit.bar.get(to)?.hit(trip.voice) == trip.hit }
+    }
+  }
+
   var journeys = List<Journey>()
   for from, moment in groove.moments {
-    to = refit.landings[from]
-    for (voice, hit) in moment.hits() {
+    invariant every trip in journeys { trip.from < from }
+
+    (to, hits) = (refit.landings[from], moment.hits())
+    for index, (voice, hit) in hits {
+      invariant every trip in journeys {
+        trip.from < from
+          or (trip.from == from and any done in 0..index { hits[done].0 == trip.voice })
+      }
+
       journeys.push(Journey { voice, hit, from, to, fate: fate_of(from, to, meter) })
     }
   }
@@ -33,13 +67,37 @@ fn fate_of(from: Step, landing: Int?, meter: Meter) -> Fate {
   if shift == 0 { :kept } else if shift > 0 { :stretched } else { :squeezed }
 }
 
-pub fn garnished_steps(refit: Refit) -> List<Int> {
-  var steps = List<Int>()
-  for step, moment in refit.bar {
-    if not moment.is_rest() and not refit.landings.has(step) { steps.push(step) }
+// A hit of the new bar, with the step of the old one that it came from.
+pub data Portion { voice: Voice, hit: Hit, step: Int, from: Int? }
+
+pub fn Portion.is_garnish(self) -> Bool { @from is none }
+
+// A survivor has the same id wherever it lands.
+pub fn Portion.id(self) -> (Voice, Bool, Int) { (@voice, @is_garnish(), @from else @step) }
+
+// The new bar is drawn from these. They're just the hits of the bar that's played and downloaded.
+pub fn portions(refit: Refit) -> List<Portion> {
+  claim every portion in result {
+    refit.bar.get(portion.step)?.hit(portion.voice) == portion.hit
   }
 
-  steps
+  claim every step, moment in refit.bar {
+    every voice: Voice {
+      if moment.hit(voice) is not none {
+        any portion in result { portion.voice == voice and portion.step == step }
+      }
+    }
+  }
+
+  claim every portion in result { portion.is_garnish() == not refit.landings.has(portion.step) }
+
+  var served = List<Portion>()
+  for step, moment in refit.bar {
+    from = refit.landings.find(step)
+    for (voice, hit) in moment.hits() { served.push(Portion { voice, hit, step, from }) }
+  }
+
+  served
 }
 
 // Sums a refit up, as in "9 kept, 5 dropped".
@@ -51,7 +109,7 @@ pub fn tally(groove: Groove, meter: Meter, refit: Refit) -> Text {
     if count > 0 { parts.push("{count} {fate.name}") }
   }
 
-  added = garnished_steps(refit).size
+  added = portions(refit).count(portion => portion.is_garnish())
   if added > 0 { parts.push("{added} added") }
   if parts.is_empty() { "Nothing to cook" } else { parts.join(", ") }
 }

@@ -8,6 +8,13 @@ import ./seating { Landings }
 
 pub data Refit { bar: List<Moment>, landings: Landings }
 
+// Each survivor is in the bar, unchanged, where the landings say.
+pub spec fn Refit.is_true_to(self, groove: Groove) -> Bool {
+  every from in 0..groove_steps {
+    if @landings[from] is some(to) { @bar.get(to) == groove.moments[from] }
+  }
+}
+
 // The pinned steps can't all have a step of their own, so one would be lost or merged.
 pub data TooManyPins { pinned_steps: Int, steps: Int }
 
@@ -23,12 +30,7 @@ pub fn cook(groove: Groove, meter: Meter, recipe: Recipe) -> Refit {
 
   // The landings tell the truth: each survivor is there unchanged, and all else is rests or
   // garnish.
-  claim if succeeds {
-    every from in 0..groove_steps {
-      if result.landings[from] is some(to) { result.bar.get(to) == groove.moments[from] }
-    }
-  }
-
+  claim if succeeds { result.is_true_to(groove) }
   claim if succeeds {
     every to, moment in result.bar {
       result.landings.has(to) or moment.is_rest() or moment == garnish.scrape

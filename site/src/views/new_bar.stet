@@ -1,6 +1,5 @@
 // The refitted bar, with a plate for each group.
-import ../rules/groove { Hit, Voice }
-import ../rules/journey
+import ../rules/journey { Portion }
 import ../rules/meter { Meter }
 import ../rules/refit { Refit }
 import ../state/diner
@@ -23,15 +22,9 @@ pub view NewBar(refit: Refit, meter: Meter, scale: Scale) {
       </div>
     }
     // Each hit keeps its element from one refit to the next, so it slides to its new place.
-    for trip in diner.journeys key trip.id() {
-      if trip.to is some(step) {
-        <Serving voice={trip.voice} hit={trip.hit} step={step} scale={scale}/>
-      }
-    }
-    for step in journey.garnished_steps(refit) {
-      for (voice, hit) in refit.bar[step].hits() key voice {
-        <Serving voice={voice} hit={hit} step={step} scale={scale} is_garnish={true}/>
-      }
+    // Garnish comes last, so that it never changes their order.
+    for portion in journey.portions(refit).sorted_by(it => it.is_garnish()) key portion.id() {
+      <Serving portion={portion} scale={scale}/>
     }
   </div>
   <div style.width="{scale.new_span(refit.bar.size)}%">
@@ -43,15 +36,15 @@ pub view NewBar(refit: Refit, meter: Meter, scale: Scale) {
   </div>
 }
 
-view Serving(voice: Voice, hit: Hit, step: Int, scale: Scale, is_garnish: Bool = false) {
+view Serving(portion: Portion, scale: Scale) {
   <span
-    class="serving voice-{voice.name}"
-    class.garnish={is_garnish}
-    class.struck={player.is_at(:new_bar, step)}
-    style.left="{scale.new_span(step)}%"
-    style.top="{Int(voice) * 25}%"
+    class="serving voice-{portion.voice.name}"
+    class.garnish={portion.is_garnish()}
+    class.struck={player.is_at(:new_bar, portion.step)}
+    style.left="{scale.new_span(portion.step)}%"
+    style.top="{Int(portion.voice) * 25}%"
     style.width="{scale.new_span(1)}%"
   >
-    <Glyph voice={voice} hit={hit}/>
+    <Glyph voice={portion.voice} hit={portion.hit}/>
   </span>
 }
