@@ -30,6 +30,51 @@ test "the cook alternates a bar of 16 steps with one of 20" {
   expect heard(:stroke(:shell, :loud)) == [4, 12, 20, 32, 40, 48, 56, 68]
 }
 
+test "every bar length is heard in full, twice round" {
+  set_time_limit(120s)
+  (label, steps) = each(
+    ("7/4", 28.0),
+    ("9/4", 36.0),
+    ("5/8", 10.0),
+    ("7/8", 14.0),
+    ("9/8", 18.0),
+    ("Back to 4/4", 16.0),
+  )
+  tab = open_tab("/?bpm=150")
+  tab.click(label)
+  tab.click("Play")
+  listen_for(100ms * (2 * (16 + steps.to_int_clamped()) + 2))
+  expect heard(:stroke(:toaster, :loud), step_seconds: 0.1)
+    == [0.0, 16.0, 16.0 + steps, 32.0 + steps, 32.0 + 2.0 * steps]
+}
+
+test "a new tempo, recipe or routine in the middle of a bar neither skips a step nor repeats one" {
+  tab = open_tab("/")
+  tab.click("Play")
+
+  // Step 8 is the first that hasn't been handed to the speaker. From there each lasts twice as
+  // long.
+  listen_for(150ms * 7 + 75ms)
+  tab.type("Tempo", "50")
+  tab.click("New bar")
+  tab.press("2")
+  listen_for(300ms * 16)
+  expect heard(:stroke(:spatula, :soft)) == [2, 6, 12, 20, 30]
+  expect heard(:stroke(:shell, :loud)) == [4, 16, 36]
+}
+
+test "after Stop, the cook starts again from the top of the old bar" {
+  tab = open_tab("/")
+  tab.click("Play")
+  listen_for(150ms * 18)
+  tab.click("Stop")
+  listen_for(150ms * 2)
+  tab.click("Play")
+  listen_for(150ms * 18)
+  restart = heard(:stroke(:bell, :medium))[2]
+  expect heard(:stroke(:toaster, :loud))[2..].map(step => (step - restart).round_to(2)) == [0, 16]
+}
+
 test "the new bar alone, faster, with its groups tapped out" {
   tab = open_tab("/")
   tab.click("7/8")
