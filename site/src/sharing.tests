@@ -1,5 +1,6 @@
 import test_tabs { css, open_tab, wait }
 import ./reading { new_lane, old_lane }
+import ./sound/midi_reader { read_song }
 
 with test_tabs
 
@@ -38,8 +39,14 @@ test "a damaged link says so, and opens the usual" {
 test "the MIDI file has the new bar" {
   tab = open_tab("/")
   tab.click(css(".recipe-boiled"))
+  tab.type("Tempo", "125")
   tab.click("MIDI to go")
   [file] = tab.downloads() else panic("there should be one download")
   expect file.name == "eggs-in-five-four-boiled.mid"
   expect file.body.count(byte => byte == 0x99) == 9
+  song = read_song(file.body)
+  expect song.signature == "5/4" and song.tempo == 125.0
+  expect song.lanes() == [
+    "m-------------------", "m-------m---m---m---", "--------l-------l---", "l-----------m-------",
+  ]
 }
