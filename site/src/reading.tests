@@ -1,6 +1,8 @@
 // Helpers that read the drawings back, by where things are drawn and not by any label.
 import test_tabs { BrowserTab, css }
 
+const lane_names: List<Text> = ["bell", "spatula", "shell", "toaster"]
+
 fn percent(style: Str, property: Str) -> F64 {
   (_, some(rest)) = style.cut_text("{property}:") else panic("no {property} in the style")
   rest.cut('%').0.trim().to_float() else panic("not a percentage")
@@ -22,14 +24,31 @@ pub fn old_lane(tab: BrowserTab, voice: Str) -> Text {
   List.filled_by(16, step => letter(tab, ".lane.voice-{voice} > :nth-child({step + 2})")).join("")
 }
 
-pub fn new_lane(tab: BrowserTab, voice: Str) -> Text {
+// `only` is a selector that the hits have to match.
+pub fn new_lane(tab: BrowserTab, voice: Str, only: Str = "") -> Text {
   var lane: List<Text> = List.filled(tab.count(css(".plate i")), "-")
   for child in 1..=tab.count(css(".new-bar > *")) {
-    place = ".new-bar > .serving.voice-{voice}:nth-child({child})"
+    place = ".new-bar > .serving.voice-{voice}{only}:nth-child({child})"
     if tab.count(css(place)) == 0 { continue }
     style = tab.attribute(css(place), "style") else panic("a serving has no place")
     step = (percent(style, "left") / percent(style, "width")).round().to_int_clamped()
+    expect lane[step] == "-"
+      and lane_names[(percent(style, "top") / 25.0).to_int_clamped()] == voice
     lane[step] = letter(tab, place)
+  }
+
+  lane.join("")
+}
+
+// A lane of the picture on a recipe's card, which is 240 wide and shows no pins.
+pub fn preview_lane(tab: BrowserTab, recipe: Str, voice: Str, steps: Size) -> Text {
+  var lane: List<Text> = List.filled(steps, "-")
+  for index in 1..=tab.count(css(".recipe-{recipe} circle")) {
+    dot = css(".recipe-{recipe} circle.voice-{voice}:nth-of-type({index})")
+    if tab.count(dot) == 0 { continue }
+    x = tab.attribute(dot, "cx")?.to_float() else panic("a dot has no place")
+    radius = tab.attribute(dot, "r")?.to_int() else panic("a dot has no size")
+    lane[(x * F64(steps) / 240.0).floor().to_int_clamped()] = ["s", "m", "l"][radius - 2]
   }
 
   lane.join("")

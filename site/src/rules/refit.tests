@@ -1,9 +1,8 @@
 import ./groove { Hit }
 import ./meter { Signature }
 import ./notation
+import ./samples { odd_meters }
 import ./specials { Special }
-
-const odd_meters = Signature.all.flat_map(it => it.meters()).filter(it => not it.is_original())
 
 // Gives the spatula, shell and toaster lanes of the rock groove, refitted.
 fn rock_in(signature: Signature, recipe: Recipe, grouping: Int = 0) -> List<Text> {
