@@ -49,10 +49,18 @@ pub fn Span.has(self, step: Int) -> Bool { @start <= step < @end() }
 // One group of the new bar, and the whole beats of the old bar that are served in it.
 pub data Group { source: Span, target: Span }
 
+pub spec fn Group.is_inside(self, steps: Int) -> Bool {
+  0 <= @target.start and @target.start + @target.length <= steps and 4 <= @target.length <= 12
+}
+
 // Shares the old bar's beats among the groups, in proportion to their lengths.
 pub fn Meter.groups(self) -> List<Group> {
+  claim every group in result { group.is_inside(@steps()) }
+
   var groups = List<Group>(), source_start = 0, target_start = 0
-  for size in @grouping {
+  for index, size in @grouping {
+    invariant target_start == @grouping[..index].sum(done => Int(done)) * @signature.steps_per_count
+
     target = Span { start: target_start, length: size * @signature.steps_per_count }
     nearest_beat = (target.end() * groove_beats + @steps() / 2) / @steps()
     source = Span { start: source_start, length: nearest_beat * steps_per_beat - source_start }
@@ -64,6 +72,8 @@ pub fn Meter.groups(self) -> List<Group> {
 }
 
 pub fn Meter.group_serving(self, old_step: Int) -> Group {
+  claim result.is_inside(@steps()) and result.source.has(old_step)
+
   @groups().first_where(group => group.source.has(old_step))
     else panic("every step of the old bar belongs to a group")
 }

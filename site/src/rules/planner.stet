@@ -1,77 +1,159 @@
 // Finds the placing that a recipe likes best: the one with the highest sum of weight times fit.
-// It lines the old bar up with the new by dynamic programming, much as a diff lines up two files.
 import ./groove { Groove, groove_steps }
 import ./meter { Meter }
 import ./recipe { Load, Recipe }
+import ./search
 import ./seating { Landings }
 import ./weight
 
 // This is more than all the hits of a bar could gain or lose by their fit.
 const pin_bonus = 1_000_000.0
 
+// Unpinned hits land only where the recipe allows.
+pub spec fn follow_the_recipe(
+  landings: Landings,
+  groove: Groove,
+  meter: Meter,
+  recipe: Recipe,
+) -> Bool {
+  every from in 0..groove_steps {
+    if landings[from] is some(to) and not groove.moments[from].has_pin() {
+      recipe.allows(from, weight.is_heavy(groove, from), meter, to)
+    }
+  }
+}
+
+// Hits are dropped only if a survivor is in the way of each step where the recipe would have them.
+pub spec fn waste_nothing(
+  landings: Landings,
+  groove: Groove,
+  meter: Meter,
+  recipe: Recipe,
+) -> Bool {
+  every from in 0..groove_steps {
+    every to in 0..meter.steps() {
+      is_dropped = landings[from] is none and not groove.moments[from].is_rest()
+      if is_dropped and recipe.welcomes(from, weight.is_heavy(groove, from), meter, to) {
+        any other in 0..groove_steps { search.is_in_the_way(other, landings[other], from, to) }
+      }
+    }
+  }
+}
+
 pub fn wishes(groove: Groove, meter: Meter, recipe: Recipe) -> Landings {
+  claim follow_the_recipe(result, groove, meter, recipe)
+  claim waste_nothing(result, groove, meter, recipe)
+  claim seating.are_inside(result, meter.steps()) and seating.are_in_order(result)
+  claim seating.skip_the_rests(result, groove)
+  claim if groove.pinned_steps() <= meter.steps() { seating.keep_the_pins(result, groove) }
+
   loads = weigh(groove)
-  places = best_places(score(loads, meter, recipe), meter.steps())
+  by_step(loads, search.best_places(score(loads, meter, recipe), meter.steps()))
+}
+
+spec fn are_sorted(loads: [Load]) -> Bool {
+  every later, load in loads {
+    0 <= load.step < groove_steps and every earlier in 0..later { loads[earlier].step < load.step }
+  }
+}
+
+fn by_step(loads: [Load], places: [Int?]) -> Landings {
+  proved require are_sorted(loads) and places.size == loads.size
+  claim every index, load in loads { result[load.step] == places[index] }
+  claim every from in 0..groove_steps {
+    result[from] is none or any load in loads { load.step == from }
+  }
+
   var landings: Landings = [none; groove_steps]
   for index, load in loads { landings[load.step] = places[index] }
 
   landings
 }
 
+// Gives a load for each step that has hits.
 fn weigh(groove: Groove) -> List<Load> {
+  claim result.size <= groove_steps and are_sorted(result)
+  claim every step, moment in groove.moments {
+    moment.is_rest() != any load in result { load.step == step }
+  }
+
+  claim result.count(load => load.is_pinned) == groove.pinned_steps()
+  claim every load in result {
+    1 <= load.weight <= 72
+      and load.is_pinned == groove.moments[load.step].has_pin()
+      and load.is_heavy == weight.is_heavy(groove, load.step)
+  }
+
+  (total, count) = (weight.of_groove(groove), groove.moments.count(moment => not moment.is_rest()))
   var loads = List<Load>()
   for step, moment in groove.moments {
+    invariant loads.size <= step and are_sorted(loads) and every load in loads { load.step < step }
+    invariant loads.count(load => load.is_pinned)
+      == groove.moments[..step].count(done => done.has_pin())
+
     if moment.is_rest() { continue }
+    pooled = weight.of_moment(step, moment)
     loads.push(Load {
       step,
-      weight: weight.of_moment(step, moment),
-      is_heavy: false,
+      weight: pooled,
+      is_heavy: pooled * count >= total,
       is_pinned: moment.has_pin(),
     })
   }
-
-  (total, count) = (loads.sum(load => load.weight), loads.size)
-  for edit load in loads { load.is_heavy = load.weight * count >= total }
 
   loads
 }
 
 // Gives a row for each load, with its score on each step of the new bar.
 fn score(loads: [Load], meter: Meter, recipe: Recipe) -> List<List<F64>> {
-  loads.map(load => {
-    bonus = if load.is_pinned { pin_bonus } else { 0.0 }
-    List.filled_by(meter.steps(), to => bonus + F64(load.weight) * recipe.fit(load, meter, to))
-  })
-}
+  proved require loads.size <= groove_steps and every load in loads { 1 <= load.weight <= 72 }
+  claim result.size == loads.size and search.are_in_range(result, meter.steps())
+  claim result.count(row => search.is_pinned(row)) == loads.count(load => load.is_pinned)
+  claim every index, load in loads { is_fair_row(result[index], load, meter, recipe) }
 
-// Gives each row a step or none, with the steps rising, so that the scores add up to the most.
-fn best_places(scores: [List<F64>], steps: Size) -> List<Int?> {
-  best = best_totals(scores, steps)
-  var places: List<Int?> = List.filled(scores.size, none)
-  var row = 0, to = 0
-  while row < scores.size and to < steps {
-    if best[row][to] == best[row + 1][to] {
-      row += 1
-    } else if best[row][to] == best[row][to + 1] {
-      to += 1
-    } else {
-      places[row] = to
-      (row, to) = (row + 1, to + 1)
-    }
+  var rows = List<List<F64>>()
+  for index, load in loads {
+    invariant rows.size == index
+      and every done in 0..index { is_fair_row(rows[done], loads[done], meter, recipe) }
+    invariant rows.count(row => search.is_pinned(row))
+      == loads[..index].count(done => done.is_pinned)
+
+    row = List.filled_by(meter.steps(), to => score_at(load, meter, recipe, to))
+    prove is_fair(row[0], load, meter, recipe, 0)
+    prove is_fair_row(row, load, meter, recipe)
+    rows.push(row)
   }
 
-  places
+  rows
 }
 
-// Each entry is the most that the rows from `row` on can score on the steps from `to` on.
-fn best_totals(scores: [List<F64>], steps: Size) -> List<List<F64>> {
-  var best = List.filled(scores.size + 1, List.filled(steps + 1, 0.0))
-  for row in reverse 0..scores.size {
-    for to in reverse 0..steps {
-      if_placed = scores[row][to] + best[row + 1][to + 1]
-      best[row][to] = max(if_placed, max(best[row + 1][to], best[row][to + 1]))
-    }
-  }
+fn score_at(load: Load, meter: Meter, recipe: Recipe, to: Int) -> F64 {
+  proved require 1 <= load.weight <= 72 and 0 <= to < meter.steps()
+  claim is_fair(result, load, meter, recipe, to)
 
-  best
+  gain = weighted(F64(load.weight), recipe.fit(load, meter, to))
+  if load.is_pinned { pin_bonus + gain } else { gain }
+}
+
+fn weighted(heft: F64, fit: F64) -> F64 {
+  proved require 1.0 <= heft <= 72.0 and -100.0 <= fit <= 2.0
+  claim -9000.0 <= result <= 9000.0
+  claim if fit >= 0.1 { result >= 0.01 }
+  claim if fit <= -0.1 { result <= -0.01 }
+
+  heft * fit
+}
+
+spec fn is_fair_row(row: [F64], load: Load, meter: Meter, recipe: Recipe) -> Bool {
+  row.size == meter.steps()
+    and search.is_pinned(row) == load.is_pinned
+    and every to, points in row { is_fair(points, load, meter, recipe, to) }
+}
+
+// An unpinned load gains where the recipe welcomes it, and loses where it isn't allowed.
+spec fn is_fair(points: F64, load: Load, meter: Meter, recipe: Recipe, to: Int) -> Bool {
+  if load.is_pinned { return 990_000.0 <= points <= 1_010_000.0 }
+  -10_000.0 <= points <= 10_000.0
+    and (points >= 0.01 or not recipe.welcomes(load.step, load.is_heavy, meter, to))
+    and (points <= -0.01 or recipe.allows(load.step, load.is_heavy, meter, to))
 }

@@ -11,9 +11,52 @@ pub table Recipe | label: Str      | verb: Str | blurb: Str {
 // The hits on one step of the old bar. They're heavy if they weigh at least the bar's average.
 pub data Load { step: Int, weight: Int, is_heavy: Bool, is_pinned: Bool }
 
+// The steps on which a recipe would rather have some hits than drop them.
+pub spec fn Recipe.welcomes(self, from: Int, is_heavy: Bool, meter: Meter, to: Int) -> Bool {
+  (group, count) = (meter.group_serving(from), meter.signature.steps_per_count)
+  match self {
+    :sunny => keeps_spacing(group, from, to)
+    :scrambled => is_near_stretched(group, from, to, 2)
+    :boiled => is_heavy and to % count == 0 and is_near_stretched(group, from, to, count / 2)
+  }
+}
+
+// The only steps on which it would ever have them, unless they're pinned.
+pub spec fn Recipe.allows(self, from: Int, is_heavy: Bool, meter: Meter, to: Int) -> Bool {
+  (group, count) = (meter.group_serving(from), meter.signature.steps_per_count)
+  match self {
+    :sunny => keeps_spacing(group, from, to)
+    :scrambled => is_near_stretched(group, from, to, 3)
+    :boiled => is_heavy and to % count == 0 and is_near_stretched(group, from, to, count + 1)
+  }
+}
+
+// `to` is as far into the group as `from` was. If that's been cut off, it's the last eighth note.
+spec fn keeps_spacing(group: Group, from: Int, to: Int) -> Bool {
+  offset = from - group.source.start
+  to - group.target.start
+    == if offset < group.target.length { offset } else { group.target.length - 2 }
+}
+
+// `to` is within so many steps of where `from` would be, if the group were stretched evenly.
+spec fn is_near_stretched(group: Group, from: Int, to: Int, steps: Int) -> Bool {
+  (8 * to - stretched_eighths(group, from)).abs() <= 8 * steps
+}
+
+// This is in eighths of a step.
+spec fn stretched_eighths(group: Group, from: Int) -> Int {
+  8 * group.target.start
+    + 8 * (from - group.source.start) * group.target.length / max(group.source.length, 1)
+}
+
 // The fit is 1 for a perfect place, and below 0 where the recipe would rather drop the hits. It
 // goes on falling from there, so that pinned hits still get the least bad place.
 pub fn Recipe.fit(self, load: Load, meter: Meter, to: Int) -> F64 {
+  proved require 0 <= to < meter.steps()
+  claim -100.0 <= result <= 2.0
+  claim if @welcomes(load.step, load.is_heavy, meter, to) { result >= 0.1 }
+  claim if not @allows(load.step, load.is_heavy, meter, to) { result <= -0.1 }
+
   group = meter.group_serving(load.step)
   match self {
     :sunny => sunny_fit(load, group, to)
@@ -26,28 +69,69 @@ const steps_per_eighth = 2
 
 // Hits that are cut off by the end of a group may still outweigh those on its last eighth note.
 fn sunny_fit(load: Load, group: Group, to: Int) -> F64 {
+  proved require is_in_range(load, group, to)
+  claim if keeps_spacing(group, load.step, to) {
+    0.1 <= result <= 2.0
+  } else {
+    -100.0 <= result <= -0.1
+  }
+
   same_place = group.target.start + load.step - group.source.start
-  if group.target.has(same_place) { return 1.0 - 1.5 * F64((to - same_place).abs()) }
+  if group.target.has(same_place) { return 1.0 - miss_cost(to - same_place) }
   last_eighth = group.target.end() - steps_per_eighth
-  0.9 - 1.5 * F64((to - last_eighth).abs())
+  0.9 - miss_cost(to - last_eighth)
+}
+
+fn miss_cost(steps_off: Int) -> F64 {
+  proved require -36 <= steps_off <= 36
+  claim if steps_off == 0 { 0.0 <= result <= 0.1 } else { 1.2 <= result <= 90.0 }
+
+  1.5 * F64(steps_off.abs())
 }
 
 // Of two steps that are equally near, an eighth note is the easier one to play.
 fn scrambled_fit(load: Load, group: Group, to: Int) -> F64 {
+  proved require is_in_range(load, group, to)
+  claim -100.0 <= result <= 2.0
+  claim if is_near_stretched(group, load.step, to, 2) { result >= 0.1 }
+  claim if not is_near_stretched(group, load.step, to, 3) { result <= -0.1 }
+
   awkwardness = if to % steps_per_eighth == 0 { 0.0 } else { 0.05 }
-  1.0 - 0.4 * (F64(to) - stretched_place(load, group)).abs() - awkwardness
+  1.0 - 0.4 * overshoot(load, group, to).abs() - awkwardness
 }
 
 // Halfway between two counts, hits lean toward the later one, where they lead into the next group.
 fn boiled_fit(load: Load, group: Group, to: Int, steps_per_count: Int) -> F64 {
-  counts_away = (F64(to) - stretched_place(load, group) - 0.1).abs() / F64(steps_per_count)
+  proved require is_in_range(load, group, to) and steps_per_count is 2 | 4
+  spec is_wanted = load.is_heavy and to % steps_per_count == 0
+  claim -100.0 <= result <= 2.0
+  claim if is_wanted and is_near_stretched(group, load.step, to, steps_per_count / 2) {
+    result >= 0.1
+  }
+
+  claim if not is_wanted or not is_near_stretched(group, load.step, to, steps_per_count + 1) {
+    result <= -0.1
+  }
+
+  counts_away = (overshoot(load, group, to) - 0.1).abs() / F64(steps_per_count)
   lightness = if load.is_heavy { 0.0 } else { 2.0 }
   awkwardness = if to % steps_per_count == 0 { 0.0 } else { 2.0 }
   1.0 - counts_away - lightness - awkwardness
 }
 
-// Where the hits would fall if their beats were stretched evenly over the group.
-fn stretched_place(load: Load, group: Group) -> F64 {
-  share = F64(load.step - group.source.start) / F64(group.source.length)
-  F64(group.target.start) + share * F64(group.target.length)
+// How far `to` is past where the hits would fall if their beats were stretched evenly over the
+// group. A group serves one beat or two, so that's a whole number of eighths of a step.
+fn overshoot(load: Load, group: Group, to: Int) -> F64 {
+  proved require is_in_range(load, group, to)
+  spec exact = 8 * to - stretched_eighths(group, load.step)
+  claim -288 <= exact <= 288
+    and -37.0 <= result <= 37.0
+    and (result - F64(exact) / 8.0).abs() <= 1e-9
+
+  eighths = 8 * (load.step - group.source.start) * group.target.length / group.source.length
+  F64(8 * (to - group.target.start) - eighths) / 8.0
+}
+
+spec fn is_in_range(load: Load, group: Group, to: Int) -> Bool {
+  group.is_inside(36) and group.source.has(load.step) and 0 <= to < 36
 }

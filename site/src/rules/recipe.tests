@@ -135,3 +135,12 @@ test "a hit is called kept, stretched or squeezed by how far into its group it l
     }
   }
 }
+
+test "in 5/4, 7/4 and 9/4, only hard-boiled ever loses a hit or puts one out of place" (seed: u16) {
+  for meter in odd_meters.filter(it => it.steps() >= 20) {
+    for move in moves(random_groove(seed), meter, :sunny) { expect move.to == move.same_place() }
+    for move in moves(random_groove(seed), meter, :scrambled) {
+      expect move.to is some(to) and move.error(to) <= 0.5
+    }
+  }
+}

@@ -37,6 +37,12 @@ pub fn cook(groove: Groove, meter: Meter, recipe: Recipe) -> Refit {
     }
   }
 
+  // Unpinned hits go only where the recipe allows, and aren't dropped while it has room for them.
+  claim if succeeds and meter.signature != :four_four {
+    planner.follow_the_recipe(result.landings, groove, meter, recipe)
+      and planner.waste_nothing(result.landings, groove, meter, recipe)
+  }
+
   // A free step has a scrape just where one belongs.
   claim if succeeds and meter.signature != :four_four {
     every to, moment in result.bar {

@@ -32,12 +32,20 @@ pub spec fn skip_the_rests(landings: Landings, groove: Groove) -> Bool {
   }
 }
 
+spec fn keep_the_rules(landings: Landings, groove: Groove, steps: Int) -> Bool {
+  are_inside(landings, steps)
+    and are_in_order(landings)
+    and keep_the_pins(landings, groove)
+    and skip_the_rests(landings, groove)
+}
+
 // Grants each wish that's in order and leaves room for the pins after it. Where it can't, a pinned
 // step takes the nearest free place, and any other is dropped.
 pub fn seat(groove: Groove, steps: Size, wishes: Landings) -> Landings {
   proved require groove.pinned_steps() <= steps
   claim are_inside(result, steps) and are_in_order(result) and keep_the_pins(result, groove)
   claim skip_the_rests(result, groove)
+  claim if keep_the_rules(wishes, groove, steps) { result == wishes }
 
   var landings: Landings = [none; groove_steps]
   var first_free = 0, pins_left = groove.pinned_steps()
@@ -47,6 +55,18 @@ pub fn seat(groove: Groove, steps: Size, wishes: Landings) -> Landings {
     invariant are_inside(landings, first_free) and are_in_order(landings)
     invariant every step in 0..from {
       if groove.moments[step].has_pin() { landings[step] is not none }
+    }
+
+    invariant if keep_the_rules(wishes, groove, steps) {
+      start_at(wishes, from, first_free) and every step in 0..groove_steps {
+        landings[step] == if step < from { wishes[step] } else { none }
+      }
+    }
+
+    prove if keep_the_rules(wishes, groove, steps) and wishes[from] is some(wish) {
+      groove.moments[from + 1..].count(later => later.has_pin()) < steps - wish
+    } by {
+      later_pins_have_room(wishes, groove, steps, from + 1, (wishes[from] else 0) + 1)
     }
 
     if moment.is_rest() { continue }
@@ -62,6 +82,25 @@ pub fn seat(groove: Groove, steps: Size, wishes: Landings) -> Landings {
   }
 
   landings
+}
+
+// No step from `from` on lands before `first`.
+spec fn start_at(landings: Landings, from: Int, first: Int) -> Bool {
+  every step in 0..groove_steps {
+    if step >= from and landings[step] is some(to) { to >= first }
+  }
+}
+
+proof fn later_pins_have_room(wishes: Landings, groove: Groove, steps: Int, from: Int, first: Int) {
+  decreases groove_steps - from
+  require keep_the_rules(wishes, groove, steps) and start_at(wishes, from, first)
+  require 0 <= from <= groove_steps and first <= steps
+  claim groove.moments[from..].count(later => later.has_pin()) <= steps - first
+
+  if from < groove_steps {
+    next = if wishes[from] is some(to) { to + 1 } else { first }
+    later_pins_have_room(wishes, groove, steps, from + 1, next)
+  }
 }
 
 // Builds the new bar. Each survivor arrives unchanged, and every other step is a rest.

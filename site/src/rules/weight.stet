@@ -1,5 +1,5 @@
 // How much each hit matters to the groove. When hits compete for a place, the heavier ones win.
-import ./groove { Hit, Moment, Step, Voice }
+import ./groove { Groove, Hit, Moment, Step, Voice, groove_steps }
 
 pub table Role | weight: Int {
   anchor       | 6
@@ -24,5 +24,43 @@ pub fn of_hit(voice: Voice, step: Step, hit: Hit) -> Int {
 }
 
 pub fn of_moment(step: Step, moment: Moment) -> Int {
-  moment.hits().sum(((voice, hit)) => of_hit(voice, step, hit))
+  claim result == pooled(step, moment)
+
+  Voice.all.sum(voice => if moment.hit(voice) is some(hit) { of_hit(voice, step, hit) } else { 0 })
+}
+
+pub fn of_groove(groove: Groove) -> Int {
+  claim result == total_before(groove, groove_steps)
+
+  var total = 0
+  for step, moment in groove.moments {
+    invariant total == total_before(groove, step)
+
+    total += of_moment(step, moment)
+  }
+
+  total
+}
+
+// The hits on a step pool their weights, each of which is its role times its accent.
+pub spec fn pooled(step: Step, moment: Moment) -> Int {
+  claim if moment.is_rest() { result == 0 } else { 1 <= result <= 72 }
+
+  Voice.all.sum(voice => role(voice, step).weight * (moment.hit(voice)?.accent.weight else 0))
+}
+
+// A step is heavy if it weighs at least the average of those that have hits.
+pub spec fn is_heavy(groove: Groove, step: Step) -> Bool {
+  pooled(step, groove.moments[step]) * groove.moments.count(moment => not moment.is_rest())
+    >= total_before(groove, groove_steps)
+}
+
+pub spec fn total_before(groove: Groove, end: Int) -> Int {
+  require 0 <= end <= groove_steps
+
+  if end == 0 {
+    0
+  } else {
+    total_before(groove, end - 1) + pooled(end - 1, groove.moments[end - 1])
+  }
 }

@@ -1,0 +1,267 @@
+// The search's table and its walk through that table, as recursions, with a lemma for each claim.
+part of search
+
+spec data Grid { scores: [List<F64>], steps: Int }
+
+spec fn Grid.has(self, row: Int, to: Int) -> Bool {
+  are_in_range(@scores, @steps) and 0 <= row <= @scores.size and 0 <= to <= @steps
+}
+
+// An entry of `best_totals`.
+spec fn Grid.most(self, row: Int, to: Int) -> F64 {
+  decreases (@scores.size - row) + (@steps - to)
+  require @has(row, to)
+
+  if row == @scores.size or to == @steps { return 0.0 }
+  max(@scores[row][to] + @most(row + 1, to + 1), max(@most(row + 1, to), @most(row, to + 1)))
+}
+
+spec fn Grid.is_filled_in(self, best: [List<F64>], row: Int, to: Int) -> Bool {
+  require @has(0, 0)
+
+  best.size == @scores.size + 1 and every at in 0..best.size {
+    best[at].size == @steps + 1 and every step in 0..=@steps {
+      is_done = at > row or (at == row and step >= to) or step == @steps
+      if is_done { identical(best[at][step], @most(at, step)) }
+    }
+  }
+}
+
+// Where the row `at` is put by a walk that has got as far as `row` and `to`.
+spec fn Grid.place(self, at: Int, row: Int, to: Int) -> Int? {
+  decreases (@scores.size - row) + (@steps - to)
+  require @has(row, to) and row <= at < @scores.size
+  claim if result is some(step) { to <= step < @steps }
+
+  if to == @steps { return none }
+  if @most(row, to) == @most(row + 1, to) {
+    if at == row { none } else { @place(at, row + 1, to) }
+  } else if @most(row, to) == @most(row, to + 1) {
+    @place(at, row, to + 1)
+  } else {
+    if at == row { to } else { @place(at, row + 1, to + 1) }
+  }
+}
+
+spec fn Grid.pins_from(self, row: Int) -> Int {
+  require 0 <= row <= @scores.size
+
+  @scores[row..].count(it => is_pinned(it))
+}
+
+spec fn is_between(low: Int, total: F64, high: Int) -> Bool {
+  -30_000_000 <= low <= high <= 30_000_000 and F64(low) <= total <= F64(high)
+}
+
+proof fn sum_is_between(score: F64, bonus: Int, low: Int, total: F64, high: Int) {
+  require bonus is 0 | 1_000_000 and is_between(bonus - 10_000, score, bonus + 10_000)
+  require -20_000_000 <= low and high <= 20_000_000 and is_between(low, total, high)
+  claim is_between(low + bonus - 10_001, score + total, high + bonus + 10_001)
+}
+
+// An entry has a million for each pin that there's room for, give or take a little for each row.
+proof fn counts_the_pins(grid: Grid, row: Int, to: Int) {
+  decreases (grid.scores.size - row) + (grid.steps - to)
+  require grid.has(row, to)
+
+  spec bonus = 1_000_000 * min(grid.pins_from(row), grid.steps - to)
+  spec slack = 10_001 * (grid.scores.size - row)
+  claim is_between(bonus - slack, grid.most(row, to), bonus + slack)
+  claim 0.0 <= grid.most(row, to) <= 3e7
+
+  if row < grid.scores.size and to < grid.steps {
+    counts_the_pins(grid, row + 1, to)
+    counts_the_pins(grid, row, to + 1)
+    counts_the_pins(grid, row + 1, to + 1)
+    later = 1_000_000 * min(grid.pins_from(row + 1), grid.steps - to - 1)
+    own = if is_pinned(grid.scores[row]) { 1_000_000 } else { 0 }
+    sum_is_between(
+      grid.scores[row][to],
+      own,
+      later - slack + 10_001,
+      grid.most(row + 1, to + 1),
+      later + slack - 10_001,
+    )
+  }
+}
+
+proof fn rounding_keeps_the_sign(score: F64, total: F64) {
+  require -1e4 <= score <= 2e6 and 0.0 <= total <= 3e7
+  claim -1e5 <= score + total <= 1e8
+  claim if score >= 0.01 { score + total > total }
+  claim if score <= -0.01 { score + total < total }
+}
+
+// How an entry compares with its neighbors.
+proof fn compare_entries(grid: Grid, row: Int, to: Int) {
+  require grid.has(row, to) and row < grid.scores.size and to < grid.steps
+
+  spec most = grid.most(row, to)
+  claim most >= grid.most(row + 1, to) and most >= grid.most(row, to + 1)
+  claim if grid.scores[row][to] >= 0.01 { most > grid.most(row + 1, to + 1) }
+  claim grid.scores[row][to] > -0.01
+    or most == grid.most(row + 1, to)
+    or most == grid.most(row, to + 1)
+
+  counts_the_pins(grid, row + 1, to)
+  counts_the_pins(grid, row, to + 1)
+  counts_the_pins(grid, row + 1, to + 1)
+  rounding_keeps_the_sign(grid.scores[row][to], grid.most(row + 1, to + 1))
+  entries_fall(grid, row + 1, to, row + 1, to + 1)
+}
+
+// Fewer rows or fewer steps never score more.
+proof fn entries_fall(grid: Grid, row: Int, to: Int, at: Int, step: Int) {
+  decreases (at - row) + (step - to)
+  require grid.has(row, to) and grid.has(at, step) and row <= at and to <= step
+  claim grid.most(row, to) >= grid.most(at, step) >= 0.0
+
+  counts_the_pins(grid, row, to)
+  if row < grid.scores.size and to < grid.steps {
+    counts_the_pins(grid, row + 1, to)
+    counts_the_pins(grid, row, to + 1)
+    if row < at {
+      entries_fall(grid, row + 1, to, at, step)
+    } else if to < step {
+      entries_fall(grid, row, to + 1, at, step)
+    }
+  }
+}
+
+proof fn places_rise(grid: Grid, earlier: Int, later: Int, row: Int, to: Int) {
+  decreases (grid.scores.size - row) + (grid.steps - to)
+  require grid.has(row, to) and row <= earlier < later < grid.scores.size
+  claim if grid.place(earlier, row, to) is some(first)
+      and grid.place(later, row, to) is some(second) {
+    first < second
+  }
+
+  if to < grid.steps {
+    places_rise(grid, earlier, later, row, to + 1)
+    if row < earlier {
+      places_rise(grid, earlier, later, row + 1, to)
+      places_rise(grid, earlier, later, row + 1, to + 1)
+    }
+  }
+}
+
+proof fn no_place_loses(grid: Grid, at: Int, row: Int, to: Int) {
+  decreases (grid.scores.size - row) + (grid.steps - to)
+  require grid.has(row, to) and row <= at < grid.scores.size
+  claim if grid.place(at, row, to) is some(step) { grid.scores[at][step] > -0.01 }
+
+  if to < grid.steps {
+    compare_entries(grid, row, to)
+    no_place_loses(grid, at, row, to + 1)
+    if row < at {
+      no_place_loses(grid, at, row + 1, to)
+      no_place_loses(grid, at, row + 1, to + 1)
+    }
+  }
+}
+
+proof fn pins_are_placed(grid: Grid, at: Int, row: Int, to: Int) {
+  decreases (grid.scores.size - row) + (grid.steps - to)
+  require grid.has(row, to) and row <= at < grid.scores.size
+  require is_pinned(grid.scores[at]) and grid.pins_from(row) <= grid.steps - to
+  claim grid.place(at, row, to) is not none
+
+  prove is_pinned(grid.scores[row..][at - row]) and grid.pins_from(row) > 0
+
+  counts_the_pins(grid, row, to)
+  counts_the_pins(grid, row + 1, to)
+  counts_the_pins(grid, row, to + 1)
+  counts_the_pins(grid, row + 1, to + 1)
+  if grid.most(row, to) == grid.most(row + 1, to) {
+    pins_are_placed(grid, at, row + 1, to)
+  } else if grid.most(row, to) == grid.most(row, to + 1) {
+    pins_are_placed(grid, at, row, to + 1)
+  } else if row < at {
+    later = 1_000_000 * min(grid.pins_from(row + 1), grid.steps - to - 1)
+    slack = 10_001 * (grid.scores.size - row - 1)
+    own = if is_pinned(grid.scores[row]) { 1_000_000 } else { 0 }
+    sum_is_between(
+      grid.scores[row][to],
+      own,
+      later - slack,
+      grid.most(row + 1, to + 1),
+      later + slack,
+    )
+    pins_are_placed(grid, at, row + 1, to + 1)
+  }
+}
+
+// A row that adds to the total gets a place.
+proof fn gainer_is_placed(grid: Grid, row: Int, to: Int) {
+  decreases grid.steps - to
+  require grid.has(row, to)
+    and row < grid.scores.size
+    and grid.most(row, to) > grid.most(row + 1, to)
+  claim grid.place(row, row, to) is not none
+
+  entries_fall(grid, row + 1, to, row + 1, to + 1)
+  if grid.most(row, to) == grid.most(row, to + 1) { gainer_is_placed(grid, row, to + 1) }
+}
+
+// If the steps up to `step` add to the total, one of them is used.
+proof fn early_step_is_used(grid: Grid, step: Int, row: Int, to: Int) {
+  decreases (grid.scores.size - row) + (grid.steps - to)
+  require grid.has(row, to)
+    and to <= step < grid.steps
+    and grid.most(row, to) > grid.most(row, step + 1)
+  claim any other in row..grid.scores.size {
+    grid.place(other, row, to) is some(taken) and taken <= step
+  }
+
+  if grid.most(row, to) == grid.most(row + 1, to) {
+    entries_fall(grid, row, step + 1, row + 1, step + 1)
+    early_step_is_used(grid, step, row + 1, to)
+    prove every other in row + 1..grid.scores.size {
+      grid.place(other, row + 1, to) == grid.place(other, row, to)
+    }
+  } else if grid.most(row, to) == grid.most(row, to + 1) {
+    early_step_is_used(grid, step, row, to + 1)
+    prove every other in row..grid.scores.size {
+      grid.place(other, row, to + 1) == grid.place(other, row, to)
+    }
+  } else {
+    prove grid.place(row, row, to) == to
+  }
+}
+
+proof fn no_gain_is_missed(grid: Grid, at: Int, step: Int, row: Int, to: Int) {
+  decreases (grid.scores.size - row) + (grid.steps - to)
+  require grid.has(row, to) and row <= at < grid.scores.size and to <= step < grid.steps
+  require grid.place(at, row, to) is none and grid.scores[at][step] >= 0.01
+  claim any other in row..grid.scores.size {
+    is_in_the_way(other, grid.place(other, row, to), at, step)
+  }
+
+  compare_entries(grid, row, to)
+  if grid.most(row, to) == grid.most(row + 1, to) {
+    if at == row {
+      entries_fall(grid, row, to, row, step)
+      compare_entries(grid, row, step)
+      early_step_is_used(grid, step, row + 1, to)
+    } else {
+      no_gain_is_missed(grid, at, step, row + 1, to)
+    }
+
+    prove every other in row + 1..grid.scores.size {
+      grid.place(other, row + 1, to) == grid.place(other, row, to)
+    }
+  } else if to == step {
+    gainer_is_placed(grid, row, to)
+    prove is_in_the_way(row, grid.place(row, row, to), at, step)
+  } else if grid.most(row, to) == grid.most(row, to + 1) {
+    no_gain_is_missed(grid, at, step, row, to + 1)
+    prove every other in row..grid.scores.size {
+      grid.place(other, row, to + 1) == grid.place(other, row, to)
+    }
+  } else {
+    no_gain_is_missed(grid, at, step, row + 1, to + 1)
+    prove every other in row + 1..grid.scores.size {
+      grid.place(other, row + 1, to + 1) == grid.place(other, row, to)
+    }
+  }
+}
