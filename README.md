@@ -23,30 +23,56 @@ A step is a sixteenth note, and hits on the same step travel together. A pin mea
 
 ## What's proved
 
-These hold for every groove, meter and recipe. The claims are in `refit.stet` and `order.stet`, in site/src/rules.
+These hold for every groove, meter and recipe. The files that are named are in site/src.
+
+**The refit** (rules/refit.stet)
 
 - **A refitted bar has exactly the requested number of steps.**
 - **Pinned hits always survive, or the refit is refused.** It's refused exactly when more steps are pinned than the new bar has.
 - **Surviving hits keep their order.** Two steps are never merged, and each hit keeps its voice and accent. The new bar has nothing else but rests and soft scrapes.
-- **Returning to 4/4 restores the original bar,** after any series of bar lengths and recipes.
+- **Scrapes are added only in Sunny side up, for a groove that has scrapes,** on just the free eighth notes of the time that a group has gained.
+- **In an odd meter, a step with no pins lands only where its recipe allows, and isn't dropped while the recipe has room for it.** A place is free if taking it would keep the survivors in order. A step's even place is where it would fall if its group were stretched evenly, and it's heavy if it weighs at least the average of the steps that have hits.
 
-It's also proved, in site/src/sound/setlist.stet, that each step picked for playing is a step of one of the two bars.
+| Recipe | It lands only | It survives if there's a free place |
+|-|-|-|
+| Sunny side up | as far into its group as it was or, if that's cut off, on the group's last eighth note | there |
+| Scrambled | within three steps of its even place | within two steps of its even place |
+| Hard-boiled | if it's heavy, on a count that's within a count and a step of its even place | on a count within half a count of its even place, and it's heavy |
 
-The proofs are about calls that finish. That a refit never panics or hangs is only tested.
+**The trip home** (rules/order.stet, state/diner.stet and app.stet)
+
+- **Returning to 4/4 restores the original bar,** after any series of bar lengths, groupings and recipes. This is proved of the function that the page's controls call.
+- **Playing and choosing leave the groove alone.** The compiler checks that the function that edits a groove is reached only from a tap on the grid, the groove's menu, the tool pad and the keys for undo and redo, and that only opening a link makes a fresh order. Code in diner.stet could still put back a whole order that it had kept. None does.
+
+**What's seen and heard** (rules/journey.stet and sound/setlist.stet)
+
+- **The hits that are listed for drawing the new bar are just those of the refitted bar,** which is the one that's played and downloaded.
+- **Each hit of the groove has exactly one line listed.** It ends where the refitted bar has that hit, or else the hit was dropped.
+- **A bar's steps are picked for playing one by one, from its first to its last,** each with its own strokes and accents. The next bar is the one that was asked for, or the old one while a refit is refused. A bar that's changed while it's playing runs to its new end, or ends at once if that has passed.
+
+The proofs are about calls that finish. They stop at the lists and the steps above: none covers the markup, the player's loop and clock, or the speaker. Those about the page's state rely on Stet's experimental model of a page.
+
+## What's checked at run time
+
+That a grouping adds up to its signature, and that a link's order and tempo are valid.
 
 ## What's only tested
 
-- The weights, which unpinned hits survive, and where each lands. The recipes only propose places, and a small proved function has the last word. Their search is compared with one that tries everything.
-- How many counts and steps each signature stands for, and the figures in a refusal.
-- All that's drawn. Page tests read back the bars, lines, tallies and ticket.
-- Editing, undo, links and the MIDI file.
-- Which sounds are played and when, through a fake speaker. The samples are tested for attack, loudness and rough pitch, but no test can say that they sound like a kitchen.
+- That a refit never panics or hangs.
+- The figures that the proofs take as given: each signature's steps, which beats each group serves, and the weights of roles and accents. Each is compared with a table written by hand.
+- Which hits win when several want a place, which of its allowed places a hit takes, and where a pinned hit lands. These are tried on generated grooves in all 20 odd meters, as is that Sunny side up and Scrambled lose nothing in 5/4, 7/4 and 9/4. The search is compared with one that tries everything.
+- Whether a survivor is called kept, stretched or squeezed, and the figures in a refusal.
+- All that's drawn. Page tests read back the bars, lines, tallies and ticket. For one groove in each meter, they compare the new bar with its lines, its recipe's card, its sound and its MIDI file.
+- The MIDI file. A separate reader reads back generated bars in every signature, every length of silence and every tempo.
+- Editing, undo and links.
+- When sounds are played, through a fake speaker, at every bar length. The samples are tested for attack, loudness and rough pitch, but no test can say that they sound like a kitchen.
 
 ## The code
 
 | In site/src | |
 |-|-|
 | rules/ | The groove, the meters and the refit, with no vars or views. Begin with refit.stet |
+| rules/proofs/ | The lemmas behind the claims in search.stet |
 | sound/ | The synthesizer, the order of play, the speaker and MIDI |
 | state/ | The order on the counter, the player, the address and the keys |
 | views/ | The board, the kitchen and the controls, each with its styles |
