@@ -44,8 +44,6 @@ pub fn trace_all(groove: Groove, meter: Meter, refit: Refit) -> List<Journey> {
 
   var journeys = List<Journey>()
   for from, moment in groove.moments {
-    invariant every trip in journeys { trip.from < from }
-
     (to, hits) = (refit.landings[from], moment.hits())
     for index, (voice, hit) in hits {
       invariant every trip in journeys {

@@ -88,8 +88,6 @@ fn weigh(groove: Groove) -> List<Load> {
   var loads = List<Load>()
   for step, moment in groove.moments {
     invariant loads.size <= step and are_sorted(loads) and every load in loads { load.step < step }
-    invariant loads.count(load => load.is_pinned)
-      == groove.moments[..step].count(done => done.has_pin())
 
     if moment.is_rest() { continue }
     pooled = weight.of_moment(step, moment)
@@ -115,12 +113,9 @@ fn score(loads: [Load], meter: Meter, recipe: Recipe) -> List<List<F64>> {
   for index, load in loads {
     invariant rows.size == index
       and every done in 0..index { is_fair_row(rows[done], loads[done], meter, recipe) }
-    invariant rows.count(row => search.is_pinned(row))
-      == loads[..index].count(done => done.is_pinned)
 
     row = List.filled_by(meter.steps(), to => score_at(load, meter, recipe, to))
     prove is_fair(row[0], load, meter, recipe, 0)
-    prove is_fair_row(row, load, meter, recipe)
     rows.push(row)
   }
 

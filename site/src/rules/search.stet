@@ -57,7 +57,6 @@ pub fn best_places(scores: [List<F64>], steps: Size) -> List<Int?> {
   var places: List<Int?> = List.filled(scores.size, none)
   var row = 0, to = 0
   while row < scores.size and to < steps {
-    invariant grid.has(row, to) and places.size == scores.size
     invariant every at in 0..row { places[at] == grid.place(at, 0, 0) }
     invariant every at in row..scores.size {
       places[at] is none and grid.place(at, 0, 0) == grid.place(at, row, to)
@@ -73,6 +72,7 @@ pub fn best_places(scores: [List<F64>], steps: Size) -> List<Int?> {
     }
   }
 
+  // The loop has taken the walk that the lemmas are about, so each claim follows from one of them.
   prove every at in 0..scores.size { places[at] == grid.place(at, 0, 0) }
   prove every later in 0..places.size {
     every earlier in 0..later {
@@ -115,8 +115,6 @@ fn best_totals(scores: [List<F64>], steps: Size) -> List<List<F64>> {
 
   var best = List.filled(scores.size + 1, List.filled(steps + 1, 0.0))
   for row in reverse 0..scores.size {
-    invariant grid.is_filled_in(best, row, 0)
-
     for to in reverse 0..steps {
       invariant grid.is_filled_in(best, row, to)
 

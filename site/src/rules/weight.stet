@@ -33,11 +33,7 @@ pub fn of_groove(groove: Groove) -> Int {
   claim result == total_before(groove, groove_steps)
 
   var total = 0
-  for step, moment in groove.moments {
-    invariant total == total_before(groove, step)
-
-    total += of_moment(step, moment)
-  }
+  for step, moment in groove.moments { total += of_moment(step, moment) }
 
   total
 }

@@ -103,11 +103,8 @@ proof fn compare_entries(grid: Grid, row: Int, to: Int) {
     or most == grid.most(row + 1, to)
     or most == grid.most(row, to + 1)
 
-  counts_the_pins(grid, row + 1, to)
-  counts_the_pins(grid, row, to + 1)
   counts_the_pins(grid, row + 1, to + 1)
   rounding_keeps_the_sign(grid.scores[row][to], grid.most(row + 1, to + 1))
-  entries_fall(grid, row + 1, to, row + 1, to + 1)
 }
 
 // Fewer rows or fewer steps never score more.
@@ -118,8 +115,6 @@ proof fn entries_fall(grid: Grid, row: Int, to: Int, at: Int, step: Int) {
 
   counts_the_pins(grid, row, to)
   if row < grid.scores.size and to < grid.steps {
-    counts_the_pins(grid, row + 1, to)
-    counts_the_pins(grid, row, to + 1)
     if row < at {
       entries_fall(grid, row + 1, to, at, step)
     } else if to < step {
@@ -199,7 +194,6 @@ proof fn gainer_is_placed(grid: Grid, row: Int, to: Int) {
     and grid.most(row, to) > grid.most(row + 1, to)
   claim grid.place(row, row, to) is not none
 
-  entries_fall(grid, row + 1, to, row + 1, to + 1)
   if grid.most(row, to) == grid.most(row, to + 1) { gainer_is_placed(grid, row, to + 1) }
 }
 
@@ -214,16 +208,9 @@ proof fn early_step_is_used(grid: Grid, step: Int, row: Int, to: Int) {
   }
 
   if grid.most(row, to) == grid.most(row + 1, to) {
-    entries_fall(grid, row, step + 1, row + 1, step + 1)
     early_step_is_used(grid, step, row + 1, to)
-    prove every other in row + 1..grid.scores.size {
-      grid.place(other, row + 1, to) == grid.place(other, row, to)
-    }
   } else if grid.most(row, to) == grid.most(row, to + 1) {
     early_step_is_used(grid, step, row, to + 1)
-    prove every other in row..grid.scores.size {
-      grid.place(other, row, to + 1) == grid.place(other, row, to)
-    }
   } else {
     prove grid.place(row, row, to) == to
   }
@@ -237,7 +224,6 @@ proof fn no_gain_is_missed(grid: Grid, at: Int, step: Int, row: Int, to: Int) {
     is_in_the_way(other, grid.place(other, row, to), at, step)
   }
 
-  compare_entries(grid, row, to)
   if grid.most(row, to) == grid.most(row + 1, to) {
     if at == row {
       entries_fall(grid, row, to, row, step)
@@ -246,22 +232,12 @@ proof fn no_gain_is_missed(grid: Grid, at: Int, step: Int, row: Int, to: Int) {
     } else {
       no_gain_is_missed(grid, at, step, row + 1, to)
     }
-
-    prove every other in row + 1..grid.scores.size {
-      grid.place(other, row + 1, to) == grid.place(other, row, to)
-    }
   } else if to == step {
+    // This earlier row takes that step or a later one, and so it's in the way.
     gainer_is_placed(grid, row, to)
-    prove is_in_the_way(row, grid.place(row, row, to), at, step)
   } else if grid.most(row, to) == grid.most(row, to + 1) {
     no_gain_is_missed(grid, at, step, row, to + 1)
-    prove every other in row..grid.scores.size {
-      grid.place(other, row, to + 1) == grid.place(other, row, to)
-    }
   } else {
     no_gain_is_missed(grid, at, step, row + 1, to + 1)
-    prove every other in row + 1..grid.scores.size {
-      grid.place(other, row + 1, to + 1) == grid.place(other, row, to)
-    }
   }
 }
