@@ -1,8 +1,10 @@
 import test_tabs { css, open_tab, wait }
 import ./reading { new_lane, old_lane }
+import ./sound/fake_speaker { FakeSpeaker }
 import ./sound/midi_reader { read_song }
+import ./sound/speaker { Speaker }
 
-with test_tabs
+with test_tabs, Speaker = FakeSpeaker {}
 
 test "a copied link opens the same order in another browser" {
   tab = open_tab("/")
@@ -28,6 +30,25 @@ test "a reload keeps the order" {
   wait(1s)
   tab.reload()
   expect tab.texts(css(".signature")) == ["9/8 2+2+2+3 18 steps"]
+}
+
+test "a hit outlasts a reload that comes right after it" {
+  tab = open_tab("/")
+  tab.click("Shell on 4a: rest")
+  tab.reload()
+  expect old_lane(tab, "shell") == "----L-------l--m"
+}
+
+test "a hit outlasts a reload after Back has brought up an older address" {
+  tab = open_tab("/")
+  tab.visit("/#top")
+  tab.click("Shell on 4a: rest")
+  wait(1s)
+  tab.back()
+  wait(1s)
+  expect old_lane(tab, "shell") == "----L-------l--m"
+  tab.reload()
+  expect old_lane(tab, "shell") == "----L-------l--m"
 }
 
 test "a damaged link says so, and opens the usual" {
