@@ -1,0 +1,71 @@
+// Whatever someone does, and whenever they reload, their order is still there.
+import test_tabs { BrowserTab, css, open_tab, wait }
+import ./rules/groove { Step, Voice }
+import ./rules/meter { Signature }
+import ./rules/recipe { Recipe }
+import ./rules/specials { Special }
+import ./sound/fake_speaker { FakeSpeaker }
+import ./sound/speaker { Speaker }
+import ./state/player { Tempo }
+
+with test_tabs, Speaker = FakeSpeaker {}
+
+table Button | label: Str {
+  loud       | "Loud"
+  pin        | "Pin"
+  pin_all    | "Pin all"
+  unpin_all  | "Unpin all"
+  clear      | "Clear"
+  undo       | "Undo"
+  redo       | "Redo"
+  copy_link  | "Copy link"
+}
+
+type Deed =
+  | tap(Voice, Step)
+  | press(Button)
+  | special(Special)
+  | meter(Signature, grouping: u8)
+  | recipe(Recipe)
+  | tempo(Tempo)
+  | pause
+  | back
+
+type Deeds = List<Deed> where it.size <= 8
+
+fn carry_out(tab: BrowserTab, deed: Deed) {
+  match deed {
+    :tap(voice, step) => tab.click(css("#cell-{Int(voice)}-{step}"))
+    :press(button) => if tab.is_enabled(button.label) { tab.click(button.label) }
+    :special(special) => tab.type("Today's specials", special.label)
+    :meter(signature, grouping) => {
+      tab.click(css(".signatures :nth-child({Int(signature) + 1})"))
+      tab.click(css(".groupings :nth-child({grouping % signature.meters().size + 1})"))
+    }
+    :recipe(recipe) => tab.click(css(".recipe-{recipe.name}"))
+    :tempo(tempo) => tab.type("Tempo", "{tempo}")
+    :pause => wait(1s)
+    :back => tab.back()
+  }
+}
+
+// This goes by the controls, and not by the address.
+fn order_shown(tab: BrowserTab) -> List<Text> {
+  tab.screen().lines().filter(line => line.contains(" on 4a: ")).map(lane => Text(lane))
+    + tab.texts(css(".signatures [aria-pressed='true'], .groupings [aria-pressed='true']"))
+    + tab.texts(css("[aria-selected='true'] .title, .tempo"))
+}
+
+test "a reload brings back the order and the tempo that were showing" (deeds: Deeds) {
+  set_time_limit(120s)
+  tab = open_tab("/")
+
+  // These give Back somewhere to go without leaving the page.
+  for index in 0..deeds.count(deed => deed is :back) { tab.visit("/#{index}") }
+  for deed in deeds { carry_out(tab, deed) }
+
+  before = order_shown(tab)
+  expect before.size == 8
+  tab.reload()
+  expect order_shown(tab) == before
+}
