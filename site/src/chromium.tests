@@ -22,6 +22,20 @@ test "the real speaker starts, stops and starts again" {
   expect tab.is_visible("Stop")
 }
 
+// Chromium ignores more than 200 changes of address in ten seconds.
+test "the address keeps up with a tempo that's swept to and fro" {
+  set_time_limit(120s)
+  tab = open_tab("/?bpm=50")
+  expect tab.bounding_box("Tempo").width > 0.0  // Asking for layout moves the test to Chromium.
+  tab.focus("Tempo")
+  for (key, presses) in [("right", 130), ("left", 120)] {
+    for _ in 0..presses { tab.press(key) }
+  }
+
+  tab.reload()
+  expect tab.value("Tempo") == "60"
+}
+
 test "random use never breaks the page" {
   set_time_limit(180s)
   open_tab("/").run_random_steps(60)

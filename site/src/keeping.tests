@@ -51,7 +51,9 @@ fn carry_out(tab: BrowserTab, deed: Deed) {
 
 // This goes by the controls, and not by the address.
 fn order_shown(tab: BrowserTab) -> List<Text> {
-  tab.screen().lines().filter(line => line.contains(" on 4a: ")).map(lane => Text(lane))
+  screen = tab.screen()
+  lanes = screen.lines().filter(line => Voice.all.any(it => line.contains("[{it.label} on 1: ")))
+  lanes.map(lane => Text(lane))
     + tab.texts(css(".signatures [aria-pressed='true'], .groupings [aria-pressed='true']"))
     + tab.texts(css("[aria-selected='true'] .title, .tempo"))
 }

@@ -55,6 +55,10 @@ test "a damaged link says so, and opens the usual" {
   tab = open_tab("/?order=toast&bpm=9000")
   expect tab.is_visible("The cook couldn't read the order in that link, so here's the usual.")
   expect old_lane(tab, "toaster") == "L-------m-m-----" and tab.value("Tempo") == "100"
+
+  // The link is left there to be mended.
+  wait(1s)
+  expect tab.address() == "/?order=toast&bpm=9000"
 }
 
 test "the MIDI file has the new bar" {

@@ -8,15 +8,15 @@ import ./diner
 import ./player { Tempo }
 
 live current = (link.write(diner.order), player.tempo)
+live in_address = (router.query("order"), router.query("bpm"))
 
+// The address is written as soon as the order changes, or Back brings up an older one. The router
+// keeps within a browser's limit on how often that may be.
 task follow_the_order {
   restore()
   loop {
-    written = @current
-    await until @current != written
-
-    // Browsers limit how often the address may change, and dragging the tempo would pass that.
-    await sleep(350ms)
+    before = (@current, @in_address)
+    await until (@current, @in_address) != before
     write_address()
   }
 }
