@@ -14,3 +14,49 @@ test "on a touch screen, a hit that's pinned and then unpinned still tells its s
   expect tab.texts(css(".caption"))
     == ["Toaster pop on 3&: a medium syncopation, weight 4. It was dropped. Pin it to keep it."]
 }
+
+// Three hits of the rock groove.
+table Spot | cell: Str    | story: Str {
+  bell     | "#cell-0-0"  | "Bell ding on 1:"
+  shell    | "#cell-2-12" | "Shell crack on 4:"
+  toaster  | "#cell-3-10" | "Toaster pop on 3&:"
+}
+
+// With none, the move is to somewhere off the grid.
+type Move = point(Spot?) | focus(Spot?)
+type Moves = List<Move> where it.size <= 8
+
+fn target(spot: Spot?) -> Text { css(spot?.cell else return "Pin") }
+
+test "the story is of the hit just reached, or else of one that still has the pointer or the focus" (
+  moves: Moves,
+  is_touch: Bool,
+) {
+  tab = open_tab("/")
+  tab.click("Pin")
+  var hovered: Spot? = none, focused: Spot? = none
+  for move in moves {
+    var reached: Spot? = none
+    match move {
+      :point(spot) if is_touch => {
+        tab.tap(target(spot))
+        (reached, focused) = (spot, spot)
+      }
+      :point(spot) => {
+        tab.hover(target(spot))
+        if spot != hovered { (reached, hovered) = (spot, spot) }
+      }
+      :focus(spot) => {
+        tab.focus(target(spot))
+        if spot != focused { (reached, focused) = (spot, spot) }
+      }
+    }
+
+    told = Spot.all.first_where(spot => tab.has_text(css(".caption"), spot.story))
+    expect told == (reached else hovered else focused)
+      or told == (reached else focused else hovered)
+    for spot in Spot.all {
+      expect tab.count(css(".lit.voice-{spot.name}")) == if told == spot { 1 } else { 0 }
+    }
+  }
+}
