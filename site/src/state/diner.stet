@@ -13,9 +13,6 @@ const the_usual = Order(Special.rock.groove(), Signature.five_four.usual_meter()
 
 pub var order = the_usual
 pub var tool = Tool.strike(:medium)
-
-// The place in the old bar that has the pointer or the focus.
-pub var pointed_at: (Voice, Int)? = none
 var history = undo.History<Groove>.new()
 
 pub live can_undo = @history.can_undo()
@@ -40,8 +37,6 @@ pub fn choose(choice: Choice) {
 }
 
 pub fn choose_tool(chosen: Tool) { @tool = chosen }
-
-pub fn point_at(place: (Voice, Int)?) { @pointed_at = place }
 
 pub fn use_tool(voice: Voice, step: Step) {
   var edited = @order.groove

@@ -3,10 +3,11 @@ import ../rules/journey { Journey }
 import ../rules/meter { Meter }
 import ../rules/weight
 import ../state/diner
+import ../state/pointing
 
 pub view Caption() {
   <p class="caption">
-    if diner.journeys.first_where(it => it.id() == diner.pointed_at) is some(trip) {
+    if diner.journeys.first_where(it => it.id() == pointing.place) is some(trip) {
       <b>{story(trip, diner.order.meter)}</b>
     } else if diner.order.groove.is_empty() {
       "The griddle is bare. Tap some steps above, or pick one of today's specials."

@@ -3,6 +3,7 @@ import ../rules/journey { Journey }
 import ../rules/meter { Group }
 import ../state/diner
 import ../state/player
+import ../state/pointing
 import ./scale { Scale }
 
 // A dropped hit's line gets this far down.
@@ -38,7 +39,7 @@ pub view Lines(scale: Scale) {
 }
 
 fn is_lit(trip: Journey) -> Bool {
-  trip.id() == diner.pointed_at
+  trip.id() == pointing.place
     or player.is_at(:old_bar, trip.from)
     or player.is_at(:new_bar, trip.to)
 }

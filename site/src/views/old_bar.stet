@@ -4,6 +4,7 @@ import ../rules/groove { Hit, Step, Voice, groove_steps, steps_per_beat }
 import ../rules/journey
 import ../state/diner
 import ../state/player
+import ../state/pointing
 import ./counts { Counts }
 import ./glyph { Glyph }
 import ./scale { Scale }
@@ -40,11 +41,11 @@ view Cell(voice: Voice, step: Step) {
     tabindex={if @tab_stop == (voice, step) { 0 } else { -1 }}
     on.focus={
       @tab_stop = (voice, step)
-      diner.point_at((voice, step))
+      pointing.arrive(:focus, voice, step)
     }
-    on.blur={diner.point_at(none)}
-    on.pointerenter={diner.point_at((voice, step))}
-    on.pointerleave={diner.point_at(none)}
+    on.blur={pointing.leave(:focus)}
+    on.pointerenter={pointing.arrive(:pointer, voice, step)}
+    on.pointerleave={pointing.leave(:pointer)}
     on.click={tap(voice, step)}
   >
     if @hit is some(hit) { <Glyph voice={voice} hit={hit}/> }
