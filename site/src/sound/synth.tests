@@ -40,3 +40,16 @@ test "everything at once doesn't clip" {
 
   expect peak(mix) < 1.0
 }
+
+test "a fast bar of loud strokes doesn't clip as they ring on into each other" {
+  var mix = List.filled(3 * sample_rate, F32(0.0))
+  for voice in Voice.all {
+    samples = render(:stroke(voice, :loud))
+    for step in 0..16 {
+      start = step * 15 * sample_rate / 173
+      for at, sample in samples { mix[start + at] += sample }
+    }
+  }
+
+  expect peak(mix) < 1.0
+}
