@@ -1,3 +1,5 @@
+import ../state/player { Tempo }
+
 fn peak(samples: [F32]) -> F64 {
   samples.map(it => F64(it).abs()).max() else panic("no samples")
 }
@@ -52,4 +54,39 @@ test "a fast bar of loud strokes doesn't clip as they ring on into each other" {
   }
 
   expect peak(mix) < 1.0
+}
+
+// The furthest that one step can push the mix up or down, at each sample from its start. A step has
+// at most one stroke from each voice, and one tap.
+fn furthest_push(direction: F64) -> List<F64> {
+  var sources = Voice.all.map(voice => Accent.all.map(accent => render(:stroke(voice, accent))))
+  sources.push([render(:high_tap), render(:low_tap)])
+
+  var total = List.filled(2 * sample_rate, 0.0)
+  for choices in sources {
+    var furthest = List.filled(total.size, 0.0)
+    for samples in choices {
+      for at, sample in samples { furthest[at] = max(furthest[at], direction * F64(sample)) }
+    }
+
+    for at, push in furthest { total[at] += push }
+  }
+
+  total
+}
+
+test "no groove clips at any tempo" {
+  set_time_limit(120s)
+  pushes = furthest_push(each(1.0, -1.0))
+  var worst = 0.0
+  for number in 1..1000 {
+    tempo = Tempo.of(number) else continue
+    starts = List.filled_by(
+      pushes.size * tempo / (15 * sample_rate),
+      step => step * 15 * sample_rate / tempo,
+    )
+    for at in 0..starts[1] { worst = max(worst, starts.sum(start => pushes[start + at])) }
+  }
+
+  expect worst < 1.0
 }
