@@ -5,6 +5,9 @@ import ../rules/groove { Accent, Voice }
 
 pub const sample_rate = 44_100
 
+// This leaves room for the strokes that are still ringing when the next ones are struck.
+const master_level = 0.7
+
 // Besides the strokes, a spoon taps out the counts on a mug, and is higher where a group starts.
 pub type Sound = stroke(Voice, Accent) | high_tap | low_tap
 
@@ -93,7 +96,7 @@ fn finish(samples: [F64], peak: F64) -> List<F32> {
   fade_length = 1000.0
   List.filled_by(samples.size, index => {
     fade = min(F64(samples.size - 1 - index) / fade_length, 1.0)
-    F32(samples[index] * fade * peak / loudest)
+    F32(samples[index] * fade * master_level * peak / loudest)
   })
 }
 
