@@ -102,6 +102,54 @@ test "hard-boiled drops the light hits, and gives each heavy one the nearest fre
   }
 }
 
+// A dropped step could have had this place, if the unpinned survivor next to it had been dropped.
+data Contest { loser: Move, winner: Move, place: Int }
+
+fn contests(groove: Groove, meter: Meter, recipe: Recipe) -> List<Contest> {
+  all = moves(groove, meter, recipe)
+  survivors = all.filter(move => move.to is not none)
+  var found = List<Contest>()
+  for loser in all.filter(move => move.to is none) {
+    before = survivors.last_where(move => move.from < loser.from)
+    after = survivors.first_where(move => move.from > loser.from)
+    for neighbor in [before, after] {
+      if neighbor is some(winner) and not winner.is_pinned and winner.to is some(place) {
+        found.push(Contest { loser, winner, place })
+      }
+    }
+  }
+
+  found
+}
+
+fn Contest.was_loser_as_near(self) -> Bool { @loser.error(@place) <= @winner.error(@place) }
+
+test "scrambled gives a place to the heavier hits, unless lighter ones are nearer" (seed: u16) {
+  for meter in odd_meters {
+    for contest in contests(random_groove(seed), meter, :scrambled) {
+      (loser, winner) = (contest.loser, contest.winner)
+      if contest.was_loser_as_near() { expect loser.weight <= winner.weight }
+
+      // From within a step, twice the weight always wins.
+      if loser.error(contest.place) <= 1.0 { expect loser.weight < 2 * winner.weight }
+    }
+  }
+}
+
+// Its lean toward the later count can make up for a little weight, but not for a quarter more.
+test "hard-boiled gives a count to clearly heavier hits, unless lighter ones are nearer" (
+  seed: u16,
+) {
+  for meter in odd_meters {
+    half_count = F64(meter.signature.steps_per_count) / 2.0
+    for contest in contests(random_groove(seed), meter, :boiled) {
+      if contest.was_loser_as_near() and contest.loser.error(contest.place) <= half_count {
+        expect 4 * contest.loser.weight < 5 * contest.winner.weight
+      }
+    }
+  }
+}
+
 test "a lone hit always survives, and a pin doesn't change where it goes" {
   is_pinned = each(false, true)
   for from in 0..groove_steps {
