@@ -88,11 +88,28 @@ pub fn portions(refit: Refit) -> List<Portion> {
   }
 
   claim every portion in result { portion.is_garnish() == not refit.landings.has(portion.step) }
+  claim every portion in result {
+    if portion.from is some(origin) { refit.landings.get(origin) == some(some(portion.step)) }
+  }
+
+  // No hit is listed twice.
+  claim every later, portion in result {
+    every earlier in 0..later {
+      result[earlier].step != portion.step or result[earlier].voice != portion.voice
+    }
+  }
 
   var served = List<Portion>()
   for step, moment in refit.bar {
-    from = refit.landings.find(step)
-    for (voice, hit) in moment.hits() { served.push(Portion { voice, hit, step, from }) }
+    (from, hits) = (refit.landings.find(step), moment.hits())
+    for index, (voice, hit) in hits {
+      invariant every portion in served {
+        portion.step < step
+          or (portion.step == step and any done in 0..index { hits[done].0 == portion.voice })
+      }
+
+      served.push(Portion { voice, hit, step, from })
+    }
   }
 
   served

@@ -24,6 +24,12 @@ pub fn Order.swap_groove(edit self, take groove: Groove) -> ignorable Groove {
 pub type Outcome = served(Refit) | refused(TooManyPins)
 
 pub fn Order.outcome(self) -> Outcome {
+  // It's this very order that's cooked, so all that `cook` promises is true of what's served.
+  claim match result {
+    :served(dish) => refit.cook(@groove, @meter, @recipe) returns cooked and dish == cooked
+    :refused(why) => refit.cook(@groove, @meter, @recipe) fails refusal and why == refusal
+  }
+
   :served(refit.cook(@groove, @meter, @recipe) catch reason { return :refused(reason) })
 }
 

@@ -20,9 +20,11 @@ pub data TooManyPins { pinned_steps: Int, steps: Int }
 
 pub fn cook(groove: Groove, meter: Meter, recipe: Recipe) -> Refit {
   spec steps = meter.signature.counts * meter.signature.steps_per_count
+  spec pins = groove.moments.count(moment => moment.has_pin())
 
   // A refit is refused only when no bar of that length could hold the pins.
-  claim fails == (groove.moments.count(moment => moment.has_pin()) > steps)
+  claim fails == (pins > steps)
+  claim if fails reason { reason.pinned_steps == pins and reason.steps == steps }
   claim if succeeds { result.bar.size == steps }
   claim if succeeds { seating.keep_the_pins(result.landings, groove) }
   claim if succeeds { seating.are_in_order(result.landings) }
