@@ -1,5 +1,5 @@
 // How long a bar is, and how its counts are grouped.
-import ./groove { groove_beats, steps_per_beat }
+import ./groove { Step, groove_beats, groove_steps, steps_per_beat }
 
 // A step is always a sixteenth note.
 pub table Signature | counts: Int | steps_per_count: Int {
@@ -50,16 +50,28 @@ pub fn Span.has(self, step: Int) -> Bool { @start <= step < @end() }
 pub data Group { source: Span, target: Span }
 
 pub spec fn Group.is_inside(self, steps: Int) -> Bool {
-  0 <= @target.start and @target.start + @target.length <= steps and 4 <= @target.length <= 12
+  0 <= @target.start
+    and @target.start + @target.length <= steps
+    and 4 <= @target.length <= 12
+    and 0 <= @source.start <= groove_steps
+    and 0 <= @source.start + @source.length <= groove_steps
 }
 
 // Shares the old bar's beats among the groups, in proportion to their lengths.
 pub fn Meter.groups(self) -> List<Group> {
   claim every group in result { group.is_inside(@steps()) }
+  claim every old_step in 0..groove_steps {
+    any group in result { 0 <= old_step - group.source.start < group.source.length }
+  }
 
   var groups = List<Group>(), source_start = 0, target_start = 0
   for index, size in @grouping {
     invariant target_start == @grouping[..index].sum(done => Int(done)) * @signature.steps_per_count
+    invariant 0 <= source_start <= groove_steps
+    invariant if target_start == @steps() { source_start == groove_steps }
+    invariant every old_step in 0..source_start {
+      any group in groups { 0 <= old_step - group.source.start < group.source.length }
+    }
 
     target = Span { start: target_start, length: size * @signature.steps_per_count }
     nearest_beat = (target.end() * groove_beats + @steps() / 2) / @steps()
@@ -71,7 +83,7 @@ pub fn Meter.groups(self) -> List<Group> {
   groups
 }
 
-pub fn Meter.group_serving(self, old_step: Int) -> Group {
+pub fn Meter.group_serving(self, old_step: Step) -> Group {
   claim result.is_inside(@steps()) and result.source.has(old_step)
 
   @groups().first_where(group => group.source.has(old_step))

@@ -53,7 +53,7 @@ pub fn wishes(groove: Groove, meter: Meter, recipe: Recipe) -> Landings {
 
 spec fn are_sorted(loads: [Load]) -> Bool {
   every later, load in loads {
-    0 <= load.step < groove_steps and every earlier in 0..later { loads[earlier].step < load.step }
+    every earlier in 0..later { loads[earlier].step < load.step }
   }
 }
 

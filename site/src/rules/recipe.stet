@@ -1,5 +1,6 @@
 // The cook's three tastes. Each says how well a step of the new bar would suit some hits of the
 // old.
+import ./groove { Step }
 import ./meter { Group, Meter }
 
 pub table Recipe | label: Str      | verb: Str | blurb: Str {
@@ -9,10 +10,10 @@ pub table Recipe | label: Str      | verb: Str | blurb: Str {
 }
 
 // The hits on one step of the old bar. They're heavy if they weigh at least the bar's average.
-pub data Load { step: Int, weight: Int, is_heavy: Bool, is_pinned: Bool }
+pub data Load { step: Step, weight: Int, is_heavy: Bool, is_pinned: Bool }
 
 // The steps on which a recipe would rather have some hits than drop them.
-pub spec fn Recipe.welcomes(self, from: Int, is_heavy: Bool, meter: Meter, to: Int) -> Bool {
+pub spec fn Recipe.welcomes(self, from: Step, is_heavy: Bool, meter: Meter, to: Int) -> Bool {
   (group, count) = (meter.group_serving(from), meter.signature.steps_per_count)
   match self {
     :sunny => keeps_spacing(group, from, to)
@@ -22,7 +23,7 @@ pub spec fn Recipe.welcomes(self, from: Int, is_heavy: Bool, meter: Meter, to: I
 }
 
 // The only steps on which it would ever have them, unless they're pinned.
-pub spec fn Recipe.allows(self, from: Int, is_heavy: Bool, meter: Meter, to: Int) -> Bool {
+pub spec fn Recipe.allows(self, from: Step, is_heavy: Bool, meter: Meter, to: Int) -> Bool {
   (group, count) = (meter.group_serving(from), meter.signature.steps_per_count)
   match self {
     :sunny => keeps_spacing(group, from, to)

@@ -62,6 +62,10 @@ pub fn cook(groove: Groove, meter: Meter, recipe: Recipe) -> Refit {
 
   claim if meter.signature == :four_four { succeeds and result.bar == groove.moments }
 
+  // Every order is either served or refused.
+  claim never panics
+  claim terminates
+
   if meter.is_original() {
     return Refit { bar: groove.moments, landings: in_place(groove) }
   }
