@@ -2,7 +2,7 @@ import widgets/toasts
 import ./rules/order { Order }
 import ./sound/speaker { Speaker, WebAudio }
 import ./state/address
-import ./state/diner
+import ./state/counter
 import ./state/keyboard
 import ./views/board { Board }
 import ./views/help { Help }
@@ -19,17 +19,18 @@ import ./views/transport { Transport }
 with Speaker = WebAudio {}
 
 // Only the controls for editing change the groove. Nothing else can, such as playing it, or
-// choosing a meter, a grouping or a recipe.
+// choosing a meter, a grouping, a recipe or a tool.
 claim never uses Order.swap_groove except [
   old_bar.tap,
   tools.GrooveMenu,
-  tools.ToolPad,
+  tools.PinButtons,
   keyboard.undo_or_redo,
 ]
 
 // The whole order is replaced only by the one in the address, as the page opens.
-claim never uses diner.start_from except [address.restore]
+claim never uses counter.start_from except [address.restore]
 claim never uses Order.new except [address.restore]
+claim never uses address.restore except [address.follow_the_order]
 
 view Page() {
   <div class="diner light" on.keydown={keyboard.press(event)}>

@@ -63,7 +63,7 @@ fn Order.meter_in(self, signature: Signature) -> Meter {
   Meter { signature, grouping: @meter.grouping }
 }
 
-// Each of the page's choices is one call of `after`, as `diner.choose` claims.
+// Each of the page's choices is one call of `after`, as `counter.choose` claims.
 pub proof fn coming_home_restores_the_bar(start: Order, trip: [Choice]) {
   claim after_all(start, trip).after(:signature(:four_four)).outcome() is :served(dish)
     and dish.bar == start.groove.moments

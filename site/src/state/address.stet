@@ -4,15 +4,17 @@ import browser
 import router
 import widgets/toasts
 import ../rules/link
-import ./diner
+import ./counter
 import ./player { Tempo }
 
-live current = (link.write(diner.order), player.tempo)
+live current = (link.write(counter.order), player.tempo)
 live in_address = (router.query("order"), router.query("bpm"))
 
 // The address is written as soon as the order changes, or Back brings up an older one. The router
 // keeps within a browser's limit on how often that may be.
 task follow_the_order {
+  claim restore.calls.size <= 1
+
   restore()
   loop {
     before = (@current, @in_address)
@@ -25,7 +27,7 @@ fn restore() {
   if Tempo.of(router.query("bpm")?.to_int() else 0) is some(tempo) { player.set_tempo(tempo) }
   code = router.query("order") else return
   if link.parse(code) is some(order) {
-    diner.start_from(order)
+    counter.start_from(order)
   } else {
     toasts.show(
       "The cook couldn't read the order in that link, so here's the usual.",

@@ -1,5 +1,6 @@
 import widgets/shortcuts { Command }
 import ../rules/recipe { Recipe }
+import ./counter
 import ./diner
 import ./player
 
@@ -20,7 +21,7 @@ pub fn press(event: KeyEvent) {
   shortcut = @listener.press(event, commands) else return
   match shortcut {
     :play_or_stop => if not event.repeat { player.play_or_stop() }
-    :cook(recipe) => diner.choose(:recipe(recipe))
+    :cook(recipe) => counter.choose(:recipe(recipe))
     :undo | :redo => undo_or_redo(shortcut)
   }
 }

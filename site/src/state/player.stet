@@ -5,6 +5,7 @@ import ../rules/groove { Voice }
 import ../sound/setlist { Cue, Position, Routine, Side }
 import ../sound/speaker { Speaker }
 import ../sound/synth { Sound }
+import ./counter
 import ./diner
 
 // In quarter notes a minute.
@@ -57,7 +58,7 @@ action perform() {
     now = Speaker.time()
     due = max(due, now)
     while due <= now + seconds_ahead {
-      next = setlist.next_cue(last, @routine, diner.order, diner.outcome)
+      next = setlist.next_cue(last, @routine, counter.order, diner.outcome)
       for sound in next.sounds(@taps_the_count) { Speaker.play(sound, due) }
       last = next.position
       waiting.push((due, next))

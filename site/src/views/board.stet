@@ -1,6 +1,7 @@
 // The old bar above the new one, with lines between them.
 import widgets/tabs
 import ../rules/refit { Refit }
+import ../state/counter
 import ../state/diner
 import ./caption { Caption }
 import ./lines { Lines }
@@ -22,7 +23,7 @@ task follow_window {
 }
 
 pub view Board() {
-  live fitted = scale.fit(diner.order.meter.steps(), @is_narrow)
+  live fitted = scale.fit(counter.order.meter.steps(), @is_narrow)
 
   <section class="panel board" aria-label="The two bars">
     <header>
@@ -44,7 +45,7 @@ pub view Board() {
 }
 
 view Served(refit: Refit, fitted: Scale) {
-  live meter = diner.order.meter
+  live meter = counter.order.meter
 
   <Lines scale={fitted}/>
   <div class="served">

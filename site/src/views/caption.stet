@@ -2,18 +2,19 @@
 import ../rules/journey { Journey }
 import ../rules/meter { Meter }
 import ../rules/weight
+import ../state/counter
 import ../state/diner
 import ../state/pointing
 
 pub view Caption() {
   <p class="caption">
     if diner.journeys.first_where(it => it.id() == pointing.place) is some(trip) {
-      <b>{story(trip, diner.order.meter)}</b>
-    } else if diner.order.groove.is_empty() {
+      <b>{story(trip, counter.order.meter)}</b>
+    } else if counter.order.groove.is_empty() {
       "The griddle is bare. Tap some steps above, or pick one of today's specials."
     } else if diner.outcome is :refused(_) {
       "Choose Pin and tap a pinned hit to unpin it. A step is free once none of its hits is pinned."
-    } else if diner.order.meter.is_original() {
+    } else if counter.order.meter.is_original() {
       "Back in four, with every hit just where you left it."
     } else {
       "Heavier hits have thicker lines. An × is a dropped hit, and a dashed ring is a scrape added to keep time."

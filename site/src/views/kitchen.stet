@@ -1,6 +1,7 @@
 // The scene behind the counter.
 import ../rules/meter { Meter, Signature }
 import ../sound/setlist { Side }
+import ../state/counter
 import ../state/diner
 import ../state/player
 import ./cook
@@ -9,7 +10,7 @@ pub view Kitchen() {
   <svg class="kitchen" viewBox="0 0 400 284" role="img" aria-label="The cook at his griddle">
     <Wall/>
     <OrderSlip side={:old_bar} meter={Signature.four_four.usual_meter()} x={68}/>
-    <OrderSlip side={:new_bar} meter={diner.order.meter} x={332}/>
+    <OrderSlip side={:new_bar} meter={counter.order.meter} x={332}/>
     <cook.Body/>
     <Counter/>
     <Bell/>

@@ -1,6 +1,7 @@
 // The lines between the two bars, which show where each hit went.
 import ../rules/journey { Journey }
 import ../rules/meter { Group }
+import ../state/counter
 import ../state/diner
 import ../state/player
 import ../state/pointing
@@ -12,7 +13,7 @@ const drop_depth = 36
 pub view Lines(scale: Scale) {
   <div class="lines">
     <svg viewBox="0 0 100 100" preserveAspectRatio="none" aria-hidden="true">
-      for index, group in diner.order.meter.groups() key index {
+      for index, group in counter.order.meter.groups() key index {
         <path class="ribbon" d={ribbon(group, scale)}/>
       }
       for trip in diner.journeys key trip.id() {

@@ -1,9 +1,9 @@
 // The choice of a bar's length and grouping.
 import ../rules/meter { Signature }
-import ../state/diner
+import ../state/counter
 
 pub view MeterMenu() {
-  live chosen = diner.order.meter
+  live chosen = counter.order.meter
 
   <section class="panel">
     <h2>"What'll it be?"</h2>
@@ -12,7 +12,7 @@ pub view MeterMenu() {
         <button
           class.home={signature == :four_four}
           aria-pressed={signature == @chosen.signature}
-          on.click={diner.choose(:signature(signature))}
+          on.click={counter.choose(:signature(signature))}
         >
           if signature == :four_four { "Back to 4/4" } else { {signature.label()} }
         </button>
@@ -21,7 +21,7 @@ pub view MeterMenu() {
     <h3 id="grouped">"Grouped as"</h3>
     <div class="choices groupings" role="group" aria-labelledby="grouped">
       for meter in @chosen.signature.meters() key meter.grouping_label() {
-        <button aria-pressed={meter == @chosen} on.click={diner.choose(:grouping(meter))}>
+        <button aria-pressed={meter == @chosen} on.click={counter.choose(:grouping(meter))}>
           {meter.grouping_label()}
         </button>
       }

@@ -2,6 +2,7 @@
 import widgets/list_keys
 import ../rules/groove { Hit, Step, Voice, groove_steps, steps_per_beat }
 import ../rules/journey
+import ../state/counter
 import ../state/diner
 import ../state/player
 import ../state/pointing
@@ -30,7 +31,7 @@ pub view OldBar(scale: Scale) {
 }
 
 view Cell(voice: Voice, step: Step) {
-  live hit = diner.order.groove.hit(voice, step)
+  live hit = counter.order.groove.hit(voice, step)
 
   <button
     id="cell-{Int(voice)}-{step}"
@@ -54,7 +55,7 @@ view Cell(voice: Voice, step: Step) {
 
 fn tap(voice: Voice, step: Step) {
   diner.use_tool(voice, step)
-  if diner.order.groove.hit(voice, step) is some(hit) {
+  if counter.order.groove.hit(voice, step) is some(hit) {
     player.audition(:stroke(voice, hit.accent))
   }
 }

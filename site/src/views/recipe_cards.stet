@@ -5,7 +5,7 @@ import ../rules/meter { Meter }
 import ../rules/order { Order }
 import ../rules/recipe { Recipe }
 import ../rules/refit { Refit }
-import ../state/diner
+import ../state/counter
 
 pub view RecipeCards() {
   <div class="recipes">
@@ -13,8 +13,8 @@ pub view RecipeCards() {
       id="recipes"
       aria-label="Three ways to cook it"
       items={Recipe.all}
-      selected={diner.order.recipe}
-      on.select={diner.choose(:recipe(value))}
+      selected={counter.order.recipe}
+      on.select={counter.choose(:recipe(value))}
     >
       view label(recipe) { <Card recipe={recipe}/> }
     </tabs.Tabs>
@@ -22,7 +22,7 @@ pub view RecipeCards() {
 }
 
 view Card(recipe: Recipe) {
-  live offer = diner.order.after(:recipe(recipe))
+  live offer = counter.order.after(:recipe(recipe))
   live outcome = @offer.outcome()
 
   <span class="recipe recipe-{recipe.name}">

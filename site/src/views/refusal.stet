@@ -1,6 +1,6 @@
 import ../rules/meter { Signature }
 import ../rules/refit { TooManyPins }
-import ../state/diner
+import ../state/counter
 
 // Says why the refit can't be done, and offers the shortest odd bar that would hold the pins.
 pub view Refusal(reason: TooManyPins) {
@@ -12,11 +12,11 @@ pub view Refusal(reason: TooManyPins) {
     <h2>"Can't do it, hon."</h2>
     <p role="alert">
       "You've pinned hits on {reason.pinned_steps} different steps, and a bar of "
-      "{diner.order.meter.signature.label()} has only {reason.steps}. "
+      "{counter.order.meter.signature.label()} has only {reason.steps}. "
       "Unpin {(reason.pinned_steps - reason.steps).with_noun("step", "steps")}, or order a longer bar."
     </p>
     if @roomier is some(signature) {
-      <button class="primary" on.click={diner.choose(:signature(signature))}>
+      <button class="primary" on.click={counter.choose(:signature(signature))}>
         "Make it {signature.label()}"
       </button>
     }

@@ -4,6 +4,7 @@ import extra/data_table
 import ../rules/journey { Journey }
 import ../rules/meter { Meter }
 import ../rules/weight
+import ../state/counter
 import ../state/diner
 
 pub data Row {
@@ -74,7 +75,7 @@ view HitTable() {
     view cell(row, field) {
       match field {
         "from" => "{journey.count_name(row.from)}"
-        "to" => "{landing_name(row.to, diner.order.meter)}"
+        "to" => "{landing_name(row.to, counter.order.meter)}"
         "weight" => <span class="heft" style.width="{16 + 3 * row.weight}px">{row.weight}</span>
         else => "{@table.cell_text(row, field)}"
       }

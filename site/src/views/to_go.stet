@@ -3,6 +3,7 @@ import browser
 import icons { Icon }
 import ../sound/midi
 import ../state/address
+import ../state/counter
 import ../state/diner
 import ../state/player
 
@@ -15,7 +16,7 @@ pub view ToGo() {
 
 fn download_midi() {
   :served(refit) = diner.outcome else return
-  signature = diner.order.meter.signature
-  name = "eggs-in-{signature.name.replace("_", "-")}-{diner.order.recipe.name}.mid"
+  signature = counter.order.meter.signature
+  name = "eggs-in-{signature.name.replace("_", "-")}-{counter.order.recipe.name}.mid"
   Files.download(File([midi.file(refit.bar, signature, player.tempo)], name))
 }

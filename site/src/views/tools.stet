@@ -2,11 +2,12 @@
 import icons { Icon }
 import ../rules/groove { Hit }
 import ../rules/specials { Special }
+import ../state/counter
 import ../state/diner { Tool }
 import ./glyph { Glyph }
 
 pub view GrooveMenu() {
-  live current = Special.all.first_where(special => special.groove() == diner.order.groove)
+  live current = Special.all.first_where(special => special.groove() == counter.order.groove)
 
   <div class="groove-menu">
     <select
@@ -35,15 +36,13 @@ pub view GrooveMenu() {
     >
       <Icon name={icons.redo_2}/>
     </button>
-    <button class="ghost" disabled={diner.order.groove.is_empty()} on.click={diner.clear()}>
+    <button class="ghost" disabled={counter.order.groove.is_empty()} on.click={diner.clear()}>
       "Clear"
     </button>
   </div>
 }
 
 pub view ToolPad(...div) {
-  live groove = diner.order.groove
-
   <div ...>
     <p id="tool-label">"Tap a step to place"</p>
     <div class="choices" role="group" aria-labelledby="tool-label">
@@ -52,22 +51,28 @@ pub view ToolPad(...div) {
       <ToolButton tool={:strike(:loud)} label="Loud" sample={Hit { accent: :loud }}/>
       <ToolButton tool={:pin} label="Pin" sample={Hit { accent: :medium, is_pinned: true }}/>
     </div>
-    <div class="all-pins">
-      <button
-        class="link"
-        disabled={@groove.with_all_pins(true) == @groove}
-        on.click={diner.set_all_pins(true)}
-      >
-        "Pin all"
-      </button>
-      <button
-        class="link"
-        disabled={@groove.pinned_steps() == 0}
-        on.click={diner.set_all_pins(false)}
-      >
-        "Unpin all"
-      </button>
-    </div>
+    <PinButtons/>
+  </div>
+}
+
+view PinButtons() {
+  live groove = counter.order.groove
+
+  <div class="all-pins">
+    <button
+      class="link"
+      disabled={@groove.with_all_pins(true) == @groove}
+      on.click={diner.set_all_pins(true)}
+    >
+      "Pin all"
+    </button>
+    <button
+      class="link"
+      disabled={@groove.pinned_steps() == 0}
+      on.click={diner.set_all_pins(false)}
+    >
+      "Unpin all"
+    </button>
   </div>
 }
 
