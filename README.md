@@ -8,6 +8,16 @@ It's written in Stet, whose pages are experimental. It has been tried only in Ch
     stet test           # a few of the tests need Chromium
     stet prove
 
+## Questions for the owner
+
+The spec doesn't settle these.
+
+1. **Should a groove outlast its tab?** It's kept only in the address, and Undo lasts only until a reload. So it's lost if the tab is closed with no bookmark, or if the page is reloaded after Clear or a pick from the list. The alternative is to keep recent grooves in the browser's storage.
+2. **Should ties between placings be exact?** Rounding settles some, so pinning a hit that already survives changes the refit about once in 8,000 times, and can drop another hit. To see it, open `?order=--m----mmm----s-.ss----l------l--.---l-ms------M-s.--M----------m-s.five_eight_23.scrambled` and pin the shell on 4a, which drops the bell on 2a. Whole-number scores would end that, but would change the new bar in about 1 saved link in 2,000.
+3. **May a light pinned hit push out a heavy one?** It can when they want the same place, even if the heavy one is a loud toaster on 1. The alternative is to protect the downbeat as if it were pinned, wherever there's room.
+4. **Must the three recipes always differ?** They do for the listed grooves, but two give the same bar for about 3% of generated orders, and for Blue Plate Rock in 9/4 after Pin all. The alternative is for the card to say so, or to offer its next best placing.
+5. **Should weights show while a refit is refused?** The caption and the ticket then have none, though they'd help in choosing what to unpin.
+
 ## Using it
 
 1. Pick a groove from the list, or tap in your own. Pin the hits that you can't do without.
@@ -17,7 +27,7 @@ It's written in Stet, whose pages are experimental. It has been tried only in Ch
    - **Scrambled** stretches or squeezes the strokes to fill each group.
    - **Hard-boiled** drops the light strokes, and moves the heavy ones to the counts.
 
-A hit's weight is its role times its accent. Point at a hit, or open the ticket, to see how it was weighed. The order is kept in the address, so bookmark it or copy the link. The new bar can be downloaded as MIDI, and Help lists the keys.
+A hit's weight is its role times its accent. Point at a hit, or open the ticket, to see how it was weighed. The order and the tempo are kept in the address, so bookmark it or copy the link. A link whose tempo isn't from 50 to 180 opens at 100. The new bar can be downloaded as MIDI, and Help lists the keys.
 
 A step is a sixteenth note, and hits on the same step travel together. A pin means that a hit survives, though it may move.
 
@@ -25,10 +35,11 @@ A step is a sixteenth note, and hits on the same step travel together. A pin mea
 
 These hold for every groove, meter and recipe. The files that are named are in site/src.
 
-**The refit** (rules/refit.stet)
+**The refit** (rules/refit.stet and rules/order.stet)
 
 - **A refitted bar has exactly the requested number of steps.**
-- **Pinned hits always survive, or the refit is refused.** It's refused exactly when more steps are pinned than the new bar has.
+- **Pinned hits always survive, or the refit is refused.** It's refused exactly when more steps are pinned than the new bar has, and the refusal carries those two numbers.
+- **A refit never panics or hangs.** What's served is the refit of the very groove, meter and recipe that were ordered.
 - **Surviving hits keep their order.** Two steps are never merged, and each hit keeps its voice and accent. The new bar has nothing else but rests and soft scrapes.
 - **Scrapes are added only in Sunny side up, for a groove that has scrapes,** on just the free eighth notes of the time that a group has gained.
 - **In an odd meter, a step with no pins lands only where its recipe allows, and isn't dropped while the recipe has room for it.** A place is free if taking it would keep the survivors in order. A step's even place is where it would fall if its group were stretched evenly, and it's heavy if it weighs at least the average of the steps that have hits.
@@ -39,18 +50,18 @@ These hold for every groove, meter and recipe. The files that are named are in s
 | Scrambled | within three steps of its even place | within two steps of its even place |
 | Hard-boiled | if it's heavy, on a count that's within a count and a step of its even place | on a count within half a count of its even place, and it's heavy |
 
-**The trip home** (rules/order.stet, state/diner.stet and app.stet)
+**The trip home** (rules/order.stet, state/counter.stet and app.stet)
 
 - **Returning to 4/4 restores the original bar,** after any series of bar lengths, groupings and recipes. This is proved of the function that the page's controls call.
-- **Playing and choosing leave the groove alone.** The compiler checks that the function that edits a groove is reached only from a tap on the grid, the groove's menu, the tool pad and the keys for undo and redo, and that only opening a link makes a fresh order. Code in diner.stet could still put back a whole order that it had kept. None does.
+- **Playing and choosing leave the groove alone.** The compiler checks that the function that edits a groove is reached only from a tap on the grid, the groove's menu, Pin all, Unpin all and the keys for undo and redo, and that only opening a link replaces the whole order. Nothing outside counter.stet can write the order, and each of that file's three functions is proved to change just what it says.
 
 **What's seen and heard** (rules/journey.stet and sound/setlist.stet)
 
-- **The hits that are listed for drawing the new bar are just those of the refitted bar,** which is the one that's played and downloaded.
+- **The hits that are listed for drawing the new bar are just those of the refitted bar,** once each. That the same bar is handed to the drawing, the player and the download is only tested.
 - **Each hit of the groove has exactly one line listed.** It ends where the refitted bar has that hit, or else the hit was dropped.
 - **A bar's steps are picked for playing one by one, from its first to its last,** each with its own strokes and accents. The next bar is the one that was asked for, or the old one while a refit is refused. A bar that's changed while it's playing runs to its new end, or ends at once if that has passed.
 
-The proofs are about calls that finish. They stop at the lists and the steps above: none covers the markup, the player's loop and clock, or the speaker. Those about the page's state rely on Stet's experimental model of a page.
+Apart from the refit's, the proofs are about calls that finish. They all stop at the lists and the steps above: none covers the markup, the player's loop and clock, or the speaker. Those about the page's state rely on Stet's experimental model of a page.
 
 ## What's checked at run time
 
@@ -58,14 +69,13 @@ That a grouping adds up to its signature, and that a link's order and tempo are 
 
 ## What's only tested
 
-- That a refit never panics or hangs.
 - The figures that the proofs take as given: each signature's steps, which beats each group serves, and the weights of roles and accents. Each is compared with a table written by hand.
 - Which hits win when several want a place, which of its allowed places a hit takes, and where a pinned hit lands. These are tried on generated grooves in all 20 odd meters, as is that Sunny side up and Scrambled lose nothing in 5/4, 7/4 and 9/4. The search is compared with one that tries everything.
-- Whether a survivor is called kept, stretched or squeezed, and the figures in a refusal.
-- All that's drawn. Page tests read back the bars, lines, tallies and ticket. For one groove in each meter, they compare the new bar with its lines, its recipe's card, its sound and its MIDI file.
+- Whether a survivor is called kept, stretched or squeezed.
+- All that's drawn. Page tests read back the bars, lines, tallies, refusal and ticket, and the caption after generated moves of the mouse, a finger and the focus. For one groove in each meter, they compare the new bar with its lines, its recipe's card, its sound and its MIDI file.
 - The MIDI file. A separate reader reads back generated bars in every signature, every length of silence and every tempo.
-- Editing, undo and links.
-- When sounds are played, through a fake speaker, at every bar length. The samples are tested for attack, loudness and rough pitch, but no test can say that they sound like a kitchen.
+- Editing, undo and links, and that a reload keeps the order and the tempo straight after any generated series of changes.
+- When sounds are played, through a fake speaker, at every bar length. The samples are tested for attack, loudness and rough pitch, and the loudest mix that any groove could make at each steady tempo is tested not to clip. But no test can say that they sound like a kitchen.
 
 ## The code
 
