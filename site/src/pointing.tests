@@ -6,6 +6,7 @@ import ./sound/speaker { Speaker }
 with test_tabs, Speaker = FakeSpeaker {}
 
 test "on a touch screen, a hit that's pinned and then unpinned still tells its story" {
+  set_time_limit(120s)
   tab = open_tab("/")
   for label in ["5/8", "Pin", "Toaster on 3&: medium", "Toaster on 3&: medium, pinned"] {
     tab.tap(label)
@@ -28,10 +29,8 @@ type Moves = List<Move> where it.size <= 8
 
 fn target(spot: Spot?) -> Text { css(spot?.cell else return "Pin") }
 
-test "the story is of the hit just reached, or else of one that still has the pointer or the focus" (
-  moves: Moves,
-  is_touch: Bool,
-) {
+// The story is of the hit just reached, or else of one that still has the pointer or the focus.
+fn expect_story_to_follow(moves: [Move], is_touch: Bool) {
   tab = open_tab("/")
   tab.click("Pin")
   var hovered: Spot? = none, focused: Spot? = none
@@ -59,4 +58,21 @@ test "the story is of the hit just reached, or else of one that still has the po
       expect tab.count(css(".lit.voice-{spot.name}")) == if told == spot { 1 } else { 0 }
     }
   }
+}
+
+test "the story follows any moves of the mouse and the focus" (moves: Moves) {
+  expect_story_to_follow(moves, is_touch: false)
+}
+
+// A finger needs Chromium, which is slow to start, so these are all made in one tab.
+test "the story follows every pair of moves of a finger and the focus" {
+  set_time_limit(180s)
+  spots: List<Spot?> = [none, Spot.bell, Spot.shell, Spot.toaster]
+  kinds = spots.map(spot => Move.point(spot)) + spots.map(spot => Move.focus(spot))
+  var moves = List<Move>()
+  for first in kinds {
+    for second in kinds { moves.extend([first, second]) }
+  }
+
+  expect_story_to_follow(moves, is_touch: true)
 }
