@@ -1,17 +1,34 @@
 // What README.md says of each recipe, tried on generated grooves in every odd meter. Nothing here
 // uses the recipes' own fits.
-import ./groove { Groove, Hit, groove_steps }
+import ./groove { Groove, Hit, Moment, groove_steps }
 import ./journey
+import ./notation
 import ./refit
 import ./samples { odd_meters, random_groove }
 import ./weight
 
 // What became of the hits on one step. `free` is the steps between the survivors on either side.
-data Move { from: Int, to: Int?, group: Group, weight: Int, is_pinned: Bool, free: List<Int> }
+data Move {
+  from: Int,
+  to: Int?,
+  group: Group,
+  weight: Int,
+  is_heavy: Bool,
+  is_pinned: Bool,
+  free: List<Int>,
+}
+
+// The steps of the beats that have a mid or loud toaster or shell.
+fn firm_beats(groove: Groove) -> List<Int> {
+  drums = notation.write(groove.moments)[2..]
+  [0, 4, 8, 12].filter(step => drums.any(lane => "mlML".has(lane[step])))
+}
 
 // A refit that's refused has no moves.
 fn moves(groove: Groove, meter: Meter, recipe: Recipe) -> List<Move> {
   dish = refit.cook(groove, meter, recipe) catch _ { return [] }
+  average = F64(weight.of_groove(groove)) / F64(groove.moments.count(it => not it.is_rest()))
+  beats = firm_beats(groove)
   var found = List<Move>()
   for from, moment in groove.moments {
     if moment.is_rest() { continue }
@@ -22,6 +39,7 @@ fn moves(groove: Groove, meter: Meter, recipe: Recipe) -> List<Move> {
       to: dish.landings[from],
       group: meter.groups().last_where(group => group.source.start <= from) else panic("no group"),
       weight: weight.of_moment(from, moment),
+      is_heavy: F64(weight.of_moment(from, moment)) >= average or beats.has(from),
       is_pinned: moment.has_pin(),
       free: List.filled_by(next - previous - 1, index => previous + 1 + index),
     })
@@ -89,16 +107,28 @@ test "hard-boiled drops the light hits, and gives each heavy one the nearest fre
 ) {
   for meter in odd_meters {
     (all, count) = (moves(random_groove(seed), meter, :boiled), meter.signature.steps_per_count)
-    average = F64(all.sum(move => move.weight)) / F64(all.size)
     for move in all.filter(it => not it.is_pinned) {
       counts = move.free.filter(step => step % count == 0)
       if move.to is some(to) {
-        expect F64(move.weight) >= average and counts.has(to) and move.error(to) <= F64(count)
+        expect move.is_heavy and counts.has(to) and move.error(to) <= F64(count)
         expect counts.all(step => move.error(step) >= move.error(to))
       } else {
-        expect F64(move.weight) < average or counts.all(step => move.error(step) >= F64(count))
+        expect not move.is_heavy or counts.all(step => move.error(step) >= F64(count))
       }
     }
+  }
+}
+
+test "hard-boiled loses nothing of a plain beat, whatever is played along with it" (seed: u16) {
+  var groove = random_groove(seed).with_all_pins(false)
+  beats = firm_beats(groove)
+  for step in 0..groove_steps {
+    if not beats.has(step) { groove.moments[step] = Moment {} }
+  }
+
+  for meter in odd_meters {
+    expect refit.cook(groove, meter, :boiled).bar.filter(it => not it.is_rest())
+      == beats.map(step => groove.moments[step])
   }
 }
 

@@ -45,8 +45,12 @@ pub spec fn pooled(step: Step, moment: Moment) -> Int {
   Voice.all.sum(voice => role(voice, step).weight * (moment.hit(voice)?.accent.weight else 0))
 }
 
-// A step is heavy if it weighs at least the average of those that have hits.
+// A step is heavy if it weighs at least the average of those that have hits, or if it's on a beat
+// and has a mid or loud toaster or shell.
 pub spec fn is_heavy(groove: Groove, step: Step) -> Bool {
+  has_firm_drum = groove.hit(:toaster, step)?.accent is some(:medium | :loud)
+    or groove.hit(:shell, step)?.accent is some(:medium | :loud)
+  if step is 0 | 4 | 8 | 12 and has_firm_drum { return true }
   pooled(step, groove.moments[step]) * groove.moments.count(moment => not moment.is_rest())
     >= total_before(groove, groove_steps)
 }
