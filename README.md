@@ -42,7 +42,7 @@ These hold for every groove, meter and recipe. The files that are named are in s
 - **A refit never panics or hangs.** What's served is the refit of the very groove, meter and recipe that were ordered.
 - **Surviving hits keep their order.** Two steps are never merged, and each hit keeps its voice and accent. The new bar has nothing else but rests and soft scrapes.
 - **Scrapes are added only in Sunny side up, for a groove that has scrapes,** on just the free eighth notes of the time that a group has gained.
-- **In an odd meter, a step with no pins lands only where its recipe allows, and isn't dropped while the recipe has room for it.** A place is free if taking it would keep the survivors in order. A step's even place is where it would fall if its group were stretched evenly, and it's heavy if it weighs at least the average of the steps that have hits.
+- **In an odd meter, a step with no pins lands only where its recipe allows, and isn't dropped while the recipe has room for it.** A place is free if taking it would keep the survivors in order. A step's even place is where it would fall if its group were stretched evenly. It's heavy if it weighs at least the average of the steps that have hits, or if it's on beat 1, 2, 3 or 4 and has a mid or loud toaster or shell.
 
 | Recipe | It lands only | It survives if there's a free place |
 |-|-|-|

@@ -94,7 +94,7 @@ fn weigh(groove: Groove) -> List<Load> {
     loads.push(Load {
       step,
       weight: pooled,
-      is_heavy: pooled * count >= total,
+      is_heavy: pooled * count >= total or weight.carries_the_beat(step, moment),
       is_pinned: moment.has_pin(),
     })
   }

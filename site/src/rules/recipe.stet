@@ -9,7 +9,7 @@ pub table Recipe | label: Str      | verb: Str | blurb: Str {
   boiled         | "Hard-boiled"   | "Drop"    | "Light strokes boil off. Heavy ones head for the counts."
 }
 
-// The hits on one step of the old bar. They're heavy if they weigh at least the bar's average.
+// The hits on one step of the old bar. `weight.is_heavy` says which are heavy.
 pub data Load { step: Step, weight: Int, is_heavy: Bool, is_pinned: Bool }
 
 // The steps on which a recipe would rather have some hits than drop them.

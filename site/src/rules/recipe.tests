@@ -167,12 +167,13 @@ test "scrambled gives a place to the heavier hits, unless lighter ones are neare
 }
 
 // Its lean toward the later count can make up for a little weight, but not for a quarter more.
+// A light step is out of the contest, even if it outweighs one that's heavy for being on a beat.
 test "hard-boiled gives a count to clearly heavier hits, unless lighter ones are nearer" (
   seed: u16,
 ) {
   for meter in odd_meters {
     half_count = F64(meter.signature.steps_per_count) / 2.0
-    for contest in contests(random_groove(seed), meter, :boiled) {
+    for contest in contests(random_groove(seed), meter, :boiled).filter(it => it.loser.is_heavy) {
       if contest.was_loser_as_near() and contest.loser.error(contest.place) <= half_count {
         expect 4 * contest.loser.weight < 5 * contest.winner.weight
       }

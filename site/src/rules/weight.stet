@@ -1,5 +1,5 @@
 // How much each hit matters to the groove. When hits compete for a place, the heavier ones win.
-import ./groove { Groove, Hit, Moment, Step, Voice, groove_steps }
+import ./groove { Groove, Hit, Moment, Step, Voice, groove_steps, steps_per_beat }
 
 pub table Role | weight: Int {
   anchor       | 6
@@ -36,6 +36,12 @@ pub fn of_groove(groove: Groove) -> Int {
   for step, moment in groove.moments { total += of_moment(step, moment) }
 
   total
+}
+
+// A drummer knows a groove by these steps, however little they weigh beside its downbeat.
+pub fn carries_the_beat(step: Step, moment: Moment) -> Bool {
+  step % steps_per_beat == 0
+    and [Voice.toaster, :shell].any(drum => moment.hit(drum) is some(hit) and hit.accent != :soft)
 }
 
 // The hits on a step pool their weights, each of which is its role times its accent.
