@@ -1,6 +1,7 @@
 // Particular orders, opened by their links.
 import test_tabs { open_tab }
-import ./reading { new_lane }
+import ./reading { lines, new_lane }
+import ./rules/groove { Voice }
 import ./sound/fake_speaker { FakeSpeaker }
 import ./sound/speaker { Speaker }
 
@@ -24,4 +25,14 @@ test "hard-boiled keeps mid backbeats that are below the average, but not soft o
   expect new_lane(tab, "spatula") == "m-------m-----"
   expect new_lane(tab, "shell") == "--------------"
   expect new_lane(tab, "toaster") == "l-------m-----"
+}
+
+test "pinning a shell that survives doesn't drop a bell" {
+  tab = open_tab(
+    "/?order=--m----mmm----s-.ss----l------l--.---l-ms------M-s.--M----------m-s.five_eight_23.scrambled"
+  )
+  before = Voice.all.map(voice => lines(tab, voice.name))
+  for label in ["Pin", "Shell on 4a: soft"] { tab.click(label) }
+  expect tab.is_visible("Shell on 4a: soft, pinned")
+  expect Voice.all.map(voice => lines(tab, voice.name)) == before
 }
