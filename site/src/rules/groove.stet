@@ -80,6 +80,12 @@ pub fn Groove.set_pin(edit self, voice: Voice, step: Step, is_pinned: Bool) {
   @put(voice, step, Hit { ..hit, is_pinned })
 }
 
+pub fn Groove.with_pin(self, voice: Voice, step: Step) -> Groove {
+  var pinned = self
+  pinned.set_pin(voice, step, true)
+  pinned
+}
+
 pub fn Groove.with_all_pins(self, is_pinned: Bool) -> Groove {
   var pinned = self
   for voice in Voice.all {

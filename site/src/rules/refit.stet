@@ -1,6 +1,6 @@
 // Refits a groove into another meter. The claims here are the page's promises.
 import ./garnish
-import ./groove { Groove, Moment, groove_steps }
+import ./groove { Groove, Moment, Step, Voice, groove_steps }
 import ./meter { Meter }
 import ./planner
 import ./recipe { Recipe }
@@ -75,6 +75,19 @@ pub fn cook(groove: Groove, meter: Meter, recipe: Recipe) -> Refit {
   landings = seating.seat(groove, meter.steps(), planner.wishes(groove, meter, recipe))
   plated = seating.plate(groove, meter.steps(), landings)
   Refit { bar: garnish.sprinkle(plated, garnish.steps(groove, meter, recipe)), landings }
+}
+
+// Pinning a hit that survives changes no hit's landing, and never gets the refit refused.
+pub proof fn pinning_a_survivor_moves_nothing(
+  groove: Groove,
+  meter: Meter,
+  recipe: Recipe,
+  voice: Voice,
+  step: Step,
+) {
+  claim if cook(groove, meter, recipe) returns before and before.landings[step] is not none {
+    cook(groove.with_pin(voice, step), meter, recipe).landings == before.landings
+  }
 }
 
 fn in_place(groove: Groove) -> Landings {

@@ -1,7 +1,8 @@
 import ./groove { Hit }
+import ./link
 import ./meter { Signature }
 import ./notation
-import ./samples { odd_meters }
+import ./samples { odd_meters, random_groove }
 import ./specials { Special }
 
 // Gives the spatula, shell and toaster lanes of the rock groove, refitted.
@@ -77,4 +78,26 @@ test "the planner never needs to be overruled" (groove: Groove, recipe: Recipe, 
   }
 
   expect refit.landings == planner.wishes(groove, meter, recipe)
+}
+
+fn expect_pins_on_survivors_to_move_nothing(groove: Groove, meter: Meter, recipe: Recipe) {
+  before = cook(groove, meter, recipe) catch _ { return }
+  for step, moment in groove.moments {
+    if before.landings[step] is none { continue }
+    for (voice, _) in moment.hits() {
+      expect cook(groove.with_pin(voice, step), meter, recipe).landings == before.landings
+    }
+  }
+}
+
+test "where two placings tie, pinning any one survivor moves nothing" {
+  order = link.parse(
+    "--m----mmm----s-.ss----l------l--.---l-ms------M-s.--M----------m-s.five_eight_23.scrambled"
+  ) else panic("the link is written wrongly")
+  expect_pins_on_survivors_to_move_nothing(order.groove, order.meter, order.recipe)
+}
+
+test "in any order, pinning any one survivor moves nothing" (seed: u16, recipe: Recipe, pick: u8) {
+  meter = odd_meters[pick % odd_meters.size]
+  expect_pins_on_survivors_to_move_nothing(random_groove(seed), meter, recipe)
 }
