@@ -7,7 +7,7 @@ import ./seating { Landings }
 import ./weight
 
 // This is more than all the hits of a bar could gain or lose by their fit.
-const pin_bonus = 1_000_000.0
+const pin_bonus = 100_000_000
 
 // Unpinned hits land only where the recipe allows.
 pub spec fn follow_the_recipe(
@@ -103,13 +103,13 @@ fn weigh(groove: Groove) -> List<Load> {
 }
 
 // Gives a row for each load, with its score on each step of the new bar.
-fn score(loads: [Load], meter: Meter, recipe: Recipe) -> List<List<F64>> {
+fn score(loads: [Load], meter: Meter, recipe: Recipe) -> List<List<Int>> {
   proved require loads.size <= groove_steps and every load in loads { 1 <= load.weight <= 72 }
   claim result.size == loads.size and search.are_in_range(result, meter.steps())
   claim result.count(row => search.is_pinned(row)) == loads.count(load => load.is_pinned)
   claim every index, load in loads { is_fair_row(result[index], load, meter, recipe) }
 
-  var rows = List<List<F64>>()
+  var rows = List<List<Int>>()
   for index, load in loads {
     invariant rows.size == index
       and every done in 0..index { is_fair_row(rows[done], loads[done], meter, recipe) }
@@ -122,33 +122,32 @@ fn score(loads: [Load], meter: Meter, recipe: Recipe) -> List<List<F64>> {
   rows
 }
 
-fn score_at(load: Load, meter: Meter, recipe: Recipe, to: Int) -> F64 {
+fn score_at(load: Load, meter: Meter, recipe: Recipe, to: Int) -> Int {
   proved require 1 <= load.weight <= 72 and 0 <= to < meter.steps()
   claim is_fair(result, load, meter, recipe, to)
 
-  gain = weighted(F64(load.weight), recipe.fit(load, meter, to))
+  gain = weighted(load.weight, recipe.fit(load, meter, to))
   if load.is_pinned { pin_bonus + gain } else { gain }
 }
 
-fn weighted(heft: F64, fit: F64) -> F64 {
-  proved require 1.0 <= heft <= 72.0 and -100.0 <= fit <= 2.0
-  claim -9000.0 <= result <= 9000.0
-  claim if fit >= 0.1 { result >= 0.01 }
-  claim if fit <= -0.1 { result <= -0.01 }
+fn weighted(heft: Int, fit: Int) -> Int {
+  proved require 1 <= heft <= 72 and -10_000 <= fit <= 10_000
+  claim -1_000_000 <= result <= 1_000_000
+  claim (result > 0) == (fit > 0) and (result < 0) == (fit < 0)
 
   heft * fit
 }
 
-spec fn is_fair_row(row: [F64], load: Load, meter: Meter, recipe: Recipe) -> Bool {
+spec fn is_fair_row(row: [Int], load: Load, meter: Meter, recipe: Recipe) -> Bool {
   row.size == meter.steps()
     and search.is_pinned(row) == load.is_pinned
     and every to, points in row { is_fair(points, load, meter, recipe, to) }
 }
 
 // An unpinned load gains where the recipe welcomes it, and loses where it isn't allowed.
-spec fn is_fair(points: F64, load: Load, meter: Meter, recipe: Recipe, to: Int) -> Bool {
-  if load.is_pinned { return 990_000.0 <= points <= 1_010_000.0 }
-  -10_000.0 <= points <= 10_000.0
-    and (points >= 0.01 or not recipe.welcomes(load.step, load.is_heavy, meter, to))
-    and (points <= -0.01 or recipe.allows(load.step, load.is_heavy, meter, to))
+spec fn is_fair(points: Int, load: Load, meter: Meter, recipe: Recipe, to: Int) -> Bool {
+  if load.is_pinned { return 99_000_000 <= points <= 101_000_000 }
+  -1_000_000 <= points <= 1_000_000
+    and (points > 0 or not recipe.welcomes(load.step, load.is_heavy, meter, to))
+    and (points < 0 or recipe.allows(load.step, load.is_heavy, meter, to))
 }

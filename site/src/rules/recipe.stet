@@ -50,13 +50,17 @@ spec fn stretched_eighths(group: Group, from: Int) -> Int {
     + 8 * (from - group.source.start) * group.target.length / max(group.source.length, 1)
 }
 
-// The fit is 1 for a perfect place, and below 0 where the recipe would rather drop the hits. It
-// goes on falling from there, so that pinned hits still get the least bad place.
-pub fn Recipe.fit(self, load: Load, meter: Meter, to: Int) -> F64 {
+// Fits are whole numbers, so that placings which tie do so exactly. With this one for a perfect
+// place, no division below leaves a remainder.
+const perfect_fit = 160
+
+// The fit is below 0 where the recipe would rather drop the hits. It goes on falling from there, so
+// that pinned hits still get the least bad place.
+pub fn Recipe.fit(self, load: Load, meter: Meter, to: Int) -> Int {
   proved require 0 <= to < meter.steps()
-  claim -100.0 <= result <= 2.0
-  claim if @welcomes(load.step, load.is_heavy, meter, to) { result >= 0.1 }
-  claim if not @allows(load.step, load.is_heavy, meter, to) { result <= -0.1 }
+  claim -10_000 <= result <= perfect_fit
+  claim if @welcomes(load.step, load.is_heavy, meter, to) { result > 0 }
+  claim if not @allows(load.step, load.is_heavy, meter, to) { result < 0 }
 
   group = meter.group_serving(load.step)
   match self {
@@ -69,68 +73,50 @@ pub fn Recipe.fit(self, load: Load, meter: Meter, to: Int) -> F64 {
 const steps_per_eighth = 2
 
 // Hits that are cut off by the end of a group may still outweigh those on its last eighth note.
-fn sunny_fit(load: Load, group: Group, to: Int) -> F64 {
+fn sunny_fit(load: Load, group: Group, to: Int) -> Int {
   proved require is_in_range(load, group, to)
-  claim if keeps_spacing(group, load.step, to) {
-    0.1 <= result <= 2.0
-  } else {
-    -100.0 <= result <= -0.1
-  }
 
   same_place = group.target.start + load.step - group.source.start
-  if group.target.has(same_place) { return 1.0 - miss_cost(to - same_place) }
+  if group.target.has(same_place) { return perfect_fit - miss_cost(to - same_place) }
   last_eighth = group.target.end() - steps_per_eighth
-  0.9 - miss_cost(to - last_eighth)
+  perfect_fit * 9 / 10 - miss_cost(to - last_eighth)
 }
 
-fn miss_cost(steps_off: Int) -> F64 {
+fn miss_cost(steps_off: Int) -> Int {
   proved require -36 <= steps_off <= 36
-  claim if steps_off == 0 { 0.0 <= result <= 0.1 } else { 1.2 <= result <= 90.0 }
 
-  1.5 * F64(steps_off.abs())
+  perfect_fit * 3 / 2 * steps_off.abs()
 }
 
-// Of two steps that are equally near, an eighth note is the easier one to play.
-fn scrambled_fit(load: Load, group: Group, to: Int) -> F64 {
+// The fit runs out 20 eighths of a step away. Of two steps that are equally near, an eighth note is
+// the easier one to play.
+fn scrambled_fit(load: Load, group: Group, to: Int) -> Int {
   proved require is_in_range(load, group, to)
-  claim -100.0 <= result <= 2.0
-  claim if is_near_stretched(group, load.step, to, 2) { result >= 0.1 }
-  claim if not is_near_stretched(group, load.step, to, 3) { result <= -0.1 }
 
-  awkwardness = if to % steps_per_eighth == 0 { 0.0 } else { 0.05 }
-  1.0 - 0.4 * overshoot(load, group, to).abs() - awkwardness
+  awkwardness = if to % steps_per_eighth == 0 { 0 } else { 1 }
+  perfect_fit - perfect_fit / 20 * (overshoot(load, group, to).abs() + awkwardness)
 }
 
-// Halfway between two counts, hits lean toward the later one, where they lead into the next group.
-fn boiled_fit(load: Load, group: Group, to: Int, steps_per_count: Int) -> F64 {
+// The fit runs out a count away. Halfway between two counts, hits lean toward the later one, where
+// they lead into the next group.
+fn boiled_fit(load: Load, group: Group, to: Int, steps_per_count: Int) -> Int {
   proved require is_in_range(load, group, to) and steps_per_count is 2 | 4
-  spec is_wanted = load.is_heavy and to % steps_per_count == 0
-  claim -100.0 <= result <= 2.0
-  claim if is_wanted and is_near_stretched(group, load.step, to, steps_per_count / 2) {
-    result >= 0.1
-  }
 
-  claim if not is_wanted or not is_near_stretched(group, load.step, to, steps_per_count + 1) {
-    result <= -0.1
-  }
-
-  counts_away = (overshoot(load, group, to) - 0.1).abs() / F64(steps_per_count)
-  lightness = if load.is_heavy { 0.0 } else { 2.0 }
-  awkwardness = if to % steps_per_count == 0 { 0.0 } else { 2.0 }
-  1.0 - counts_away - lightness - awkwardness
+  lean = perfect_fit / 10
+  distance = (perfect_fit / 8 * overshoot(load, group, to) - lean).abs() / steps_per_count
+  lightness = if load.is_heavy { 0 } else { 2 * perfect_fit }
+  awkwardness = if to % steps_per_count == 0 { 0 } else { 2 * perfect_fit }
+  perfect_fit - distance - lightness - awkwardness
 }
 
 // How far `to` is past where the hits would fall if their beats were stretched evenly over the
-// group. A group serves one beat or two, so that's a whole number of eighths of a step.
-fn overshoot(load: Load, group: Group, to: Int) -> F64 {
+// group, in eighths of a step. A group serves one beat or two, so that's a whole number.
+fn overshoot(load: Load, group: Group, to: Int) -> Int {
   proved require is_in_range(load, group, to)
-  spec exact = 8 * to - stretched_eighths(group, load.step)
-  claim -288 <= exact <= 288
-    and -37.0 <= result <= 37.0
-    and (result - F64(exact) / 8.0).abs() <= 1e-9
+  claim result == 8 * to - stretched_eighths(group, load.step) and -288 <= result <= 288
 
   eighths = 8 * (load.step - group.source.start) * group.target.length / group.source.length
-  F64(8 * (to - group.target.start) - eighths) / 8.0
+  8 * (to - group.target.start) - eighths
 }
 
 spec fn is_in_range(load: Load, group: Group, to: Int) -> Bool {

@@ -2,16 +2,16 @@
 // given a row of scores for each step that has hits, with a score for each step of the new bar.
 part proofs/search
 
-// A pinned row's scores are all near a million, which the other rows together can't outweigh.
-pub spec fn is_pinned(row: [F64]) -> Bool { row.size > 0 and row[0] >= 990_000.0 }
+// A pinned row's scores are all near 100 million, which the other rows together can't outweigh.
+pub spec fn is_pinned(row: [Int]) -> Bool { row.size > 0 and row[0] >= 99_000_000 }
 
-pub spec fn are_in_range(scores: [List<F64>], steps: Int) -> Bool {
+pub spec fn are_in_range(scores: [List<Int>], steps: Int) -> Bool {
   scores.size <= 16 and every row in scores {
     row.size == steps and every score in row {
       if is_pinned(row) {
-        990_000.0 <= score <= 1_010_000.0
+        99_000_000 <= score <= 101_000_000
       } else {
-        -10_000.0 <= score <= 10_000.0
+        -1_000_000 <= score <= 1_000_000
       }
     }
   }
@@ -23,7 +23,9 @@ pub spec fn is_in_the_way(other: Int, place: Int?, row: Int, to: Int) -> Bool {
 }
 
 // Gives each row a step or none, with the steps rising, so that the scores add up to the most.
-pub fn best_places(scores: [List<F64>], steps: Size) -> List<Int?> {
+// Between placings that tie, the first row that differs decides: it's left out if it can be, and
+// otherwise takes the later step.
+pub fn best_places(scores: [List<Int>], steps: Size) -> List<Int?> {
   proved require are_in_range(scores, steps)
   claim result.size == scores.size
   claim every later in 0..result.size {
@@ -32,15 +34,14 @@ pub fn best_places(scores: [List<F64>], steps: Size) -> List<Int?> {
     }
   }
 
-  // No row is put where it would lose, or left out while a step is free where it would gain. The
-  // margins are for rounding.
+  // No row is put where it would lose, or left out while a step is free where it would gain.
   claim every at, place in result {
-    if place is some(step) { 0 <= step < steps and scores[at][step] > -0.01 }
+    if place is some(step) { 0 <= step < steps and scores[at][step] >= 0 }
   }
 
   claim every at in 0..result.size {
     every step in 0..steps {
-      if result[at] is none and scores[at][step] >= 0.01 {
+      if result[at] is none and scores[at][step] > 0 {
         any other in 0..result.size { is_in_the_way(other, result[other], at, step) }
       }
     }
@@ -83,14 +84,14 @@ pub fn best_places(scores: [List<F64>], steps: Size) -> List<Int?> {
   }
 
   prove every at in 0..places.size {
-    if places[at] is some(step) { scores[at][step] > -0.01 }
+    if places[at] is some(step) { scores[at][step] >= 0 }
   } by {
     no_place_loses(grid, at, 0, 0)
   }
 
   prove every at in 0..places.size {
     every step in 0..steps {
-      if places[at] is none and scores[at][step] >= 0.01 {
+      if places[at] is none and scores[at][step] > 0 {
         any other in 0..places.size { is_in_the_way(other, places[other], at, step) }
       }
     }
@@ -108,12 +109,12 @@ pub fn best_places(scores: [List<F64>], steps: Size) -> List<Int?> {
 }
 
 // Each entry is the most that the rows from `row` on can score on the steps from `to` on.
-fn best_totals(scores: [List<F64>], steps: Size) -> List<List<F64>> {
+fn best_totals(scores: [List<Int>], steps: Size) -> List<List<Int>> {
   proved require are_in_range(scores, steps)
   spec grid = Grid { scores, steps }
   claim grid.is_filled_in(result, 0, 0)
 
-  var best = List.filled(scores.size + 1, List.filled(steps + 1, 0.0))
+  var best = List.filled(scores.size + 1, List.filled(steps + 1, 0))
   for row in reverse 0..scores.size {
     for to in reverse 0..steps {
       invariant grid.is_filled_in(best, row, to)

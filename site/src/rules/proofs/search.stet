@@ -1,28 +1,29 @@
 // The search's table and its walk through that table, as recursions, with a lemma for each claim.
 part of search
 
-spec data Grid { scores: [List<F64>], steps: Int }
+spec data Grid { scores: [List<Int>], steps: Int }
 
 spec fn Grid.has(self, row: Int, to: Int) -> Bool {
   are_in_range(@scores, @steps) and 0 <= row <= @scores.size and 0 <= to <= @steps
 }
 
 // An entry of `best_totals`.
-spec fn Grid.most(self, row: Int, to: Int) -> F64 {
+spec fn Grid.most(self, row: Int, to: Int) -> Int {
   decreases (@scores.size - row) + (@steps - to)
   require @has(row, to)
+  claim 0 <= result <= 101_000_000 * (@scores.size - row)
 
-  if row == @scores.size or to == @steps { return 0.0 }
+  if row == @scores.size or to == @steps { return 0 }
   max(@scores[row][to] + @most(row + 1, to + 1), max(@most(row + 1, to), @most(row, to + 1)))
 }
 
-spec fn Grid.is_filled_in(self, best: [List<F64>], row: Int, to: Int) -> Bool {
+spec fn Grid.is_filled_in(self, best: [List<Int>], row: Int, to: Int) -> Bool {
   require @has(0, 0)
 
   best.size == @scores.size + 1 and every at in 0..best.size {
     best[at].size == @steps + 1 and every step in 0..=@steps {
       is_done = at > row or (at == row and step >= to) or step == @steps
-      if is_done { identical(best[at][step], @most(at, step)) }
+      if is_done { best[at][step] == @most(at, step) }
     }
   }
 }
@@ -49,47 +50,20 @@ spec fn Grid.pins_from(self, row: Int) -> Int {
   @scores[row..].count(it => is_pinned(it))
 }
 
-spec fn is_between(low: Int, total: F64, high: Int) -> Bool {
-  -30_000_000 <= low <= high <= 30_000_000 and F64(low) <= total <= F64(high)
-}
-
-proof fn sum_is_between(score: F64, bonus: Int, low: Int, total: F64, high: Int) {
-  require bonus is 0 | 1_000_000 and is_between(bonus - 10_000, score, bonus + 10_000)
-  require -20_000_000 <= low and high <= 20_000_000 and is_between(low, total, high)
-  claim is_between(low + bonus - 10_001, score + total, high + bonus + 10_001)
-}
-
-// An entry has a million for each pin that there's room for, give or take a little for each row.
+// An entry has 100 million for each pin that there's room for, give or take a little for each row.
 proof fn counts_the_pins(grid: Grid, row: Int, to: Int) {
   decreases (grid.scores.size - row) + (grid.steps - to)
   require grid.has(row, to)
 
-  spec bonus = 1_000_000 * min(grid.pins_from(row), grid.steps - to)
-  spec slack = 10_001 * (grid.scores.size - row)
-  claim is_between(bonus - slack, grid.most(row, to), bonus + slack)
-  claim 0.0 <= grid.most(row, to) <= 3e7
+  spec bonus = 100_000_000 * min(grid.pins_from(row), grid.steps - to)
+  spec slack = 1_000_000 * (grid.scores.size - row)
+  claim bonus - slack <= grid.most(row, to) <= bonus + slack
 
   if row < grid.scores.size and to < grid.steps {
     counts_the_pins(grid, row + 1, to)
     counts_the_pins(grid, row, to + 1)
     counts_the_pins(grid, row + 1, to + 1)
-    later = 1_000_000 * min(grid.pins_from(row + 1), grid.steps - to - 1)
-    own = if is_pinned(grid.scores[row]) { 1_000_000 } else { 0 }
-    sum_is_between(
-      grid.scores[row][to],
-      own,
-      later - slack + 10_001,
-      grid.most(row + 1, to + 1),
-      later + slack - 10_001,
-    )
   }
-}
-
-proof fn rounding_keeps_the_sign(score: F64, total: F64) {
-  require -1e4 <= score <= 2e6 and 0.0 <= total <= 3e7
-  claim -1e5 <= score + total <= 1e8
-  claim if score >= 0.01 { score + total > total }
-  claim if score <= -0.01 { score + total < total }
 }
 
 // How an entry compares with its neighbors.
@@ -98,20 +72,17 @@ proof fn compare_entries(grid: Grid, row: Int, to: Int) {
 
   spec most = grid.most(row, to)
   claim most >= grid.most(row + 1, to) and most >= grid.most(row, to + 1)
-  claim if grid.scores[row][to] >= 0.01 { most > grid.most(row + 1, to + 1) }
-  claim grid.scores[row][to] > -0.01
+  claim if grid.scores[row][to] > 0 { most > grid.most(row + 1, to + 1) }
+  claim grid.scores[row][to] >= 0
     or most == grid.most(row + 1, to)
     or most == grid.most(row, to + 1)
-
-  counts_the_pins(grid, row + 1, to + 1)
-  rounding_keeps_the_sign(grid.scores[row][to], grid.most(row + 1, to + 1))
 }
 
 // Fewer rows or fewer steps never score more.
 proof fn entries_fall(grid: Grid, row: Int, to: Int, at: Int, step: Int) {
   decreases (at - row) + (step - to)
   require grid.has(row, to) and grid.has(at, step) and row <= at and to <= step
-  claim grid.most(row, to) >= grid.most(at, step) >= 0.0
+  claim grid.most(row, to) >= grid.most(at, step) >= 0
 
   counts_the_pins(grid, row, to)
   if row < grid.scores.size and to < grid.steps {
@@ -143,7 +114,7 @@ proof fn places_rise(grid: Grid, earlier: Int, later: Int, row: Int, to: Int) {
 proof fn no_place_loses(grid: Grid, at: Int, row: Int, to: Int) {
   decreases (grid.scores.size - row) + (grid.steps - to)
   require grid.has(row, to) and row <= at < grid.scores.size
-  claim if grid.place(at, row, to) is some(step) { grid.scores[at][step] > -0.01 }
+  claim if grid.place(at, row, to) is some(step) { grid.scores[at][step] >= 0 }
 
   if to < grid.steps {
     compare_entries(grid, row, to)
@@ -172,16 +143,6 @@ proof fn pins_are_placed(grid: Grid, at: Int, row: Int, to: Int) {
   } else if grid.most(row, to) == grid.most(row, to + 1) {
     pins_are_placed(grid, at, row, to + 1)
   } else if row < at {
-    later = 1_000_000 * min(grid.pins_from(row + 1), grid.steps - to - 1)
-    slack = 10_001 * (grid.scores.size - row - 1)
-    own = if is_pinned(grid.scores[row]) { 1_000_000 } else { 0 }
-    sum_is_between(
-      grid.scores[row][to],
-      own,
-      later - slack,
-      grid.most(row + 1, to + 1),
-      later + slack,
-    )
     pins_are_placed(grid, at, row + 1, to + 1)
   }
 }
@@ -219,7 +180,7 @@ proof fn early_step_is_used(grid: Grid, step: Int, row: Int, to: Int) {
 proof fn no_gain_is_missed(grid: Grid, at: Int, step: Int, row: Int, to: Int) {
   decreases (grid.scores.size - row) + (grid.steps - to)
   require grid.has(row, to) and row <= at < grid.scores.size and to <= step < grid.steps
-  require grid.place(at, row, to) is none and grid.scores[at][step] >= 0.01
+  require grid.place(at, row, to) is none and grid.scores[at][step] > 0
   claim any other in row..grid.scores.size {
     is_in_the_way(other, grid.place(other, row, to), at, step)
   }
