@@ -39,6 +39,7 @@ These hold for every groove, meter and recipe. The files that are named are in s
 
 - **A refitted bar has exactly the requested number of steps.**
 - **Pinned hits always survive, or the refit is refused.** It's refused exactly when more steps are pinned than the new bar has, and the refusal carries those two numbers.
+- **Pinning a hit that survives changes no hit's landing in that recipe,** and never gets the refit refused.
 - **A refit never panics or hangs.** What's served is the refit of the very groove, meter and recipe that were ordered.
 - **Surviving hits keep their order.** Two steps are never merged, and each hit keeps its voice and accent. The new bar has nothing else but rests and soft scrapes.
 - **Scrapes are added only in Sunny side up, for a groove that has scrapes,** on just the free eighth notes of the time that a group has gained.
@@ -70,7 +71,7 @@ That a grouping adds up to its signature, and that a link's order and tempo are 
 ## What's only tested
 
 - The figures that the proofs take as given: each signature's steps, which beats each group serves, and the weights of roles and accents. Each is compared with a table written by hand.
-- Which hits win when several want a place, which of its allowed places a hit takes, and where a pinned hit lands. These are tried on generated grooves in all 20 odd meters, as is that Sunny side up and Scrambled lose nothing in 5/4, 7/4 and 9/4. The search is compared with one that tries everything.
+- Which hits win when several want a place, which of its allowed places a hit takes, and where a pinned hit lands. These are tried on generated grooves in all 20 odd meters, as is that Sunny side up and Scrambled lose nothing in 5/4, 7/4 and 9/4. The search is compared with one that tries everything, ties included. Scores are whole numbers, and between placings that tie, the first step on which they differ is dropped if it can be, and otherwise takes the later place.
 - Whether a survivor is called kept, stretched or squeezed.
 - All that's drawn. Page tests read back the bars, lines, tallies, refusal and ticket, and the caption after generated moves of the mouse, a finger and the focus. For one groove in each meter, they compare the new bar with its lines, its recipe's card, its sound and its MIDI file.
 - The MIDI file. A separate reader reads back generated bars in every signature, every length of silence and every tempo.

@@ -1,10 +1,12 @@
 // Finds the placing that a recipe likes best: the one with the highest sum of weight times fit.
-import ./groove { Groove, groove_steps }
+import ./groove { Groove, Step, Voice, groove_steps }
 import ./meter { Meter }
 import ./recipe { Load, Recipe }
 import ./search
 import ./seating { Landings }
 import ./weight
+
+part proofs/planner
 
 // This is more than all the hits of a bar could gain or lose by their fit.
 const pin_bonus = 100_000_000
@@ -46,6 +48,8 @@ pub fn wishes(groove: Groove, meter: Meter, recipe: Recipe) -> Landings {
   claim seating.are_inside(result, meter.steps()) and seating.are_in_order(result)
   claim seating.skip_the_rests(result, groove)
   claim if groove.pinned_steps() <= meter.steps() { seating.keep_the_pins(result, groove) }
+  claim never panics
+  claim terminates
 
   loads = weigh(groove)
   by_step(loads, search.best_places(score(loads, meter, recipe), meter.steps()))
@@ -80,6 +84,7 @@ fn weigh(groove: Groove) -> List<Load> {
   claim result.count(load => load.is_pinned) == groove.pinned_steps()
   claim every load in result {
     1 <= load.weight <= 72
+      and load.weight == weight.pooled(load.step, groove.moments[load.step])
       and load.is_pinned == groove.moments[load.step].has_pin()
       and load.is_heavy == weight.is_heavy(groove, load.step)
   }
@@ -108,6 +113,9 @@ fn score(loads: [Load], meter: Meter, recipe: Recipe) -> List<List<Int>> {
   claim result.size == loads.size and search.are_in_range(result, meter.steps())
   claim result.count(row => search.is_pinned(row)) == loads.count(load => load.is_pinned)
   claim every index, load in loads { is_fair_row(result[index], load, meter, recipe) }
+  claim every index, load in loads {
+    every to, points in result[index] { points == score_at(load, meter, recipe, to) }
+  }
 
   var rows = List<List<Int>>()
   for index, load in loads {

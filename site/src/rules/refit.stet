@@ -88,6 +88,13 @@ pub proof fn pinning_a_survivor_moves_nothing(
   claim if cook(groove, meter, recipe) returns before and before.landings[step] is not none {
     cook(groove.with_pin(voice, step), meter, recipe).landings == before.landings
   }
+
+  if not meter.is_original()
+      and cook(groove, meter, recipe) returns dish
+      and dish.landings[step] is not none {
+    seating.later_pins_have_room(dish.landings, groove.with_pin(voice, step), meter.steps(), 0, 0)
+    planner.pinning_keeps_the_wishes(groove, meter, recipe, voice, step)
+  }
 }
 
 fn in_place(groove: Groove) -> Landings {

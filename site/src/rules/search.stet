@@ -53,6 +53,8 @@ pub fn best_places(scores: [List<Int>], steps: Size) -> List<Int?> {
     }
   }
 
+  claim are_chosen(result, scores, steps)
+
   best = best_totals(scores, steps)
   spec grid = Grid { scores, steps }
   var places: List<Int?> = List.filled(scores.size, none)

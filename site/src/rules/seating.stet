@@ -91,7 +91,13 @@ spec fn start_at(landings: Landings, from: Int, first: Int) -> Bool {
   }
 }
 
-proof fn later_pins_have_room(wishes: Landings, groove: Groove, steps: Int, from: Int, first: Int) {
+pub proof fn later_pins_have_room(
+  wishes: Landings,
+  groove: Groove,
+  steps: Int,
+  from: Int,
+  first: Int,
+) {
   decreases groove_steps - from
   require keep_the_rules(wishes, groove, steps) and start_at(wishes, from, first)
   require 0 <= from <= groove_steps and first <= steps

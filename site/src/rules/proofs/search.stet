@@ -202,3 +202,89 @@ proof fn no_gain_is_missed(grid: Grid, at: Int, step: Int, row: Int, to: Int) {
     no_gain_is_missed(grid, at, step, row + 1, to + 1)
   }
 }
+
+// These are the very places that the walk gives.
+pub spec fn are_chosen(places: [Int?], scores: [List<Int>], steps: Int) -> Bool {
+  are_in_range(scores, steps)
+    and places.size == scores.size
+    and every at in 0..scores.size { places[at] == Grid { scores, steps }.place(at, 0, 0) }
+}
+
+// The scores are the same, except that each in the row `lifted` has `bonus` more.
+pub spec fn is_raised(scores: [List<Int>], raised: [List<Int>], lifted: Int, bonus: Int) -> Bool {
+  bonus >= 0
+    and 0 <= lifted < scores.size
+    and raised.size == scores.size
+    and every row in 0..scores.size {
+      raised[row].size == scores[row].size and every to in 0..scores[row].size {
+        raised[row][to] == scores[row][to] + (if row == lifted { bonus } else { 0 })
+      }
+    }
+}
+
+// No entry gains more than the bonus, and those after the lifted row gain nothing.
+proof fn raising_is_bounded(grid: Grid, raised: Grid, lifted: Int, bonus: Int, row: Int, to: Int) {
+  decreases (grid.scores.size - row) + (grid.steps - to)
+  require grid.has(row, to) and raised.has(row, to) and raised.steps == grid.steps
+  require is_raised(grid.scores, raised.scores, lifted, bonus)
+  claim 0 <= raised.most(row, to) - grid.most(row, to) <= (if row <= lifted { bonus } else { 0 })
+
+  if row < grid.scores.size and to < grid.steps {
+    raising_is_bounded(grid, raised, lifted, bonus, row + 1, to)
+    raising_is_bounded(grid, raised, lifted, bonus, row, to + 1)
+    raising_is_bounded(grid, raised, lifted, bonus, row + 1, to + 1)
+  }
+}
+
+// Until it has placed the lifted row, the walk's entries gain the whole bonus, so it keeps its way.
+proof fn raising_keeps_the_walk(
+  grid: Grid,
+  raised: Grid,
+  lifted: Int,
+  bonus: Int,
+  row: Int,
+  to: Int,
+) {
+  decreases (grid.scores.size - row) + (grid.steps - to)
+  require grid.has(row, to) and raised.has(row, to) and raised.steps == grid.steps
+  require is_raised(grid.scores, raised.scores, lifted, bonus)
+  require row > lifted or grid.place(lifted, row, to) is not none
+  claim raised.most(row, to) == grid.most(row, to) + (if row <= lifted { bonus } else { 0 })
+  claim every at in row..grid.scores.size { raised.place(at, row, to) == grid.place(at, row, to) }
+
+  if row < grid.scores.size and to < grid.steps {
+    raising_is_bounded(grid, raised, lifted, bonus, row, to)
+    raising_is_bounded(grid, raised, lifted, bonus, row + 1, to)
+    raising_is_bounded(grid, raised, lifted, bonus, row, to + 1)
+    if grid.most(row, to) == grid.most(row + 1, to) {
+      raising_keeps_the_walk(grid, raised, lifted, bonus, row + 1, to)
+    } else if grid.most(row, to) == grid.most(row, to + 1) {
+      raising_keeps_the_walk(grid, raised, lifted, bonus, row, to + 1)
+    } else {
+      raising_keeps_the_walk(grid, raised, lifted, bonus, row + 1, to + 1)
+    }
+  }
+}
+
+// A bonus for a row that has a place anyway changes no row's place.
+pub proof fn raising_moves_nothing(
+  scores: [List<Int>],
+  raised: [List<Int>],
+  steps: Int,
+  lifted: Int,
+  bonus: Int,
+  places: [Int?],
+) {
+  require are_chosen(places, scores, steps) and are_in_range(raised, steps)
+  require is_raised(scores, raised, lifted, bonus) and places[lifted] is not none
+  claim are_chosen(places, raised, steps)
+
+  raising_keeps_the_walk(
+    Grid { scores, steps },
+    Grid { scores: raised, steps },
+    lifted,
+    bonus,
+    0,
+    0,
+  )
+}
