@@ -8,16 +8,6 @@ It's written in Stet, whose pages are experimental. It has been tried only in Ch
     stet test           # a few of the tests need Chromium
     stet prove
 
-## Questions for the owner
-
-The spec doesn't settle these.
-
-1. **Should a groove outlast its tab?** It's kept only in the address, and Undo lasts only until a reload. So it's lost if the tab is closed with no bookmark, or if the page is reloaded after Clear or a pick from the list. The alternative is to keep recent grooves in the browser's storage.
-2. **Should ties between placings be exact?** Rounding settles some, so pinning a hit that already survives changes the refit about once in 8,000 times, and can drop another hit. To see it, open `?order=--m----mmm----s-.ss----l------l--.---l-ms------M-s.--M----------m-s.five_eight_23.scrambled` and pin the shell on 4a, which drops the bell on 2a. Whole-number scores would end that, but would change the new bar in about 1 saved link in 2,000.
-3. **May a light pinned hit push out a heavy one?** It can when they want the same place, even if the heavy one is a loud toaster on 1. The alternative is to protect the downbeat as if it were pinned, wherever there's room.
-4. **Must the three recipes always differ?** They do for the listed grooves, but two give the same bar for about 3% of generated orders, and for Blue Plate Rock in 9/4 after Pin all. The alternative is for the card to say so, or to offer its next best placing.
-5. **Should weights show while a refit is refused?** The caption and the ticket then have none, though they'd help in choosing what to unpin.
-
 ## Using it
 
 1. Pick a groove from the list, or tap in your own. Pin the hits that you can't do without.
@@ -27,9 +17,19 @@ The spec doesn't settle these.
    - **Scrambled** stretches or squeezes the strokes to fill each group.
    - **Hard-boiled** drops the light strokes, and moves the heavy ones to the counts.
 
-A hit's weight is its role times its accent. Point at a hit, or open the ticket, to see how it was weighed. The order and the tempo are kept in the address, so bookmark it or copy the link. A link whose tempo isn't from 50 to 180 opens at 100. The new bar can be downloaded as MIDI, and Help lists the keys.
+A hit's weight is its role times its accent. Point at a hit, or open the ticket, to see how it was weighed. While a refit is refused, they give the weights alone, which help in choosing what to unpin. The order and the tempo are kept in the address, so bookmark it or copy the link. A link whose tempo isn't from 50 to 180 opens at 100. The new bar can be downloaded as MIDI, and Help lists the keys.
 
-A step is a sixteenth note, and hits on the same step travel together. A pin means that a hit survives, though it may move.
+A step is a sixteenth note, and hits on the same step travel together. A pin means that a hit survives, though it may move. It may push out any unpinned hit, even the downbeat, and pinning the downbeat saves it.
+
+The recipes needn't differ. In an odd meter, a card whose new bar has the same strokes and accents on the same steps as an earlier card's says "Same as" and the name of the first such card. No card says so in 4/4, or while the refit is refused.
+
+## What the browser keeps
+
+- **The last order and tempo** come back when the page is opened with no order in its address. With several tabs, the latest change is the one remembered, and no tab changes another's order. Opening a link is a change, and a reload isn't.
+- **A link's order wins** over the remembered one, and so does a valid tempo in any address. A link that can't be read gives a warning, and brings back the remembered order if there is one.
+- **Recent,** in the groove list, gets a groove of your own when Clear, a pick or a link replaces it with a different one. A groove is your own if it isn't empty and isn't exactly one of the specials, pins included. A link replaces the remembered groove, and also the one that its tab was showing, which goes first.
+- Recent holds five at most, newest first, each once. A groove that's put there again moves to the top. Each has a letter, which it keeps while it's there. Picking one leaves the meter and the recipe alone, and Undo takes it back.
+- If the browser won't store anything, or what's stored can't be read, the page works without it, and says nothing.
 
 ## What's proved
 
