@@ -36,6 +36,19 @@ test "if that lighter hit is pinned, it shuffles up to make room" {
   expect notation.write(bar)[2..] == ["----L---l-", "L-----mM--"]
 }
 
+test "lighter pins may push out the downbeat, and pinning it saves it" {
+  meter = Signature.five_eight.meters()[1]
+  var groove = Groove {}
+  groove.put(:toaster, 0, Hit { accent: :loud })
+  for step in 1..=9 {
+    groove.put(:bell, step, Hit { accent: :loud, is_pinned: true })
+  }
+
+  expect notation.write_lane(cook(groove, meter, :sunny).bar, :toaster) == "----------"
+  groove.set_pin(:toaster, 0, true)
+  expect notation.write_lane(cook(groove, meter, :sunny).bar, :toaster) == "L---------"
+}
+
 test "scrambled spreads two beats evenly over three" {
   expect rock_in(:five_four, :scrambled)
     == ["m--s--m--s--m-s-m-s-", "------L---------l---", "L-----------m-m-----"]
