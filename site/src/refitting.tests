@@ -1,7 +1,8 @@
 // Particular orders, opened by their links.
-import test_tabs { open_tab }
+import test_tabs { BrowserTab, css, open_tab }
 import ./reading { lines, new_lane }
 import ./rules/groove { Voice }
+import ./rules/recipe { Recipe }
 import ./sound/fake_speaker { FakeSpeaker }
 import ./sound/speaker { Speaker }
 
@@ -35,4 +36,36 @@ test "pinning a shell that survives doesn't drop a bell" {
   for label in ["Pin", "Shell on 4a: soft"] { tab.click(label) }
   expect tab.is_visible("Shell on 4a: soft, pinned")
   expect Voice.all.map(voice => lines(tab, voice.name)) == before
+}
+
+// What each card says about being the same as another.
+fn likenesses(tab: BrowserTab) -> List<Text> {
+  Recipe.all.map(recipe => tab.texts(css(".recipe-{recipe.name} .same")).join(""))
+}
+
+test "in an odd meter, a card names the first card that has the same bar" {
+  tab = open_tab(
+    "/?order=----------------.----------------.----L-------L---.L-------M-------.seven_eight_223.sunny"
+  )
+  expect likenesses(tab) == ["", "", "Same as Sunny side up"]
+  tab.click(css(".recipe-boiled"))
+  expect tab.texts(css("[aria-selected='true'] .recipe-boiled .same")) == ["Same as Sunny side up"]
+  for label in ["9/4", "2+2+2+3"] { tab.click(label) }
+  expect likenesses(tab) == ["", "Same as Sunny side up", "Same as Sunny side up"]
+  tab.click("Back to 4/4")
+  expect likenesses(tab) == ["", "", ""]
+}
+
+test "a card can be the same as Scrambled's" {
+  tab = open_tab(
+    "/?order=----------------.m---------------.----------------.l---------------.five_four_32.sunny"
+  )
+  expect likenesses(tab) == ["", "", "Same as Scrambled"]
+}
+
+test "no card is the same as another while the refit is refused" {
+  tab = open_tab("/")
+  tab.type("Today's specials", "Lunch Rush")
+  for label in ["Pin all", "5/8"] { tab.click(label) }
+  expect tab.is_visible("Can't do it, hon.") and likenesses(tab) == ["", "", ""]
 }

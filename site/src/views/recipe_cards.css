@@ -31,6 +31,7 @@
 :global([aria-selected="true"]) .verb { background: var(--yolk) }
 .blurb { min-height: 2.5em; color: var(--faded-ink); font-weight: 400 }
 .tally { font-weight: 600 }
+.same { color: var(--faded-ink); font-style: italic; font-weight: 600 }
 .recipe svg { width: 100%; height: auto }
 rect { fill: white }
 circle { fill: var(--voice) }
@@ -41,5 +42,5 @@ circle { fill: var(--voice) }
   .title { flex-direction: column; align-items: start; gap: 0.2rem }
   .title b { font-size: 0.78rem }
   .blurb { display: none }
-  .tally { font-size: 0.72rem }
+  .tally, .same { font-size: 0.72rem }
 }

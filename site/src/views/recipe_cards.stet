@@ -2,12 +2,14 @@
 import widgets/tabs
 import ../rules/journey
 import ../rules/meter { Meter }
-import ../rules/order { Order }
+import ../rules/offers { Offers }
 import ../rules/recipe { Recipe }
 import ../rules/refit { Refit }
 import ../state/counter
 
 pub view RecipeCards() {
+  live offers = Offers(counter.order)
+
   <div class="recipes">
     <tabs.Tabs
       id="recipes"
@@ -16,25 +18,23 @@ pub view RecipeCards() {
       selected={counter.order.recipe}
       on.select={counter.choose(:recipe(value))}
     >
-      view label(recipe) { <Card recipe={recipe}/> }
+      view label(recipe) { <Card recipe={recipe} offers={@offers}/> }
     </tabs.Tabs>
   </div>
 }
 
-view Card(recipe: Recipe) {
-  live offer = counter.order.after(:recipe(recipe))
-  live outcome = @offer.outcome()
-
+view Card(recipe: Recipe, offers: Offers) {
   <span class="recipe recipe-{recipe.name}">
     <span class="title"><b>{recipe.label}</b>" "<span class="verb">{recipe.verb}</span></span>
     <span class="blurb">{recipe.blurb}</span>
-    match @outcome {
+    match offers.outcome(recipe) {
       :served(refit) => {
-        <Preview refit={refit} meter={@offer.meter}/>
-        <span class="tally">{journey.tally(@offer.groove, @offer.meter, refit)}</span>
+        <Preview refit={refit} meter={offers.order.meter}/>
+        <span class="tally">{journey.tally(offers.order.groove, offers.order.meter, refit)}</span>
       }
       :refused(_) => <span class="tally">"Too many pins"</span>
     }
+    if offers.same_as(recipe) is some(twin) { <span class="same">"Same as {twin.label}"</span> }
   </span>
 }
 
