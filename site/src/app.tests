@@ -110,3 +110,19 @@ test "the ticket has each hit's weight and fate" {
   expect rows[12] == "4 Shell crack backbeat (5) loud (×3) 15 squeezed 5"
   expect rows[13] == "4& Spatula scrape timekeeper (1) soft (×1) 1 dropped –"
 }
+
+test "while the refit is refused, the caption and the ticket give weights, but no fates" {
+  tab = open_tab("/")
+  tab.type("Today's specials", "Lunch Rush")
+  for label in ["Pin all", "5/8", "The ticket: how each hit was weighed"] { tab.click(label) }
+  tab.hover("Toaster on 1: loud, pinned")
+  expect tab.texts(css(".caption")) == ["Toaster pop on 1: a loud anchor, weight 18."]
+  expect tab.has_text(css(".refusal"), "16 different steps, and a bar of 5/8 has only 10.")
+  rows = tab.texts(css(".ticket tbody tr", showing: "("))
+  expect rows.size == 27
+  expect rows[2] == "1 Toaster pop, pinned anchor (6) loud (×3) 18"
+  expect tab.texts(css(".heft")).join(" ")
+    == "9 3 18 1 2 4 1 3 15 1 2 1 2 3 8 1 6 2 1 4 3 15 1 2 2 1 4"
+  tab.click("Make it 9/8")
+  expect tab.texts(css(".ticket tbody tr", showing: "("))[2] == "{rows[2]} kept 1"
+}

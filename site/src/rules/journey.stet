@@ -8,14 +8,15 @@ import ./weight
 // stretched if it's further in, and squeezed if it's less far.
 pub type Fate = kept | stretched | squeezed | dropped
 
-pub data Journey { voice: Voice, hit: Hit, from: Step, to: Int?, fate: Fate }
+// While the refit is refused, a hit has no fate and no landing.
+pub data Journey { voice: Voice, hit: Hit, from: Step, to: Int?, fate: Fate? }
 
 pub fn Journey.id(self) -> (Voice, Int) { (@voice, @from) }
 
 pub fn Journey.weight(self) -> Int { weight.of_hit(@voice, @from, @hit) }
 
 // The lines, the crosses, the tally and the ticket are all drawn from these.
-pub fn trace_all(groove: Groove, meter: Meter, refit: Refit) -> List<Journey> {
+pub fn trace_all(groove: Groove, meter: Meter, refit: read Refit?) -> List<Journey> {
   // Each hit of the groove has exactly one journey, and nothing else has any.
   claim every from in 0..groove_steps {
     every voice: Voice {
@@ -33,25 +34,32 @@ pub fn trace_all(groove: Groove, meter: Meter, refit: Refit) -> List<Journey> {
 
   // It ends where that hit landed, so the bar that's played has the hit there.
   claim every trip in result {
-    trip.to == refit.landings[trip.from] and (trip.fate == :dropped) == (trip.to is none)
+    if refit is some(dish) {
+      trip.to == dish.landings[trip.from]
+        and trip.fate is some(fate)
+        and (fate == :dropped) == (trip.to is none)
+    } else {
+      trip.to is none and trip.fate is none
+    }
   }
 
-  claim if refit.is_true_to(groove) {
+  claim if refit is some(dish) and dish.is_true_to(groove) {
     every trip in result {
-      if trip.to is some(to) { refit.bar.get(to)?.hit(trip.voice) == trip.hit }
+      if trip.to is some(to) { dish.bar.get(to)?.hit(trip.voice) == trip.hit }
     }
   }
 
   var journeys = List<Journey>()
   for from, moment in groove.moments {
-    (to, hits) = (refit.landings[from], moment.hits())
+    to = if refit is some(dish) { dish.landings[from] } else { none }
+    (fate, hits) = (refit.map(_ => fate_of(from, to, meter)), moment.hits())
     for index, (voice, hit) in hits {
       invariant every trip in journeys {
         trip.from < from
           or (trip.from == from and any done in 0..index { hits[done].0 == trip.voice })
       }
 
-      journeys.push(Journey { voice, hit, from, to, fate: fate_of(from, to, meter) })
+      journeys.push(Journey { voice, hit, from, to, fate })
     }
   }
 

@@ -26,7 +26,8 @@ fn story(trip: Journey, meter: Meter) -> Text {
   role = weight.role(trip.voice, trip.from)
   weighing = "{trip.voice.stroke} on {journey.count_name(trip.from)}: "
     + "a {trip.hit.accent.name} {role.name}, weight {trip.weight()}."
+  fate = trip.fate else return weighing
   to = trip.to else return "{weighing} It was dropped. Pin it to keep it."
   landing = journey.count_name(to, meter.signature.steps_per_count)
-  "{weighing} It was {trip.fate.name}, and lands on {landing}."
+  "{weighing} It was {fate.name}, and lands on {landing}."
 }

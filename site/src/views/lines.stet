@@ -17,8 +17,9 @@ pub view Lines(scale: Scale) {
         <path class="ribbon" d={ribbon(group, scale)}/>
       }
       for trip in diner.journeys key trip.id() {
+        fate = trip.fate else continue
         <path
-          class="line voice-{trip.voice.name} {trip.fate.name}"
+          class="line voice-{trip.voice.name} {fate.name}"
           class.lit={is_lit(trip)}
           d={line(trip, scale)}
           stroke-width={1.25 + F64(trip.weight()) / 4.0}

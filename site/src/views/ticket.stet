@@ -13,7 +13,7 @@ pub data Row {
   role: Text,
   accent: Text,
   weight: Int,
-  fate: Text,
+  fate: Text?,
   to: Int?,
 }
 
@@ -27,7 +27,7 @@ fn row_of(trip: Journey) -> Row {
     role: "{role.name} ({role.weight})",
     accent: "{trip.hit.accent.name} (×{trip.hit.accent.weight})",
     weight: trip.weight(),
-    fate: trip.fate.name,
+    fate: trip.fate.map(fate => Text(fate.name)),
     to: trip.to,
   }
 }
@@ -75,7 +75,7 @@ view HitTable() {
     view cell(row, field) {
       match field {
         "from" => "{journey.count_name(row.from)}"
-        "to" => "{landing_name(row.to, counter.order.meter)}"
+        "to" => if row.fate is not none { "{landing_name(row.to, counter.order.meter)}" }
         "weight" => <span class="heft" style.width="{16 + 3 * row.weight}px">{row.weight}</span>
         else => "{@table.cell_text(row, field)}"
       }
