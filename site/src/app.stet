@@ -27,7 +27,8 @@ claim never uses Order.swap_groove except [
   keyboard.undo_or_redo,
 ]
 
-// The whole order is replaced only by the one in the address, as the page opens.
+// The whole order is replaced only as the page opens, by the one in the address or the one that's
+// remembered. So nothing that another tab stores can change it afterward.
 claim never uses counter.start_from except [address.restore]
 claim never uses Order.new except [address.restore]
 claim never uses address.restore except [address.follow_the_order]

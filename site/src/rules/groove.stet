@@ -1,4 +1,5 @@
 // The bar that a drummer starts with: four beats of four steps, played on four kitchen things.
+import json { Json }
 
 pub const steps_per_beat = 4
 pub const groove_beats = 4
@@ -53,6 +54,11 @@ pub fn Moment.has_pin(self) -> Bool {
 }
 
 pub data Groove { moments: [Moment; groove_steps] = [Moment {}; groove_steps] }
+
+pub Accent is Json
+pub Hit is Json
+pub Moment is Json
+pub Groove is Json
 
 pub fn Groove.hit(self, voice: Voice, step: Step) -> Hit? { @moments[step].hit(voice) }
 

@@ -1,4 +1,5 @@
 // How long a bar is, and how its counts are grouped.
+import json { Json }
 import ./groove { Step, groove_beats, groove_steps, steps_per_beat }
 
 // A step is always a sixteenth note.
@@ -26,6 +27,9 @@ pub type GroupSize = Int where 2 <= it <= 3
 
 pub data Meter { signature: Signature, grouping: List<GroupSize> }
   where grouping.sum(size => Int(size)) == signature.counts
+
+pub Signature is Json
+pub Meter is Json
 
 pub fn Signature.meters(self) -> List<Meter> {
   groupings(self).map(grouping => Meter { signature: self, grouping })

@@ -1,5 +1,6 @@
 // The cook's three tastes. Each says how well a step of the new bar would suit some hits of the
 // old.
+import json { Json }
 import ./groove { Step }
 import ./meter { Group, Meter }
 
@@ -8,6 +9,8 @@ pub table Recipe | label: Str      | verb: Str | blurb: Str {
   scrambled      | "Scrambled"     | "Stretch" | "Strokes spread out or bunch up to fill each group."
   boiled         | "Hard-boiled"   | "Drop"    | "Light strokes boil off. Heavy ones head for the counts."
 }
+
+pub Recipe is Json
 
 // The hits on one step of the old bar. `weight.is_heavy` says which are heavy.
 pub data Load { step: Step, weight: Int, is_heavy: Bool, is_pinned: Bool }

@@ -1,13 +1,21 @@
 // The order and the tempo are kept in the page's address, so a reload, a bookmark or a shared link
-// brings them back.
+// brings them back. An address that has no order gets the last one that this browser saw.
 import browser
 import router
 import widgets/toasts
 import ../rules/link
+import ../rules/order { Order }
 import ./counter
+import ./memory { Slip }
 import ./player { Tempo }
 
-live current = (link.write(counter.order), player.tempo)
+live current = Slip {
+  groove: counter.order.groove,
+  meter: counter.order.meter,
+  recipe: counter.order.recipe,
+  tempo: player.tempo,
+}
+
 live in_address = (router.query("order"), router.query("bpm"))
 
 // The address is written as soon as the order changes, or Back brings up an older one. The router
@@ -19,24 +27,39 @@ task follow_the_order {
   loop {
     before = (@current, @in_address)
     await until (@current, @in_address) != before
+    if @current != before.0 { memory.note_change(@current) }
     write_address()
   }
 }
 
 fn restore() {
-  if Tempo.of(router.query("bpm")?.to_int() else 0) is some(tempo) { player.set_tempo(tempo) }
-  code = router.query("order") else return
-  if link.parse(code) is some(order) {
+  code = router.query("order")
+  (linked, last) = (link.parse(code else ""), memory.last)
+  if linked is some(order) {
     counter.start_from(order)
-  } else {
+  } else if last is some(slip) {
+    counter.start_from(Order(slip.groove, slip.meter, slip.recipe))
+    player.set_tempo(slip.tempo)
+  }
+
+  if Tempo.of(router.query("bpm")?.to_int() else 0) is some(tempo) { player.set_tempo(tempo) }
+  memory.note_opening(@current, is_from_address: linked is not none)
+
+  if code is not none and linked is none {
+    instead = if last is none { "the usual" } else { "your last one" }
     toasts.show(
-      "The cook couldn't read the order in that link, so here's the usual.",
+      "The cook couldn't read the order in that link, so here's {instead}.",
       kind: :warning,
     )
+  } else if code is none and last is not none {
+    // With a bare address, a reload would bring up whatever another tab had done since.
+    write_address()
   }
 }
 
-fn write_address() { router.replace("?order={@current.0}&bpm={@current.1}") }
+fn write_address() {
+  router.replace("?order={link.write(counter.order)}&bpm={player.tempo}")
+}
 
 pub action copy_link() {
   skip if running

@@ -1,0 +1,100 @@
+// The last order and tempo outlast their tab.
+import test_tabs { BrowserTab, css, open_blank_tab, open_tab, wait }
+import ./reading { old_lane }
+import ./sound/fake_speaker { FakeSpeaker }
+import ./sound/speaker { Speaker }
+
+with test_tabs, Speaker = FakeSpeaker {}
+
+const bell_link = "/?order=-l--------------.----------------.----------------.----------------.nine_eight_333.boiled"
+const the_usual = "m--------------- | 5/4 3+2 20 steps | Sunny side up | 100 bpm"
+
+// The bell's lane stands for the groove.
+fn shown(tab: BrowserTab) -> Text {
+  parts =
+    [".signature", "[aria-selected='true'] .title b", ".tempo"].flat_map(it => tab.texts(css(it)))
+  "{old_lane(tab, "bell")} | {parts.join(" | ")}"
+}
+
+test "a bare address brings back the last order and tempo, in this browser alone" {
+  tab = open_tab("/")
+  expect shown(tab) == the_usual and tab.address() == "/"
+  for target in ["Loud", "Bell on 3: rest", "7/8", "2+2+3", css(".recipe-scrambled")] {
+    tab.click(target)
+  }
+
+  tab.type("Tempo", "132")
+  tab.close()
+  expect shown(open_tab("/")) == "m-------l------- | 7/8 2+2+3 14 steps | Scrambled | 132 bpm"
+  expect shown(open_tab("/", browser: "phone")) == the_usual
+}
+
+test "a link wins over the remembered order and tempo, and is then remembered" {
+  open_tab("/").type("Tempo", "132")
+  linked = "-l-------------- | 9/8 3+3+3 18 steps | Hard-boiled | 100 bpm"
+  expect shown(open_tab(bell_link)) == linked
+  expect shown(open_tab("/")) == linked
+  expect shown(open_tab("/?bpm=60")) == linked.replace("100", "60")
+}
+
+test "a damaged link says so, and brings back the remembered order" {
+  first = open_tab("{bell_link}&bpm=77")
+  tab = open_tab("/?order=toast")
+  expect tab.is_visible("The cook couldn't read the order in that link, so here's your last one.")
+  expect shown(tab) == shown(first)
+  wait(1s)
+  expect tab.address() == "/?order=toast"
+  expect shown(open_tab("/")) == shown(first)
+}
+
+test "the latest change is remembered, and no tab changes another's order" {
+  first = open_tab(bell_link)
+  second = open_tab("/")
+  before = shown(second)
+  first.click("5/8")
+  wait(1s)
+  expect shown(second) == before
+  second.reload()
+  expect shown(second) == before
+  expect shown(open_tab("/")) == shown(first)
+
+  second.type("Tempo", "90")
+  first.reload()
+  expect shown(first) == "-l-------------- | 5/8 3+2 10 steps | Hard-boiled | 100 bpm"
+  first.close()
+  expect shown(open_tab("/")) == before.replace("100", "90")
+}
+
+test "Back to an older address of the same page isn't a change" {
+  first = open_tab("/")
+  first.visit("/#top")
+  first.click("7/4")
+  second = open_tab(bell_link)
+  first.back()
+  wait(1s)
+  expect shown(open_tab("/")) == shown(second)
+}
+
+test "if nothing can be stored, the page works by its address alone, and doesn't complain" {
+  (full, roomy) = (open_blank_tab(), open_blank_tab(browser: "phone"))
+  full.set_storage_full(true)
+  for tab in [full, roomy] {
+    tab.visit("/")
+    tab.click("Bell on 3: rest")
+  }
+
+  expect full.screen() == roomy.screen()
+  full.reload()
+  expect old_lane(full, "bell") == "m-------m-------"
+}
+
+test "if what's stored can't be read, the page opens as on a first visit" {
+  first = open_tab("{bell_link}&bpm=77")
+  stored = first.stored(:local, "last-order") else panic("nothing was stored")
+  (good, bad) = each((stored[..], "toast"), ("77", "9000"), ("[3,3,3]", "[3,3]"), ("loud", "burnt"))
+  first.store(:local, "last-order", stored.replace(good, bad))
+  tab = open_tab("/")
+  expect shown(tab) == the_usual
+  tab.click("7/4")
+  expect shown(open_tab("/")) == shown(tab)
+}
