@@ -3,6 +3,7 @@ import ./rules/order { Order }
 import ./sound/speaker { Speaker, WebAudio }
 import ./state/address
 import ./state/counter
+import ./state/diner
 import ./state/keyboard
 import ./views/board { Board }
 import ./views/help { Help }
@@ -32,6 +33,9 @@ claim never uses Order.swap_groove except [
 claim never uses counter.start_from except [address.restore]
 claim never uses Order.new except [address.restore]
 claim never uses address.restore except [address.follow_the_order]
+
+// A new groove that isn't made by a tap or a pin button comes by way of Recent.
+claim never uses diner.set_groove except [diner.use_tool, diner.set_all_pins, diner.replace_groove]
 
 view Page() {
   <div class="diner light" on.keydown={keyboard.press(event)}>

@@ -3,9 +3,10 @@ import test_tabs { becomes_true, css, open_tab }
 
 with test_tabs
 
-test "the longest bar fits a phone, a tablet and a laptop" {
+test "the longest bar and the longest label fit a phone, a tablet and a laptop" {
   set_time_limit(120s)
-  tab = open_tab("/")
+  tab = open_tab("/?order={"LLLLLLLLLLLLLLLL.".repeat(4)}five_four_32.sunny")
+  tab.type("Today's specials", "Blue Plate Rock")
   tab.click("9/4")
   for width in [340, 390, 660, 800, 1080, 1280] {
     tab.resize(width, 800)

@@ -3,6 +3,7 @@ import extra/undo
 import ../rules/groove { Accent, Groove, Step, Voice }
 import ../rules/journey
 import ./counter
+import ./memory
 
 // What a tap on the old bar does.
 pub type Tool = strike(Accent) | pin
@@ -30,9 +31,16 @@ pub fn use_tool(voice: Voice, step: Step) {
 
 pub fn set_all_pins(is_pinned: Bool) { set_groove(counter.order.groove.with_all_pins(is_pinned)) }
 
-pub fn clear() { set_groove(Groove {}) }
+pub fn clear() { replace_groove(Groove {}) }
 
-pub fn set_groove(take edited: Groove) {
+pub fn replace_groove(chosen: Groove) {
+  claim before set_groove(next) { memory.note_replacement(old counter.order.groove, next) called }
+
+  memory.note_replacement(counter.order.groove, chosen)
+  set_groove(chosen)
+}
+
+fn set_groove(take edited: Groove) {
   if edited != counter.order.groove { @history.record(counter.swap_groove(edited)) }
 }
 

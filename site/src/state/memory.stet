@@ -4,6 +4,7 @@ import json { Json }
 import storage
 import ../rules/groove { Groove }
 import ../rules/meter { Meter }
+import ../rules/recent { Recent }
 import ../rules/recipe { Recipe }
 import ./player { Tempo }
 
@@ -17,16 +18,36 @@ live in_browser = storage.slot<Slip?>("last-order", none, shows_notice: false)
 // What this tab was showing, by which a reload is told from a link.
 live in_tab = storage.slot<Slip?>("tab-order", none, area: :session, shows_notice: false)
 
+const recent_key = "recent"
+
+live shelf = storage.slot(recent_key, Recent(), shows_notice: false)
+
 // The latest change that was made in any tab.
 pub live last = @in_browser.value
+pub live recents = @shelf.value.entries
 
 pub fn note_change(shown: Slip) {
-  @in_browser.set(shown)
-  @in_tab.set(shown)
+  @in_browser.set(copy shown)
+  @in_tab.set(copy shown)
 }
 
 // Following a link is a change. A reload isn't, so it leaves another tab's later change remembered.
 pub fn note_opening(shown: Slip, is_from_address: Bool) {
-  if is_from_address and @in_tab.value != shown { @in_browser.set(shown) }
-  @in_tab.set(shown)
+  before = @in_tab.value
+  if is_from_address and before != shown {
+    if @last is some(remembered) { note_replacement(remembered.groove, shown.groove) }
+    @in_browser.set(copy shown)
+  }
+
+  // The groove that this tab had is the one that was seen to go, so it ends up first.
+  if before is some(slip) { note_replacement(slip.groove, shown.groove) }
+  @in_tab.set(copy shown)
+}
+
+pub fn note_replacement(replaced: Groove, replacement: Groove) {
+  // This tab may not have heard of another's latest addition, so it starts from what's stored.
+  stored = json.try_decode<Recent>(Storage.get(:local, recent_key) else "") else @shelf.value
+  var edited = copy stored
+  edited.note_replacement(replaced, replacement)
+  if edited != stored { @shelf.set(edited) }
 }

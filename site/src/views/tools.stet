@@ -4,21 +4,36 @@ import ../rules/groove { Hit }
 import ../rules/specials { Special }
 import ../state/counter
 import ../state/diner { Tool }
+import ../state/memory
 import ./glyph { Glyph }
 
 pub view GrooveMenu() {
   live current = Special.all.first_where(special => special.groove() == counter.order.groove)
+  live current_recent = memory.recents.first_where(entry => entry.groove == counter.order.groove)
+
+  fn pick(name: Str) {
+    if Special.from_name(name) is some(special) {
+      diner.replace_groove(special.groove())
+    } else if memory.recents.first_where(it => it.letter.name == name) is some(entry) {
+      diner.replace_groove(entry.groove)
+    }
+  }
 
   <div class="groove-menu">
     <select
       aria-label="Today's specials"
-      value={@current?.name else ""}
-      on.change={
-        if Special.from_name(value) is some(special) { diner.set_groove(special.groove()) }
-      }
+      value={@current?.name else @current_recent?.letter.name else ""}
+      on.change={pick(value)}
     >
       <option value="" disabled>"Your own groove"</option>
       for special in Special.all { <option value={special.name}>{special.label}</option> }
+      if not memory.recents.is_empty() {
+        <optgroup label="Recent">
+          for entry in memory.recents {
+            <option value={entry.letter.name}>{entry.label()}</option>
+          }
+        </optgroup>
+      }
     </select>
     <button
       class="ghost icon"

@@ -1,0 +1,124 @@
+// Clear, a pick or a link never loses a groove of one's own.
+import test_tabs { BrowserTab, css, open_blank_tab, open_tab }
+import ./reading { old_lane }
+import ./rules/groove { Voice }
+import ./sound/fake_speaker { FakeSpeaker }
+import ./sound/speaker { Speaker }
+
+with test_tabs, Speaker = FakeSpeaker {}
+
+const menu = "Today's specials"
+
+const plain_link =
+  "/?order=----------------.----------------.----m-------m---.l-------l-------.five_four_32.boiled"
+
+fn recent(tab: BrowserTab) -> List<Text> { tab.texts(css("optgroup[label='Recent'] option")) }
+
+fn letters(tab: BrowserTab) -> Text { recent(tab).map(label => Text(label[7..8])).join("") }
+
+fn grid(tab: BrowserTab) -> List<Text> { Voice.all.map(voice => old_lane(tab, voice.name)) }
+
+fn tap_bell(tab: BrowserTab, step: Int) { tab.click(css("#cell-0-{step}")) }
+
+test "a groove that's cleared can be picked after a reload, with its accents and pins" {
+  first = open_tab("/")
+  expect first.count(css("optgroup")) == 0
+  for target in ["Loud", "Bell on 3: rest", "7/8", css(".recipe-scrambled")] { first.click(target) }
+  first.close()
+
+  tab = open_tab("/")
+  tab.click("Clear")
+  tab.reload()
+  empty: List<Text> = List.filled(4, "----------------")
+  expect grid(tab) == empty
+  expect recent(tab) == ["Groove A: 2 bells, 8 spatulas, 2 shells, 3 toasters, 2 pins"]
+  tab.type(menu, recent(tab)[0])
+  expect grid(tab)
+    == ["m-------l-------", "m-s-m-s-m-s-m-s-", "----L-------l---", "L-------m-m-----"]
+  expect tab.texts(css(".signature, [aria-selected='true'] .title b"))
+    == ["7/8 2+2+3 14 steps", "Scrambled"]
+  tab.click("Undo")
+  expect grid(tab) == empty and tab.value(menu) == ""
+}
+
+test "Recent holds five, newest first, and a groove that's put there again moves to the top" {
+  tab = open_tab("/")
+  tab.click("Clear")
+  for step in 0..6 {
+    tap_bell(tab, step)
+    tab.click("Clear")
+  }
+
+  expect letters(tab) == "FEDCB"
+  tab.type(menu, "Groove C: 1 bell")
+  expect old_lane(tab, "bell") == "--m-------------" and tab.value(menu) == "c"
+  tab.click("Clear")
+  expect letters(tab) == "CFEDB"
+  for special in ["Greasy Funk", "Disco Fries"] { tab.type(menu, special) }
+  expect letters(tab) == "CFEDB"
+
+  // A special with other pins is one's own. It pushes out the oldest, even as that's being picked.
+  tab.click("Unpin all")
+  tab.type(menu, "Groove B: 1 bell")
+  expect letters(tab) == "ACFED" and old_lane(tab, "bell") == "-m--------------"
+  expect tab.value(menu) == ""
+}
+
+test "a link puts the remembered groove first under Recent, and a reload changes nothing" {
+  first = open_tab("/")
+  first.click("Clear")
+  tap_bell(first, 5)
+  first.close()
+
+  tab = open_tab(plain_link)
+  expect old_lane(tab, "shell") == "----m-------m---" and recent(tab) == ["Groove A: 1 bell"]
+  tab.reload()
+  expect recent(tab) == ["Groove A: 1 bell"]
+  tab.type(menu, "Groove A: 1 bell")
+  expect old_lane(tab, "bell") == "-----m----------" and tab.value(menu) == "a"
+  expect recent(tab) == ["Groove B: 2 shells, 2 toasters", "Groove A: 1 bell"]
+}
+
+test "a link to the same groove in another meter replaces nothing" {
+  open_tab(plain_link).close()
+  expect recent(open_tab(plain_link.replace("five_four", "five_eight"))) == []
+}
+
+test "a link keeps its own tab's groove, and the later one of a tab that has closed" {
+  (tab, other) = (open_tab("/"), open_tab("/"))
+  for it in [tab, other] {
+    it.click("Clear")
+    tap_bell(it, 0)
+  }
+
+  tap_bell(other, 1)
+  other.close()
+  tab.reload()
+  expect recent(tab) == []
+  tab.visit(plain_link)
+  expect recent(tab) == ["Groove B: 1 bell", "Groove A: 2 bells"]
+}
+
+test "a tab that missed another's addition to Recent doesn't erase it" {
+  (tab, elsewhere) = (open_tab(plain_link), open_tab("/", browser: "phone"))
+  elsewhere.click("Clear")
+  tap_bell(elsewhere, 0)
+  elsewhere.click("Clear")
+  tab.store(:local, "recent", elsewhere.stored(:local, "recent"), is_heard: false)
+  tab.click("Clear")
+  expect recent(tab) == ["Groove B: 2 shells, 2 toasters", "Groove A: 1 bell"]
+}
+
+test "if Recent can't be read or stored, Clear and Undo still work, with no complaint" {
+  (broken, sound) = (open_blank_tab(), open_blank_tab(browser: "phone"))
+  broken.store(:local, "recent", each("toast", `{"entries":[{"letter":"z"}]}`))
+  broken.set_storage_full(each(false, true))
+  for tab in [broken, sound] {
+    tab.visit(plain_link)
+    expect recent(tab) == []
+    for label in ["Clear", "Undo"] { tab.click(label) }
+    expect old_lane(tab, "shell") == "----m-------m---"
+  }
+
+  expect broken.screen() == sound.screen()
+}
