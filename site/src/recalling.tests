@@ -122,3 +122,13 @@ test "if Recent can't be read or stored, Clear and Undo still work, with no comp
 
   expect broken.screen() == sound.screen()
 }
+
+test "Back from a link keeps the link's groove, and the one that comes back is remembered" {
+  tab = open_tab("/")
+  tab.click("Clear")
+  tap_bell(tab, 5)
+  tab.visit(plain_link)
+  tab.back()
+  expect recent(tab) == ["Groove B: 2 shells, 2 toasters", "Groove A: 1 bell"]
+  expect old_lane(open_tab("/"), "bell") == "-----m----------"
+}
