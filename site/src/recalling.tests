@@ -132,3 +132,14 @@ test "Back from a link keeps the link's groove, and the one that comes back is r
   expect recent(tab) == ["Groove B: 2 shells, 2 toasters", "Groove A: 1 bell"]
   expect old_lane(open_tab("/"), "bell") == "-----m----------"
 }
+
+// The tests' browsers always load a page afresh, so this does by hand what others do.
+test "Back from a link does the same if it wakes the page, and doesn't load it" {
+  (tab, linked) = (open_tab("/"), open_tab(plain_link, browser: "phone"))
+  tab.click("7/4")
+  tab.store(:local, "last-order", linked.stored(:local, "last-order"), is_heard: false)
+  tab.store(:session, "tab-order", linked.stored(:session, "tab-order"), is_heard: false)
+  tab.fire_event(css("body"), "pageshow")
+  expect recent(tab) == ["Groove A: 2 shells, 2 toasters"]
+  expect open_tab("/").texts(css(".signature b")) == ["7/4"]
+}

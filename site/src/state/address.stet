@@ -32,6 +32,14 @@ task follow_the_order {
   }
 }
 
+// Back may wake this page just as it was, after a link has had its tab for a while.
+task follow_returns {
+  loop {
+    await Window.wait_for(["pageshow"])
+    memory.note_return(@current)
+  }
+}
+
 fn restore() {
   code = router.query("order")
   (linked, last) = (link.parse(code else ""), memory.last)

@@ -44,6 +44,13 @@ pub fn note_opening(shown: Slip, is_from_address: Bool) {
   @in_tab.set(copy shown)
 }
 
+// A page that has been asleep has missed what was stored meanwhile.
+pub fn note_return(shown: Slip) {
+  @in_browser.read_again()
+  @in_tab.read_again()
+  note_opening(shown, is_from_address: true)
+}
+
 pub fn note_replacement(replaced: Groove, replacement: Groove) {
   // This tab may not have heard of another's latest addition, so it starts from what's stored.
   stored = json.try_decode<Recent>(Storage.get(:local, recent_key) else "") else @shelf.value
