@@ -54,28 +54,36 @@ These hold for every groove, meter and recipe. The files that are named are in s
 **The trip home** (rules/order.stet, state/counter.stet and app.stet)
 
 - **Returning to 4/4 restores the original bar,** after any series of bar lengths, groupings and recipes. This is proved of the function that the page's controls call.
-- **Playing and choosing leave the groove alone.** The compiler checks that the function that edits a groove is reached only from a tap on the grid, the groove's menu, Pin all, Unpin all and the keys for undo and redo, and that only opening a link replaces the whole order. Nothing outside counter.stet can write the order, and each of that file's three functions is proved to change just what it says.
+- **Playing and choosing leave the groove alone.** The compiler checks that the function that edits a groove is reached only from a tap on the grid, the groove's menu, Pin all, Unpin all and the keys for undo and redo, and that the whole order is replaced only as the page opens. Nothing outside counter.stet can write the order, and each of that file's three functions is proved to change just what it says.
 
-**What's seen and heard** (rules/journey.stet and sound/setlist.stet)
+**Recent** (rules/recent.stet and state/diner.stet)
+
+- **When Recent is told that a groove of your own was replaced by a different one, that groove is first in it,** with every accent and pin. The others keep their order and their letters, and only the oldest goes, when there's no room. Any other replacement leaves it alone.
+- **Recent never has more than five grooves, or the same groove or letter twice.**
+- **The function that Clear and the list call tells Recent before it replaces the groove.** That a link does too, and that Recent is stored and read back, is only tested.
+
+**What's seen and heard** (rules/journey.stet, rules/offers.stet and sound/setlist.stet)
 
 - **The hits that are listed for drawing the new bar are just those of the refitted bar,** once each. That the same bar is handed to the drawing, the player and the download is only tested.
-- **Each hit of the groove has exactly one line listed.** It ends where the refitted bar has that hit, or else the hit was dropped.
+- **Each hit of the groove has exactly one line listed.** It ends where the refitted bar has that hit, or else the hit was dropped. While the refit is refused, each hit is still listed for the caption and the ticket, with no fate and no landing.
+- **A recipe is found to be the same as another just when an earlier one has the same strokes and accents on the same steps,** and the first such one is named. None is in 4/4, or while the refit is refused.
 - **A bar's steps are picked for playing one by one, from its first to its last,** each with its own strokes and accents. The next bar is the one that was asked for, or the old one while a refit is refused. A bar that's changed while it's playing runs to its new end, or ends at once if that has passed.
 
 Apart from the refit's, the proofs are about calls that finish. They all stop at the lists and the steps above: none covers the markup, the player's loop and clock, or the speaker. Those about the page's state rely on Stet's experimental model of a page.
 
 ## What's checked at run time
 
-That a grouping adds up to its signature, and that a link's order and tempo are valid.
+That a grouping adds up to its signature, that a link's order and tempo are valid, and that so is what's read from the browser's storage.
 
 ## What's only tested
 
 - The figures that the proofs take as given: each signature's steps, which beats each group serves, and the weights of roles and accents. Each is compared with a table written by hand.
-- Which hits win when several want a place, which of its allowed places a hit takes, and where a pinned hit lands. These are tried on generated grooves in all 20 odd meters, as is that Sunny side up and Scrambled lose nothing in 5/4, 7/4 and 9/4. The search is compared with one that tries everything, ties included. Scores are whole numbers, and between placings that tie, the first step on which they differ is dropped if it can be, and otherwise takes the later place.
+- Which hits win when several want a place, which of its allowed places a hit takes, and where a pinned hit lands. These are tried on generated grooves in all 20 odd meters, as is that Sunny side up and Scrambled lose nothing in 5/4, 7/4 and 9/4, and that Hard-boiled loses nothing of a groove whose steps are all beats with a mid or loud toaster or shell. The search is compared with one that tries everything, ties included. Scores are whole numbers, and between placings that tie, the first step on which they differ is dropped if it can be, and otherwise takes the later place.
 - Whether a survivor is called kept, stretched or squeezed.
-- All that's drawn. Page tests read back the bars, lines, tallies, refusal and ticket, and the caption after generated moves of the mouse, a finger and the focus. For one groove in each meter, they compare the new bar with its lines, its recipe's card, its sound and its MIDI file.
+- All that's drawn. Page tests read back the bars, lines, tallies, "Same as", Recent, refusal and ticket, and the caption after generated moves of the mouse, a finger and the focus. For one groove in each meter, they compare the new bar with its lines, its recipe's card, its sound and its MIDI file.
 - The MIDI file. A separate reader reads back generated bars in every signature, every length of silence and every tempo.
 - Editing, undo and links, and that a reload keeps the order and the tempo straight after any generated series of changes.
+- What the browser keeps: the last order and tempo, and storage that's full or damaged. Random sessions in three tabs are compared with a plain model. A page that Back wakes without loading it is only imitated.
 - When sounds are played, through a fake speaker, at every bar length. The samples are tested for attack, loudness and rough pitch, and the loudest mix that any groove could make at each steady tempo is tested not to clip. But no test can say that they sound like a kitchen.
 
 ## The code
@@ -83,9 +91,9 @@ That a grouping adds up to its signature, and that a link's order and tempo are 
 | In site/src | |
 |-|-|
 | rules/ | The groove, the meters and the refit, with no vars or views. Begin with refit.stet |
-| rules/proofs/ | The lemmas behind the claims in search.stet |
+| rules/proofs/ | The lemmas behind the claims in search.stet, and the claim about pinning a survivor |
 | sound/ | The synthesizer, the order of play, the speaker and MIDI |
-| state/ | The order on the counter, the player, the address and the keys |
+| state/ | The order on the counter, the player, the address, the browser's memory and the keys |
 | views/ | The board, the kitchen and the controls, each with its styles |
 
 It uses Stet's look, icons, tabs, dialog, toasts, shortcuts, list keys, undo and data table. It leaves out tooltips, because one would cover the neighboring steps, so a hit's story goes in a caption. The step grid is a pad of buttons that has to line up with the lines below it, so it isn't a data table. The groupings are too few to need extra/sortable, and each has a button.
