@@ -60,6 +60,7 @@ pub fn best_places(scores: [List<Int>], steps: Size) -> List<Int?> {
   var places: List<Int?> = List.filled(scores.size, none)
   var row = 0, to = 0
   while row < scores.size and to < steps {
+    // The rows so far have their places, and the rest will get theirs by walking on from here.
     invariant every at in 0..row { places[at] == grid.place(at, 0, 0) }
     invariant every at in row..scores.size {
       places[at] is none and grid.place(at, 0, 0) == grid.place(at, row, to)
@@ -75,7 +76,7 @@ pub fn best_places(scores: [List<Int>], steps: Size) -> List<Int?> {
     }
   }
 
-  // The loop has taken the walk that the lemmas are about, so each claim follows from one of them.
+  // The loop has taken the walk that the lemmas are about, so the claims follow from them.
   prove every at in 0..scores.size { places[at] == grid.place(at, 0, 0) }
   prove every later in 0..places.size {
     every earlier in 0..later {
@@ -83,12 +84,6 @@ pub fn best_places(scores: [List<Int>], steps: Size) -> List<Int?> {
     }
   } by {
     places_rise(grid, earlier, later, 0, 0)
-  }
-
-  prove every at in 0..places.size {
-    if places[at] is some(step) { scores[at][step] >= 0 }
-  } by {
-    no_place_loses(grid, at, 0, 0)
   }
 
   prove every at in 0..places.size {

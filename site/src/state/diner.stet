@@ -34,7 +34,9 @@ pub fn set_all_pins(is_pinned: Bool) { set_groove(counter.order.groove.with_all_
 pub fn clear() { replace_groove(Groove {}) }
 
 pub fn replace_groove(chosen: Groove) {
-  claim before set_groove(next) { memory.note_replacement(old counter.order.groove, next) called }
+  claim before set_groove(next) {
+    memory.note_replacement(old counter.order.groove, next) called
+  }
 
   memory.note_replacement(counter.order.groove, chosen)
   set_groove(chosen)

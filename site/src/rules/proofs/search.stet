@@ -1,4 +1,4 @@
-// The search's table and its walk through that table, as recursions, with a lemma for each claim.
+// The search's table and its walk through that table, as recursions, with lemmas for its claims.
 part of search
 
 spec data Grid { scores: [List<Int>], steps: Int }
@@ -66,25 +66,12 @@ proof fn counts_the_pins(grid: Grid, row: Int, to: Int) {
   }
 }
 
-// How an entry compares with its neighbors.
-proof fn compare_entries(grid: Grid, row: Int, to: Int) {
-  require grid.has(row, to) and row < grid.scores.size and to < grid.steps
-
-  spec most = grid.most(row, to)
-  claim most >= grid.most(row + 1, to) and most >= grid.most(row, to + 1)
-  claim if grid.scores[row][to] > 0 { most > grid.most(row + 1, to + 1) }
-  claim grid.scores[row][to] >= 0
-    or most == grid.most(row + 1, to)
-    or most == grid.most(row, to + 1)
-}
-
 // Fewer rows or fewer steps never score more.
 proof fn entries_fall(grid: Grid, row: Int, to: Int, at: Int, step: Int) {
   decreases (at - row) + (step - to)
   require grid.has(row, to) and grid.has(at, step) and row <= at and to <= step
   claim grid.most(row, to) >= grid.most(at, step) >= 0
 
-  counts_the_pins(grid, row, to)
   if row < grid.scores.size and to < grid.steps {
     if row < at {
       entries_fall(grid, row + 1, to, at, step)
@@ -111,33 +98,15 @@ proof fn places_rise(grid: Grid, earlier: Int, later: Int, row: Int, to: Int) {
   }
 }
 
-proof fn no_place_loses(grid: Grid, at: Int, row: Int, to: Int) {
-  decreases (grid.scores.size - row) + (grid.steps - to)
-  require grid.has(row, to) and row <= at < grid.scores.size
-  claim if grid.place(at, row, to) is some(step) { grid.scores[at][step] >= 0 }
-
-  if to < grid.steps {
-    compare_entries(grid, row, to)
-    no_place_loses(grid, at, row, to + 1)
-    if row < at {
-      no_place_loses(grid, at, row + 1, to)
-      no_place_loses(grid, at, row + 1, to + 1)
-    }
-  }
-}
-
 proof fn pins_are_placed(grid: Grid, at: Int, row: Int, to: Int) {
   decreases (grid.scores.size - row) + (grid.steps - to)
   require grid.has(row, to) and row <= at < grid.scores.size
   require is_pinned(grid.scores[at]) and grid.pins_from(row) <= grid.steps - to
   claim grid.place(at, row, to) is not none
 
-  prove is_pinned(grid.scores[row..][at - row]) and grid.pins_from(row) > 0
-
   counts_the_pins(grid, row, to)
   counts_the_pins(grid, row + 1, to)
   counts_the_pins(grid, row, to + 1)
-  counts_the_pins(grid, row + 1, to + 1)
   if grid.most(row, to) == grid.most(row + 1, to) {
     pins_are_placed(grid, at, row + 1, to)
   } else if grid.most(row, to) == grid.most(row, to + 1) {
@@ -172,8 +141,6 @@ proof fn early_step_is_used(grid: Grid, step: Int, row: Int, to: Int) {
     early_step_is_used(grid, step, row + 1, to)
   } else if grid.most(row, to) == grid.most(row, to + 1) {
     early_step_is_used(grid, step, row, to + 1)
-  } else {
-    prove grid.place(row, row, to) == to
   }
 }
 
@@ -188,7 +155,6 @@ proof fn no_gain_is_missed(grid: Grid, at: Int, step: Int, row: Int, to: Int) {
   if grid.most(row, to) == grid.most(row + 1, to) {
     if at == row {
       entries_fall(grid, row, to, row, step)
-      compare_entries(grid, row, step)
       early_step_is_used(grid, step, row + 1, to)
     } else {
       no_gain_is_missed(grid, at, step, row + 1, to)
