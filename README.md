@@ -23,11 +23,30 @@ A step is a sixteenth note, and hits on the same step travel together. A pin mea
 
 The recipes needn't differ. In an odd meter, a card whose new bar has the same strokes and accents on the same steps as an earlier card's says "Same as" and the name of the first such card. No card says so in 4/4, or while the refit is refused.
 
+## Seasoning the new bar
+
+In an odd meter whose refit is served, the new bar can be changed by hand. The recipes' rules bind only the cook.
+
+- **Move** takes a step's surviving hits, together, to any step strictly between the survivors before and after it, or out to the bar's end where there's none.
+- **Drop** takes out one unpinned hit. A step with no hits left is no longer a survivor.
+- **Rescue** brings back one dropped hit. It rejoins the survivors from its step. If there are none, you choose its place, within the same bounds as a move.
+- **Soft, Mid and Loud** add a stroke where that voice is silent, or change an added stroke's accent. The same accent again takes it away, and so does Drop. The cook's scrapes are added strokes too. They have a dashed ring and no line or pin, stay on their step, and are in nobody's way. A hit that lands on one in its own voice replaces it for good.
+- **As the cook made it** takes all the seasoning off this bar.
+
+Anything else is refused, changes nothing, and says why.
+
+- Each meter, grouping and recipe keeps its own seasoning. Its card says "Seasoned" until the button or an act of yours leaves every hit and added stroke where the cook has it. An added stroke that stands in for a dropped hit sounds the same, but isn't the cook's bar.
+- Changing the groove's strokes or accents takes the seasoning off all its bars. Pinning and unpinning move nothing in a seasoned bar, but one that lacks a newly pinned hit goes back to the cook's. The page says so, even if that bar isn't showing.
+- Undo and Redo take each act of seasoning in turn with the groove's edits, and switch to the bar that the act changed.
+- All of a groove's seasoning is part of that groove, in links, the remembered order and Recent. So Clear and a pick send it to Recent with its groove, and say so. A link whose seasoning breaks a rule can't be read.
+
+**A question for the owner:** a pin can lead the cook to make the very bar that you had made by hand. Should its card stop saying "Seasoned"? For now it goes on saying so, since otherwise unpinning would undo your work with no warning.
+
 ## What the browser keeps
 
 - **The last order and tempo** come back when the page is opened with no order in its address. With several tabs, the latest change is the one remembered, and no tab changes another's order. Opening a link is a change, and a reload isn't.
 - **A link's order wins** over the remembered one, and so does a valid tempo in any address. A link that can't be read gives a warning, and brings back the remembered order if there is one.
-- **Recent,** in the groove list, gets a groove of your own when Clear, a pick or a link replaces it with a different one. A groove is your own if it isn't empty and isn't exactly one of the specials, pins included. A link replaces the remembered groove, and also the one that its tab was showing, which goes first.
+- **Recent,** in the groove list, gets a groove of your own when Clear, a pick or a link replaces it with a different one. A groove is your own if it's seasoned, which its label says, or if it isn't empty and isn't exactly one of the specials, pins included. A link replaces the remembered groove, and also the one that its tab was showing, which goes first.
 - Recent holds five at most, newest first, each once. A groove that's put there again moves to the top. Each has a letter, which it keeps while it's there. Picking one leaves the meter and the recipe alone, and Undo takes it back.
 - If the browser won't store anything, or what's stored can't be read, the page works without it, and says nothing.
 
