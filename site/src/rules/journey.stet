@@ -1,7 +1,7 @@
 // What became of each hit in a refit.
 import ./groove { Groove, Hit, Step, Voice, groove_steps, steps_per_beat }
 import ./meter { Meter }
-import ./refit { Refit }
+import ./plating { Dish }
 import ./weight
 
 // A hit is kept if it's as far into its group as it was into the beats that the group serves. It's
@@ -16,7 +16,7 @@ pub fn Journey.id(self) -> (Voice, Int) { (@voice, @from) }
 pub fn Journey.weight(self) -> Int { weight.of_hit(@voice, @from, @hit) }
 
 // The lines, the crosses, the tally and the ticket are all drawn from these.
-pub fn trace_all(groove: Groove, meter: Meter, refit: read Refit?) -> List<Journey> {
+pub fn trace_all(groove: Groove, meter: Meter, served: read Dish?) -> List<Journey> {
   // Each hit of the groove has exactly one journey, and nothing else has any.
   claim every from in 0..groove_steps {
     every voice: Voice {
@@ -34,8 +34,8 @@ pub fn trace_all(groove: Groove, meter: Meter, refit: read Refit?) -> List<Journ
 
   // It ends where that hit landed, so the bar that's played has the hit there.
   claim every trip in result {
-    if refit is some(dish) {
-      trip.to == dish.landings[trip.from]
+    if served is some(dish) {
+      trip.to == dish.plating.place(trip.voice, trip.from)
         and trip.fate is some(fate)
         and (fate == :dropped) == (trip.to is none)
     } else {
@@ -43,7 +43,7 @@ pub fn trace_all(groove: Groove, meter: Meter, refit: read Refit?) -> List<Journ
     }
   }
 
-  claim if refit is some(dish) and dish.is_true_to(groove) {
+  claim if served is some(dish) and dish.is_true_to(groove) {
     every trip in result {
       if trip.to is some(to) { dish.bar.get(to)?.hit(trip.voice) == trip.hit }
     }
@@ -51,14 +51,15 @@ pub fn trace_all(groove: Groove, meter: Meter, refit: read Refit?) -> List<Journ
 
   var journeys = List<Journey>()
   for from, moment in groove.moments {
-    to = if refit is some(dish) { dish.landings[from] } else { none }
-    (fate, hits) = (refit.map(_ => fate_of(from, to, meter)), moment.hits())
+    hits = moment.hits()
     for index, (voice, hit) in hits {
       invariant every trip in journeys {
         trip.from < from
           or (trip.from == from and any done in 0..index { hits[done].0 == trip.voice })
       }
 
+      to = if served is some(dish) { dish.plating.place(voice, from) } else { none }
+      fate = served.map(_ => fate_of(from, to, meter))
       journeys.push(Journey { voice, hit, from, to, fate })
     }
   }
@@ -74,20 +75,20 @@ fn fate_of(from: Step, landing: Int?, meter: Meter) -> Fate {
 }
 
 // A hit of the new bar, with the step of the old one that it came from.
-pub data Portion { voice: Voice, hit: Hit, step: Int, from: Int? }
+pub data Portion { voice: Voice, hit: Hit, step: Int, from: Step? }
 
-pub fn Portion.is_garnish(self) -> Bool { @from is none }
+pub fn Portion.is_added(self) -> Bool { @from is none }
 
 // A survivor has the same id wherever it lands.
-pub fn Portion.id(self) -> (Voice, Bool, Int) { (@voice, @is_garnish(), @from else @step) }
+pub fn Portion.id(self) -> (Voice, Bool, Int) { (@voice, @is_added(), @from else @step) }
 
 // The new bar is drawn from these. They're just the hits of the bar that's played and downloaded.
-pub fn portions(refit: Refit) -> List<Portion> {
+pub fn portions(dish: Dish) -> List<Portion> {
   claim every portion in result {
-    refit.bar.get(portion.step)?.hit(portion.voice) == portion.hit
+    dish.bar.get(portion.step)?.hit(portion.voice) == portion.hit
   }
 
-  claim every step, moment in refit.bar {
+  claim every step, moment in dish.bar {
     every voice: Voice {
       if moment.hit(voice) is not none {
         any portion in result { portion.voice == voice and portion.step == step }
@@ -95,9 +96,13 @@ pub fn portions(refit: Refit) -> List<Portion> {
     }
   }
 
-  claim every portion in result { portion.is_garnish() == not refit.landings.has(portion.step) }
+  // A survivor is listed with the step that it came from, and anything else as added.
   claim every portion in result {
-    if portion.from is some(origin) { refit.landings.get(origin) == some(some(portion.step)) }
+    if portion.from is some(origin) {
+      dish.plating.place(portion.voice, origin) == portion.step
+    } else {
+      every from in 0..groove_steps { dish.plating.place(portion.voice, from) != portion.step }
+    }
   }
 
   // No hit is listed twice.
@@ -108,15 +113,15 @@ pub fn portions(refit: Refit) -> List<Portion> {
   }
 
   var served = List<Portion>()
-  for step, moment in refit.bar {
-    (from, hits) = (refit.landings.find(step), moment.hits())
+  for step, moment in dish.bar {
+    hits = moment.hits()
     for index, (voice, hit) in hits {
       invariant every portion in served {
         portion.step < step
           or (portion.step == step and any done in 0..index { hits[done].0 == portion.voice })
       }
 
-      served.push(Portion { voice, hit, step, from })
+      served.push(Portion { voice, hit, step, from: dish.plating.origin(voice, step) })
     }
   }
 
@@ -124,15 +129,15 @@ pub fn portions(refit: Refit) -> List<Portion> {
 }
 
 // Sums a refit up, as in "9 kept, 5 dropped".
-pub fn tally(groove: Groove, meter: Meter, refit: Refit) -> Text {
-  journeys = trace_all(groove, meter, refit)
+pub fn tally(groove: Groove, meter: Meter, dish: Dish) -> Text {
+  journeys = trace_all(groove, meter, dish)
   var parts = List<Text>()
   for fate in Fate.all {
     count = journeys.count(journey => journey.fate == fate)
     if count > 0 { parts.push("{count} {fate.name}") }
   }
 
-  added = portions(refit).count(portion => portion.is_garnish())
+  added = portions(dish).count(portion => portion.is_added())
   if added > 0 { parts.push("{added} added") }
   if parts.is_empty() { "Nothing to cook" } else { parts.join(", ") }
 }

@@ -1,10 +1,11 @@
 import ./meter { Signature }
 import ./recipe { Recipe }
+import ./refit
 import ./specials { Special }
 
 fn rock_tally(signature: Signature, recipe: Recipe) -> Text {
   (groove, meter) = (Special.rock.groove(), signature.usual_meter())
-  tally(groove, meter, refit.cook(groove, meter, recipe))
+  tally(groove, meter, plating.as_cooked(groove, refit.cook(groove, meter, recipe)))
 }
 
 // The rock groove has 14 hits. Three scrapes and a crack fall after the downbeat in its first half.

@@ -11,7 +11,7 @@ test "a recipe is the same as the first one whose bar is written alike, but for 
   bars = Recipe.all.map(
     recipe => order.after(:recipe(recipe))
       .outcome()
-      .refit()
+      .dish()
       .map(dish => notation.write(dish.bar).join(".").lower_ascii())
   )
   for index, twin in twins(Offers(order)) {

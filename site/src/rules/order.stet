@@ -2,8 +2,9 @@
 // cooked afresh from it, so no trip through other meters can wear it down.
 import ./groove { Groove }
 import ./meter { Meter, Signature }
+import ./plating { Dish }
 import ./recipe { Recipe }
-import ./refit { Refit, TooManyPins }
+import ./refit { TooManyPins }
 
 // Other files can change the groove only by `swap_groove`, and app.stet says which of them may.
 pub type Order {
@@ -21,19 +22,21 @@ pub fn Order.swap_groove(edit self, take groove: Groove) -> ignorable Groove {
   replace(edit @groove, groove)
 }
 
-pub type Outcome = served(Refit) | refused(TooManyPins)
+pub type Outcome = served(Dish) | refused(TooManyPins)
 
 pub fn Order.outcome(self) -> Outcome {
   // It's this very order that's cooked, so all that `cook` promises is true of what's served.
   claim match result {
-    :served(dish) => refit.cook(@groove, @meter, @recipe) returns cooked and dish == cooked
+    :served(dish) => refit.cook(@groove, @meter, @recipe) returns cooked
+      and dish == plating.as_cooked(@groove, cooked)
     :refused(why) => refit.cook(@groove, @meter, @recipe) fails refusal and why == refusal
   }
 
-  :served(refit.cook(@groove, @meter, @recipe) catch reason { return :refused(reason) })
+  fresh = refit.cook(@groove, @meter, @recipe) catch reason { return :refused(reason) }
+  :served(plating.as_cooked(@groove, fresh))
 }
 
-pub fn Outcome.refit(self) -> Refit? {
+pub fn Outcome.dish(self) -> Dish? {
   if self is :served(dish) { dish } else { none }
 }
 

@@ -3,6 +3,7 @@
 import ./groove { Groove, Hit, Moment, groove_steps }
 import ./journey
 import ./notation
+import ./plating
 import ./refit
 import ./samples { odd_meters, random_groove }
 import ./weight
@@ -207,7 +208,8 @@ test "a hit is called kept, stretched or squeezed by how far into its group it l
   (groove, meter) = (random_groove(seed), odd_meters[pick % odd_meters.size])
   for move in moves(groove, meter, recipe) {
     to = move.to else continue
-    for trip in journey.trace_all(groove, meter, refit.cook(groove, meter, recipe)) {
+    dish = plating.as_cooked(groove, refit.cook(groove, meter, recipe))
+    for trip in journey.trace_all(groove, meter, dish) {
       if trip.from != move.from { continue }
       expect (trip.fate == :stretched) == (to > move.same_place())
       expect (trip.fate == :squeezed) == (to < move.same_place())

@@ -15,7 +15,7 @@ pub live can_undo = @history.can_undo()
 pub live can_redo = @history.can_redo()
 pub live outcome = counter.order.outcome()
 
-pub live journeys = journey.trace_all(counter.order.groove, counter.order.meter, @outcome.refit())
+pub live journeys = journey.trace_all(counter.order.groove, counter.order.meter, @outcome.dish())
 
 pub fn choose_tool(chosen: Tool) { @tool = chosen }
 

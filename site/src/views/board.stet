@@ -1,6 +1,6 @@
 // The old bar above the new one, with lines between them.
 import widgets/tabs
-import ../rules/refit { Refit }
+import ../rules/plating { Dish }
 import ../state/counter
 import ../state/diner
 import ./caption { Caption }
@@ -35,7 +35,7 @@ pub view Board() {
       <OldBar scale={@fitted}/>
       <tabs.Panel id="recipes" class="outcome">
         match diner.outcome {
-          :served(refit) => <Served refit={refit} fitted={@fitted}/>
+          :served(dish) => <Served dish={dish} fitted={@fitted}/>
           :refused(reason) => <Refusal reason={reason}/>
         }
       </tabs.Panel>
@@ -44,7 +44,7 @@ pub view Board() {
   </section>
 }
 
-view Served(refit: Refit, fitted: Scale) {
+view Served(dish: Dish, fitted: Scale) {
   live meter = counter.order.meter
 
   <Lines scale={fitted}/>
@@ -52,8 +52,8 @@ view Served(refit: Refit, fitted: Scale) {
     <h2 class="signature">
       <b>{@meter.signature.label()}</b>
       <small>" {@meter.grouping_label()}"</small>
-      <small>" {refit.bar.size} steps"</small>
+      <small>" {dish.bar.size} steps"</small>
     </h2>
-    <NewBar refit={refit} meter={@meter} scale={fitted}/>
+    <NewBar dish={dish} meter={@meter} scale={fitted}/>
   </div>
 }

@@ -1,15 +1,15 @@
 // The refitted bar, with a plate for each group.
 import ../rules/journey { Portion }
 import ../rules/meter { Meter }
-import ../rules/refit { Refit }
+import ../rules/plating { Dish }
 import ../state/diner
 import ../state/player
 import ./counts { Counts }
 import ./glyph { Glyph }
 import ./scale { Scale }
 
-pub view NewBar(refit: Refit, meter: Meter, scale: Scale) {
-  <div class="new-bar" role="img" aria-label="The new bar, of {refit.bar.size} steps">
+pub view NewBar(dish: Dish, meter: Meter, scale: Scale) {
+  <div class="new-bar" role="img" aria-label="The new bar, of {dish.bar.size} steps">
     for index, group in meter.groups() key index {
       <div
         class="plate"
@@ -23,14 +23,14 @@ pub view NewBar(refit: Refit, meter: Meter, scale: Scale) {
     }
     // Each hit keeps its element from one refit to the next, so it slides to its new place.
     // Garnish comes last, so that it never changes their order.
-    for portion in journey.portions(refit).sorted_by(it => it.is_garnish()) key portion.id() {
+    for portion in journey.portions(dish).sorted_by(it => it.is_added()) key portion.id() {
       <Serving portion={portion} scale={scale}/>
     }
   </div>
-  <div style.width="{scale.new_span(refit.bar.size)}%">
+  <div style.width="{scale.new_span(dish.bar.size)}%">
     <Counts
       side={:new_bar}
-      steps={refit.bar.size}
+      steps={dish.bar.size}
       steps_per_count={meter.signature.steps_per_count}
     />
   </div>
@@ -39,7 +39,7 @@ pub view NewBar(refit: Refit, meter: Meter, scale: Scale) {
 view Serving(portion: Portion, scale: Scale) {
   <span
     class="serving voice-{portion.voice.name}"
-    class.garnish={portion.is_garnish()}
+    class.garnish={portion.is_added()}
     class.struck={player.is_at(:new_bar, portion.step)}
     style.left="{scale.new_span(portion.step)}%"
     style.top="{Int(portion.voice) * 25}%"

@@ -4,7 +4,7 @@ import ../rules/journey
 import ../rules/meter { Meter }
 import ../rules/offers { Offers }
 import ../rules/recipe { Recipe }
-import ../rules/refit { Refit }
+import ../rules/plating { Dish }
 import ../state/counter
 
 pub view RecipeCards() {
@@ -28,9 +28,9 @@ view Card(recipe: Recipe, offers: Offers) {
     <span class="title"><b>{recipe.label}</b>" "<span class="verb">{recipe.verb}</span></span>
     <span class="blurb">{recipe.blurb}</span>
     match offers.outcome(recipe) {
-      :served(refit) => {
-        <Preview refit={refit} meter={offers.order.meter}/>
-        <span class="tally">{journey.tally(offers.order.groove, offers.order.meter, refit)}</span>
+      :served(dish) => {
+        <Preview dish={dish} meter={offers.order.meter}/>
+        <span class="tally">{journey.tally(offers.order.groove, offers.order.meter, dish)}</span>
       }
       :refused(_) => <span class="tally">"Too many pins"</span>
     }
@@ -38,8 +38,8 @@ view Card(recipe: Recipe, offers: Offers) {
   </span>
 }
 
-view Preview(refit: Refit, meter: Meter) {
-  live step_width = 240.0 / F64(refit.bar.size)
+view Preview(dish: Dish, meter: Meter) {
+  live step_width = 240.0 / F64(dish.bar.size)
 
   <svg viewBox="0 0 240 38" aria-hidden="true">
     for index, group in meter.groups() key index {
@@ -50,7 +50,7 @@ view Preview(refit: Refit, meter: Meter) {
         rx="5"
       />
     }
-    for step, moment in refit.bar key step {
+    for step, moment in dish.bar key step {
       for (voice, hit) in moment.hits() key voice {
         <circle
           class="voice-{voice.name}"

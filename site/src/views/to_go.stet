@@ -15,8 +15,8 @@ pub view ToGo() {
 }
 
 fn download_midi() {
-  :served(refit) = diner.outcome else return
+  :served(dish) = diner.outcome else return
   signature = counter.order.meter.signature
   name = "eggs-in-{signature.name.replace("_", "-")}-{counter.order.recipe.name}.mid"
-  Files.download(File([midi.file(refit.bar, signature, player.tempo)], name))
+  Files.download(File([midi.file(dish.bar, signature, player.tempo)], name))
 }

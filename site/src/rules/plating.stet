@@ -1,0 +1,119 @@
+// How a new bar is put together, whether by the cook or by hand: where each hit of the groove
+// lands, and which strokes are added.
+import ./groove { Accent, Groove, Hit, Moment, Step, Voice, groove_steps }
+import ./refit { Refit }
+
+// `places` has a row for each step of the groove, and `added` has one for each step of the new bar.
+// A row has an item for each voice.
+pub data Plating { places: [[Int?; 4]; groove_steps], added: List<[Accent?; 4]> }
+
+pub fn Plating.steps(self) -> Size { @added.size }
+
+// Gives none for a hit that was dropped, and for a rest.
+pub fn Plating.place(self, voice: Voice, from: Step) -> Int? { @places[from][Int(voice)] }
+
+pub fn Plating.stroke(self, voice: Voice, step: Int) -> Accent? {
+  row = try @added.get(step)
+  row[Int(voice)]
+}
+
+// The step of the groove whose hit in this voice landed here.
+pub fn Plating.origin(self, voice: Voice, step: Int) -> Step? {
+  claim if result is some(from) {
+    @place(voice, from) == step
+  } else {
+    every from in 0..groove_steps { @place(voice, from) != step }
+  }
+
+  for from in 0..groove_steps {
+    if @place(voice, from) == step { return from }
+  }
+
+  none
+}
+
+// What has to hold of any new bar, however it was made.
+pub spec fn Plating.keeps_the_rules(self, groove: Groove, steps: Int) -> Bool {
+  @added.size == steps and @is_in_order() and every from in 0..groove_steps {
+    every voice: Voice {
+      if @place(voice, from) is some(to) {
+        groove.hit(voice, from) is not none and 0 <= to < steps and @stroke(voice, to) is none
+      } else {
+        groove.hit(voice, from)?.is_pinned != true
+      }
+    }
+  }
+}
+
+// Survivors keep their order. Two steps are never merged, and one is never split.
+pub spec fn Plating.is_in_order(self) -> Bool {
+  every later in 0..groove_steps {
+    every earlier in 0..=later {
+      every one: Voice {
+        every other: Voice {
+          if @place(one, earlier) is some(first) and @place(other, later) is some(second) {
+            if earlier == later { first == second } else { first < second }
+          }
+        }
+      }
+    }
+  }
+}
+
+// The bar that's served, with the story of how it was put together.
+pub data Dish { bar: List<Moment>, plating: Plating }
+
+// Each survivor is in the bar, unchanged, where the plating says. All else is the added strokes.
+pub spec fn Dish.is_true_to(self, groove: Groove) -> Bool {
+  @bar.size == @plating.added.size
+    and (every from in 0..groove_steps {
+      every voice: Voice {
+        if @plating.place(voice, from) is some(to) {
+          @bar.get(to)?.hit(voice) == groove.hit(voice, from)
+        }
+      }
+    })
+    and every step, moment in @bar {
+      every voice: Voice {
+        if every from in 0..groove_steps { @plating.place(voice, from) != step } {
+          moment.hit(voice) == @plating.stroke(voice, step).map(accent => Hit { accent })
+        }
+      }
+    }
+}
+
+// The cook moves or drops whole steps, and adds strokes only on the steps that are left free.
+pub fn as_cooked(groove: Groove, refit: Refit) -> Dish {
+  claim result.bar == refit.bar and result.plating.added.size == refit.bar.size
+  claim every from in 0..groove_steps {
+    every voice: Voice {
+      result.plating.place(voice, from)
+        == if groove.hit(voice, from) is none { none } else { refit.landings[from] }
+    }
+  }
+
+  claim every step, moment in refit.bar {
+    every voice: Voice {
+      result.plating.stroke(voice, step)
+        == if refit.landings.has(step) { none } else { moment.hit(voice)?.accent }
+    }
+  }
+
+  var places: [[Int?; 4]; groove_steps] = [[none; 4]; groove_steps]
+  for from, moment in groove.moments {
+    places[from] =
+      by_voice(voice => if moment.hit(voice) is none { none } else { refit.landings[from] })
+  }
+
+  added = List.filled_by(refit.bar.size, step => by_voice(voice => if refit.landings.has(step) {
+    none
+  } else {
+    refit.bar[step].hit(voice)?.accent
+  }))
+
+  Dish { bar: refit.bar, plating: Plating { places, added } }
+}
+
+fn by_voice<T>(item: fn(Voice) -> T) -> [T; 4] {
+  [item(:bell), item(:spatula), item(:shell), item(:toaster)]
+}
