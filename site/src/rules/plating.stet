@@ -82,6 +82,19 @@ pub spec fn Dish.is_true_to(self, groove: Groove) -> Bool {
     }
 }
 
+pub fn Plating.serve(self, groove: Groove) -> Dish {
+  proved require @keeps_the_rules(groove, @added.size)
+  claim result.plating == self and result.is_true_to(groove)
+
+  bar = List.filled_by(@steps(), step => Moment { lanes: by_voice(voice => @hit(groove, voice, step)) })
+  Dish { bar, plating: self }
+}
+
+fn Plating.hit(self, groove: Groove, voice: Voice, step: Int) -> Hit? {
+  if @origin(voice, step) is some(from) { return groove.hit(voice, from) }
+  @stroke(voice, step).map(accent => Hit { accent })
+}
+
 // The cook moves or drops whole steps, and adds strokes only on the steps that are left free.
 pub fn as_cooked(groove: Groove, refit: Refit) -> Dish {
   claim result.bar == refit.bar and result.plating.added.size == refit.bar.size

@@ -1,7 +1,8 @@
-// Meters and grooves for tests to try.
+// Meters, grooves and acts for tests to try.
 import random
 import ./groove { Accent, Groove, Hit, Voice, groove_steps }
 import ./meter { Signature }
+import ./seasoning { Act }
 
 pub const all_meters = Signature.all.flat_map(it => it.meters())
 pub const odd_meters = all_meters.filter(it => not it.is_original())
@@ -18,4 +19,17 @@ pub fn random_groove(seed: u16) -> Groove {
   }
 
   groove
+}
+
+// A hit is sent near its even place, where it's likeliest to have room, or just outside the bar.
+pub fn random_act(edit rng: random.Rng, steps: Int) -> Act {
+  (voice, from) = (Voice.all[rng.below(4)], rng.below(groove_steps))
+  to = from * steps / groove_steps + rng.below(5) - 2
+  match rng.below(5) {
+    0 => :move(from, to)
+    1 => :drop(voice, from)
+    2 => :rescue(voice, from, to)
+    3 => :add(voice, to, Accent.all[rng.below(3)])
+    else => :take_away(voice, to)
+  }
 }
