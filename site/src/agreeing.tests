@@ -7,6 +7,7 @@ import ./rules/groove { Voice }
 import ./rules/link
 import ./rules/notation
 import ./rules/order { Order }
+import ./rules/platter { Platter }
 import ./rules/recipe { Recipe }
 import ./rules/samples { all_meters, random_groove }
 import ./sound/fake_speaker { FakeSpeaker }
@@ -49,7 +50,7 @@ fn lane_by_lines(tab: BrowserTab, voice: Voice, old_lane: Str, steps: Size) -> T
 test "in every meter, the new bar, its lines, its card, its sound and its MIDI file agree" {
   set_time_limit(10m)
   index = each(0..all_meters.size)
-  order = Order(random_groove(u16(index)), all_meters[index], Recipe.all[index % 3])
+  order = Order(Platter(random_groove(u16(index))), all_meters[index], Recipe.all[index % 3])
   steps = order.meter.steps()
   tab = open_tab("/?order={link.write(order)}&bpm=150")
   for label in ["MIDI to go", "New bar", "Play"] { tab.click(label) }
@@ -63,7 +64,7 @@ test "in every meter, the new bar, its lines, its card, its sound and its MIDI f
     expect heard_lane(voice, steps) == seen
     expect song.lanes()[Int(voice)] == seen
     expect preview_lane(tab, order.recipe.name, voice.name, steps) == seen
-    expect lane_by_lines(tab, voice, notation.write_lane(order.groove.moments, voice), steps)
+    expect lane_by_lines(tab, voice, notation.write_lane(order.groove().moments, voice), steps)
       == new_lane(tab, voice.name, only: ":not(.garnish)")
   }
 }

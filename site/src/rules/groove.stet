@@ -104,3 +104,15 @@ pub fn Groove.with_all_pins(self, is_pinned: Bool) -> Groove {
 pub fn Groove.lane_hits(self, voice: Voice) -> List<Hit> {
   @moments.filter_map(moment => moment.hit(voice))
 }
+
+// A pin can't be heard, and nor can whether a stroke was added.
+pub fn sound_alike(first: [Moment], second: [Moment]) -> Bool {
+  if first.size != second.size { return false }
+  for step, moment in first {
+    if Voice.all.any(voice => moment.hit(voice)?.accent != second[step].hit(voice)?.accent) {
+      return false
+    }
+  }
+
+  true
+}

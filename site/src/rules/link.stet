@@ -3,17 +3,18 @@
 import ./meter { Meter, Signature }
 import ./notation
 import ./order { Order }
+import ./platter { Platter }
 import ./recipe { Recipe }
 
 pub fn write(order: Order) -> Text {
-  "{notation.write(order.groove.moments).join(".")}.{meter_code(order.meter)}.{order.recipe.name}"
+  "{notation.write(order.groove().moments).join(".")}.{meter_code(order.meter)}.{order.recipe.name}"
 }
 
 pub fn parse(code: Str) -> Order? {
   [bell, spatula, shell, toaster, meter, recipe] = code.split('.').list() else return none
   meters = Signature.all.flat_map(signature => signature.meters())
   Order(
-    try notation.parse([bell, spatula, shell, toaster]),
+    Platter(try notation.parse([bell, spatula, shell, toaster])),
     try meters.first_where(it => meter_code(it) == meter),
     try Recipe.from_name(recipe),
   )

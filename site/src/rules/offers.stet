@@ -1,6 +1,7 @@
 // The three ways in which an order could be cooked, and which of them come out the same.
-import ./groove { Moment, Voice }
-import ./order { Order, Outcome }
+import ./groove { Voice, sound_alike }
+import ./order { Order }
+import ./platter { Outcome }
 import ./recipe { Recipe }
 
 pub type Offers { pub readonly order: Order, outcomes: List<Outcome> }
@@ -41,16 +42,4 @@ spec fn Offers.is_earlier_twin(self, twin: Recipe, recipe: Recipe) -> Bool {
         moment.hit(voice)?.accent == second.bar[step].hit(voice)?.accent
       }
     }
-}
-
-// A pin can't be heard, and nor can whether a scrape was added.
-fn sound_alike(first: [Moment], second: [Moment]) -> Bool {
-  if first.size != second.size { return false }
-  for step, moment in first {
-    if Voice.all.any(voice => moment.hit(voice)?.accent != second[step].hit(voice)?.accent) {
-      return false
-    }
-  }
-
-  true
 }

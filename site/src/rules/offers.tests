@@ -1,4 +1,5 @@
 import ./notation
+import ./platter { Platter }
 import ./samples { all_meters, random_groove }
 
 fn twins(offers: Offers) -> List<Recipe?> { Recipe.all.map(recipe => offers.same_as(recipe)) }
@@ -7,7 +8,7 @@ test "a recipe is the same as the first one whose bar is written alike, but for 
   seed: u16,
   pick: u8,
 ) {
-  order = Order(random_groove(seed), all_meters[pick % all_meters.size], :sunny)
+  order = Order(Platter(random_groove(seed)), all_meters[pick % all_meters.size], :sunny)
   bars = Recipe.all.map(
     recipe => order.after(:recipe(recipe))
       .outcome()

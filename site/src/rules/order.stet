@@ -2,49 +2,51 @@
 // cooked afresh from it, so no trip through other meters can wear it down.
 import ./groove { Groove }
 import ./meter { Meter, Signature }
-import ./plating { Dish }
+import ./platter { Outcome, Platter, Way }
 import ./recipe { Recipe }
-import ./refit { TooManyPins }
+import ./seasoning { Act }
 
 // Other files can change the groove only by `swap_groove`, and app.stet says which of them may.
 pub type Order {
-  pub readonly groove: Groove,
+  pub readonly platter: Platter,
   pub readonly meter: Meter,
   pub readonly recipe: Recipe,
 }
 
-pub fn Order.new(take groove: Groove, take meter: Meter, recipe: Recipe) -> Order {
-  Order { groove, meter, recipe }
+pub fn Order.new(take platter: Platter, take meter: Meter, recipe: Recipe) -> Order {
+  Order { platter, meter, recipe }
 }
 
-// Returns the groove that was there before.
-pub fn Order.swap_groove(edit self, take groove: Groove) -> ignorable Groove {
-  replace(edit @groove, groove)
-}
+pub fn Order.groove(self) -> read Groove { @platter.groove }
 
-pub type Outcome = served(Dish) | refused(TooManyPins)
+pub fn Order.way(self) -> Way { Way { meter: @meter, recipe: @recipe } }
+
+pub fn Order.is_seasoned(self) -> Bool { @platter.seasoned.has(@way()) }
+
+// A groove comes and goes with its seasoning. Returns the one that was there before.
+pub fn Order.swap_groove(edit self, take platter: Platter) -> ignorable Platter {
+  replace(edit @platter, platter)
+}
 
 pub fn Order.outcome(self) -> Outcome {
-  // It's this very order that's cooked, so all that `cook` promises is true of what's served.
-  claim match result {
-    :served(dish) => refit.cook(@groove, @meter, @recipe) returns cooked
-      and dish == plating.as_cooked(@groove, cooked)
-    :refused(why) => refit.cook(@groove, @meter, @recipe) fails refusal and why == refusal
-  }
+  claim result == @platter.outcome(Way { meter: @meter, recipe: @recipe })
 
-  fresh = refit.cook(@groove, @meter, @recipe) catch reason { return :refused(reason) }
-  :served(plating.as_cooked(@groove, fresh))
+  @platter.outcome(@way())
 }
 
-pub fn Outcome.dish(self) -> Dish? {
-  if self is :served(dish) { dish } else { none }
+pub fn Order.with_act(self, act: Act) -> Order {
+  Order { ..self, platter: @platter.with_act(@way(), act) }
+}
+
+pub fn Order.as_the_cook_made(self) -> Order {
+  Order { ..self, platter: @platter.as_the_cook_made(@way()) }
 }
 
 // All that can be asked for about how the groove is cooked.
 pub type Choice = signature(Signature) | grouping(Meter) | recipe(Recipe)
 
 pub fn Order.after(self, choice: Choice) -> Order {
-  claim result.groove == @groove
+  claim result.platter == @platter
   claim match choice {
     :signature(signature) => result.meter.signature == signature and result.recipe == @recipe
     :grouping(meter) => result.meter == meter and result.recipe == @recipe
@@ -69,11 +71,11 @@ fn Order.meter_in(self, signature: Signature) -> Meter {
 // Each of the page's choices is one call of `after`, as `counter.choose` claims.
 pub proof fn coming_home_restores_the_bar(start: Order, trip: [Choice]) {
   claim after_all(start, trip).after(:signature(:four_four)).outcome() is :served(dish)
-    and dish.bar == start.groove.moments
+    and dish.bar == start.groove().moments
 }
 
 spec fn after_all(start: Order, trip: [Choice]) -> Order {
-  claim result.groove == start.groove
+  claim result.platter == start.platter
 
   first = trip.first() else return start
   after_all(start.after(first), trip[1..])

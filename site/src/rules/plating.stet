@@ -32,6 +32,16 @@ pub fn Plating.origin(self, voice: Voice, step: Int) -> Step? {
   none
 }
 
+pub fn Plating.has_every_pin(self, groove: Groove) -> Bool {
+  for from in 0..groove_steps {
+    for voice in Voice.all {
+      if groove.hit(voice, from)?.is_pinned == true and @place(voice, from) is none { return false }
+    }
+  }
+
+  true
+}
+
 // What has to hold of any new bar, however it was made.
 pub spec fn Plating.keeps_the_rules(self, groove: Groove, steps: Int) -> Bool {
   @added.size == steps and @is_in_order() and every from in 0..groove_steps {
@@ -86,7 +96,10 @@ pub fn Plating.serve(self, groove: Groove) -> Dish {
   proved require @keeps_the_rules(groove, @added.size)
   claim result.plating == self and result.is_true_to(groove)
 
-  bar = List.filled_by(@steps(), step => Moment { lanes: by_voice(voice => @hit(groove, voice, step)) })
+  bar = List.filled_by(@steps(), step => Moment {
+    lanes: by_voice(voice => @hit(groove, voice, step)),
+  })
+
   Dish { bar, plating: self }
 }
 

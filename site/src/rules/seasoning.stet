@@ -19,6 +19,7 @@ pub type Objection =
   | keeps_its_accent(Survivor)
   | nothing_there
   | outside_the_bar
+  | no_odd_bar
 
 pub fn apply(plating: Plating, groove: Groove, act: Act) -> Plating {
   proved require plating.keeps_the_rules(groove, plating.added.size)
@@ -113,7 +114,7 @@ pub fn survivor_after(plating: Plating, from: Step) -> Survivor? {
   none
 }
 
-spec fn is_allowed(plating: Plating, groove: Groove, act: Act) -> Bool {
+pub spec fn is_allowed(plating: Plating, groove: Groove, act: Act) -> Bool {
   match act {
     :move(from, to) => has_room(plating, from, to)
       and any voice: Voice { plating.place(voice, from) is not none }
@@ -184,6 +185,7 @@ spec fn is_fair(objection: Objection, plating: Plating, groove: Groove, act: Act
     :keeps_its_accent(hit) =>
       is_there(hit, plating) and act is :add(voice, on, _) and hit.voice == voice and hit.on == on
     :nothing_there | :outside_the_bar => true
+    :no_odd_bar => false
   }
 }
 

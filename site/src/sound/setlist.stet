@@ -1,7 +1,8 @@
 // What the cook plays on each step, and which step comes next.
 import ../rules/groove { Accent, Moment, Voice }
 import ../rules/meter { Meter, Signature }
-import ../rules/order { Order, Outcome }
+import ../rules/order { Order }
+import ../rules/platter { Outcome }
 import ./synth { Sound }
 
 pub table Routine | label: Str {
@@ -21,7 +22,7 @@ pub data Cue { position: Position, moment: Moment, meter: Meter }
 pub fn next_cue(last: Position?, routine: Routine, order: Order, outcome: Outcome) -> Cue {
   // The cook only ever plays what's in one of the two bars.
   claim match result.position.side {
-    :old_bar => order.groove.moments.get(result.position.step) == result.moment
+    :old_bar => order.groove().moments.get(result.position.step) == result.moment
     :new_bar => outcome is :served(dish) and dish.bar.get(result.position.step) == result.moment
   }
 
@@ -46,14 +47,14 @@ pub fn next_cue(last: Position?, routine: Routine, order: Order, outcome: Outcom
   }
 
   new_steps = if outcome is :served(refit) { refit.bar.size } else { 0 }
-  position = next_position(last, routine, order.groove.moments.size, new_steps)
+  position = next_position(last, routine, order.groove().moments.size, new_steps)
   if position.side == :new_bar and outcome is :served(refit) {
     return Cue { position, moment: refit.bar[position.step], meter: order.meter }
   }
 
   Cue {
     position,
-    moment: order.groove.moments[position.step],
+    moment: order.groove().moments[position.step],
     meter: Signature.four_four.usual_meter(),
   }
 }

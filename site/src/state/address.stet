@@ -5,12 +5,13 @@ import router
 import widgets/toasts
 import ../rules/link
 import ../rules/order { Order }
+import ../rules/platter { Platter }
 import ./counter
 import ./memory { Slip }
 import ./player { Tempo }
 
 live current = Slip {
-  groove: counter.order.groove,
+  groove: counter.order.groove(),
   meter: counter.order.meter,
   recipe: counter.order.recipe,
   tempo: player.tempo,
@@ -46,7 +47,7 @@ fn restore() {
   if linked is some(order) {
     counter.start_from(order)
   } else if last is some(slip) {
-    counter.start_from(Order(slip.groove, slip.meter, slip.recipe))
+    counter.start_from(Order(Platter(slip.groove), slip.meter, slip.recipe))
     player.set_tempo(slip.tempo)
   }
 

@@ -2,6 +2,7 @@
 import extra/undo
 import ../rules/groove { Accent, Groove, Step, Voice }
 import ../rules/journey
+import ../rules/platter { Platter }
 import ./counter
 import ./memory
 
@@ -9,18 +10,18 @@ import ./memory
 pub type Tool = strike(Accent) | pin
 
 pub var tool = Tool.strike(:medium)
-var history = undo.History<Groove>.new()
+var history = undo.History<Platter>.new()
 
 pub live can_undo = @history.can_undo()
 pub live can_redo = @history.can_redo()
 pub live outcome = counter.order.outcome()
 
-pub live journeys = journey.trace_all(counter.order.groove, counter.order.meter, @outcome.dish())
+pub live journeys = journey.trace_all(counter.order.groove(), counter.order.meter, @outcome.dish())
 
 pub fn choose_tool(chosen: Tool) { @tool = chosen }
 
 pub fn use_tool(voice: Voice, step: Step) {
-  var edited = counter.order.groove
+  var edited = copy counter.order.platter.groove
   match @tool {
     :strike(accent) => edited.toggle_hit(voice, step, accent)
     :pin => edited.set_pin(voice, step, edited.hit(voice, step)?.is_pinned == false)
@@ -29,29 +30,31 @@ pub fn use_tool(voice: Voice, step: Step) {
   set_groove(edited)
 }
 
-pub fn set_all_pins(is_pinned: Bool) { set_groove(counter.order.groove.with_all_pins(is_pinned)) }
+pub fn set_all_pins(is_pinned: Bool) { set_groove(counter.order.groove().with_all_pins(is_pinned)) }
 
 pub fn clear() { replace_groove(Groove {}) }
 
 pub fn replace_groove(chosen: Groove) {
   claim before set_groove(next) {
-    memory.note_replacement(old counter.order.groove, next) called
+    memory.note_replacement(old counter.order.groove(), next) called
   }
 
-  memory.note_replacement(counter.order.groove, chosen)
+  memory.note_replacement(counter.order.groove(), chosen)
   set_groove(chosen)
 }
 
-fn set_groove(take edited: Groove) {
-  if edited != counter.order.groove { @history.record(counter.swap_groove(edited)) }
+fn set_groove(edited: Groove) {
+  if edited != counter.order.groove() {
+    @history.record(counter.swap_groove(counter.order.platter.with_groove(edited)))
+  }
 }
 
 pub fn undo_edit() {
-  var restored = counter.order.groove
+  var restored = counter.order.platter
   if @history.undo(edit restored) { counter.swap_groove(restored) }
 }
 
 pub fn redo_edit() {
-  var restored = counter.order.groove
+  var restored = counter.order.platter
   if @history.redo(edit restored) { counter.swap_groove(restored) }
 }

@@ -10,7 +10,7 @@ pub view Caption() {
   <p class="caption">
     if diner.journeys.first_where(it => it.id() == pointing.place) is some(trip) {
       <b>{story(trip, counter.order.meter)}</b>
-    } else if counter.order.groove.is_empty() {
+    } else if counter.order.groove().is_empty() {
       "The griddle is bare. Tap some steps above, or pick one of today's specials."
     } else if diner.outcome is :refused(_) {
       "Choose Pin and tap a pinned hit to unpin it. A step is free once none of its hits is pinned."

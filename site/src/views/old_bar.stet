@@ -31,7 +31,7 @@ pub view OldBar(scale: Scale) {
 }
 
 view Cell(voice: Voice, step: Step) {
-  live hit = counter.order.groove.hit(voice, step)
+  live hit = counter.order.groove().hit(voice, step)
 
   <button
     id="cell-{Int(voice)}-{step}"
@@ -55,7 +55,7 @@ view Cell(voice: Voice, step: Step) {
 
 fn tap(voice: Voice, step: Step) {
   diner.use_tool(voice, step)
-  if counter.order.groove.hit(voice, step) is some(hit) {
+  if counter.order.groove().hit(voice, step) is some(hit) {
     player.audition(:stroke(voice, hit.accent))
   }
 }

@@ -30,7 +30,7 @@ view Card(recipe: Recipe, offers: Offers) {
     match offers.outcome(recipe) {
       :served(dish) => {
         <Preview dish={dish} meter={offers.order.meter}/>
-        <span class="tally">{journey.tally(offers.order.groove, offers.order.meter, dish)}</span>
+        <span class="tally">{journey.tally(offers.order.groove(), offers.order.meter, dish)}</span>
       }
       :refused(_) => <span class="tally">"Too many pins"</span>
     }

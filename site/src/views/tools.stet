@@ -8,8 +8,8 @@ import ../state/memory
 import ./glyph { Glyph }
 
 pub view GrooveMenu() {
-  live current = Special.all.first_where(special => special.groove() == counter.order.groove)
-  live current_recent = memory.recents.first_where(entry => entry.groove == counter.order.groove)
+  live current = Special.all.first_where(special => special.groove() == counter.order.groove())
+  live current_recent = memory.recents.first_where(entry => entry.groove == counter.order.groove())
 
   fn pick(name: Str) {
     if Special.from_name(name) is some(special) {
@@ -51,7 +51,7 @@ pub view GrooveMenu() {
     >
       <Icon name={icons.redo_2}/>
     </button>
-    <button class="ghost" disabled={counter.order.groove.is_empty()} on.click={diner.clear()}>
+    <button class="ghost" disabled={counter.order.groove().is_empty()} on.click={diner.clear()}>
       "Clear"
     </button>
   </div>
@@ -71,7 +71,7 @@ pub view ToolPad(...div) {
 }
 
 view PinButtons() {
-  live groove = counter.order.groove
+  live groove = counter.order.groove()
 
   <div class="all-pins">
     <button
