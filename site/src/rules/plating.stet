@@ -42,6 +42,32 @@ pub fn Plating.has_every_pin(self, groove: Groove) -> Bool {
   true
 }
 
+pub fn Plating.is_sound(self, groove: Groove, steps: Int) -> Bool {
+  claim result == @keeps_the_rules(groove, steps)
+
+  if @steps() != steps or not @has_every_pin(groove) { return false }
+  for from in 0..groove_steps {
+    for voice in Voice.all {
+      to = @place(voice, from) else continue
+      if groove.hit(voice, from) is none or @stroke(voice, to) is not none { return false }
+      if not 0 <= to < steps or not @follows_the_earlier_hits(from, to) { return false }
+    }
+  }
+
+  true
+}
+
+fn Plating.follows_the_earlier_hits(self, from: Step, to: Int) -> Bool {
+  for earlier in 0..=from {
+    for voice in Voice.all {
+      on = @place(voice, earlier) else continue
+      if (earlier == from and on != to) or (earlier < from and on >= to) { return false }
+    }
+  }
+
+  true
+}
+
 // What has to hold of any new bar, however it was made.
 pub spec fn Plating.keeps_the_rules(self, groove: Groove, steps: Int) -> Bool {
   @added.size == steps and @is_in_order() and every from in 0..groove_steps {

@@ -17,6 +17,21 @@ pub type Platter { pub readonly groove: Groove, pub readonly seasoned: Map<Way, 
 
 pub fn Platter.new(take groove: Groove) -> Platter { Platter { groove } }
 
+// Seasoning that comes from outside is taken only if it breaks no rule.
+pub fn Platter.checked(take groove: Groove, take seasoned: Map<Way, Plating>) -> Platter? {
+  claim (result is not none) == every way, bar in seasoned {
+    way.meter.signature != :four_four and bar.keeps_the_rules(groove, way.meter.steps())
+  }
+
+  claim if result is some(platter) { platter.groove == groove and platter.seasoned == seasoned }
+
+  for way, bar in seasoned {
+    if way.meter.is_original() or not bar.is_sound(groove, way.meter.steps()) { return none }
+  }
+
+  Platter { groove, seasoned }
+}
+
 pub fn Platter.is_seasoned(self) -> Bool { @seasoned.size > 0 }
 
 pub type Outcome = served(Dish) | refused(TooManyPins)

@@ -2,10 +2,13 @@
 import random
 import ./groove { Accent, Groove, Hit, Voice, groove_steps }
 import ./meter { Signature }
+import ./platter { Platter, Way }
+import ./recipe { Recipe }
 import ./seasoning { Act }
 
 pub const all_meters = Signature.all.flat_map(it => it.meters())
 pub const odd_meters = all_meters.filter(it => not it.is_original())
+pub const odd_ways = odd_meters.flat_map(meter => Recipe.all.map(recipe => Way { meter, recipe }))
 
 // From one seed to the next, grooves range from sparse to crowded, and from no pins to many.
 pub fn random_groove(seed: u16) -> Groove {
@@ -32,4 +35,16 @@ pub fn random_act(edit rng: random.Rng, steps: Int) -> Act {
     3 => :add(voice, to, Accent.all[rng.below(3)])
     else => :take_away(voice, to)
   }
+}
+
+// Tries twenty acts on each of these bars.
+pub fn random_platter(seed: u16, ways: [Way]) -> Platter {
+  var rng = random.new(u64(seed)), platter = Platter(random_groove(seed))
+  for way in ways {
+    for _ in 0..20 {
+      platter = platter.with_act(way, random_act(edit rng, way.meter.steps())) catch _ { continue }
+    }
+  }
+
+  platter
 }
