@@ -1,6 +1,6 @@
 // Clear, a pick or a link never loses a groove of one's own.
 import test_tabs { BrowserTab, css, open_blank_tab, open_tab }
-import ./reading { old_lane }
+import ./reading { new_lane, old_lane }
 import ./rules/groove { Voice }
 import ./sound/fake_speaker { FakeSpeaker }
 import ./sound/speaker { Speaker }
@@ -142,4 +142,57 @@ test "Back from a link does the same if it wakes the page, and doesn't load it" 
   tab.fire_event(css("body"), "pageshow")
   expect recent(tab) == ["Groove A: 2 shells, 2 toasters"]
   expect open_tab("/").texts(css(".signature b")) == ["7/4"]
+}
+
+// Blue Plate Rock in 5/8, with the toaster from 3& rescued and a loud bell added on 1&.
+const seasoned_link = "/?order=m---------------.m-s-m-s-m-s-m-s-.----L-------l---.L-------m-m-----"
+  + ".five_eight_32~sunny~0b--22--46------6a--78--86------~--03----------------.five_eight_32.sunny"
+
+test "a seasoned special is one's own, so a link to the plain one or a pick of it keeps it" {
+  open_tab(seasoned_link).close()
+  tab = open_tab("/")
+  expect new_lane(tab, "toaster") == "L-----mm--" and tab.value(menu) == ""
+  expect tab.has_text(css("option[value='']"), "seasoned")
+  if each(true, false) {
+    tab.type(menu, "Blue Plate Rock")
+  } else {
+    tab.visit("{seasoned_link.cut_text(".five").0}.five_eight_32.sunny")
+  }
+
+  expect new_lane(tab, "toaster") == "L-----m---" and tab.value(menu) == "rock"
+  expect recent(tab) == ["Groove A: 1 bell, 8 spatulas, 2 shells, 3 toasters, 2 pins, seasoned"]
+  tab.type(menu, recent(tab)[0])
+  expect new_lane(tab, "bell") == "ml--------" and tab.value(menu) == "a"
+}
+
+test "what was stored before there was seasoning still opens" {
+  rests = `,{"lanes":[null,null,null,null]}`.repeat(15)
+  groove =
+    `{"moments":[{"lanes":[{"accent":"loud","is_pinned":true},null,null,null]}` + rests + "]}"
+  meter = `"meter":{"signature":"seven_eight","grouping":[2,3,2]}`
+  tab = open_blank_tab()
+  tab.store(
+    :local,
+    "last-order",
+    `{"groove":` + groove + "," + meter + `,"recipe":"boiled","tempo":77}`,
+  )
+  tab.store(:local, "recent", `{"entries":[{"letter":"c","groove":` + groove + "}]}")
+  tab.visit("/")
+  expect new_lane(tab, "bell") == "L-------------" and tab.value("Tempo") == "77"
+  expect recent(tab) == ["Groove C: 1 bell, 1 pin"]
+}
+
+test "stored seasoning that breaks a rule isn't read" {
+  first = open_tab(seasoned_link)
+  stored = first.stored(:local, "last-order") else panic("nothing was stored")
+  (good, bad) = each(
+    ("[null,4,4,null]", "[null,4,null,null]"),
+    ("[null,4,4,null]", "[null,3,4,null]"),
+    ("[null,null,null,7]", "[null,null,null,6]"),
+    ("[null,8,8,null]", "[null,10,10,null]"),
+    ("five_eight", "five_four"),
+  )
+  expect stored.contains(good)
+  first.store(:local, "last-order", stored.replace(good, bad))
+  expect new_lane(open_tab("/"), "toaster") == "L-----------m-m-----"
 }

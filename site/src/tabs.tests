@@ -1,8 +1,10 @@
 // Several tabs share one browser's memory. A long random session is compared with a plain model.
+import format { Flat }
 import random
 import test_tabs { BrowserTab, css, open_tab }
 import ./rules/groove { Groove }
 import ./rules/notation
+import ./rules/platter { Platter }
 import ./rules/recent { Entry }
 import ./rules/samples { random_groove }
 import ./rules/specials { Special }
@@ -85,7 +87,9 @@ test "in three tabs, no groove that's replaced is lost, and the latest change is
     }
 
     // The model has no letters, so this compares what follows them in the labels.
-    labels = model.recent.map(groove => Text(Entry { letter: :a, groove }.label()[8..]))
+    labels = model.recent.map(
+      groove => Text(Entry { letter: :a, platter: Flat(Platter(groove)) }.label()[8..])
+    )
     for index, tab in tabs {
       expect tab.address() == link_to(model.grooves[index])
       expect tab.texts(css("optgroup option")).map(label => Text(label[8..])) == labels

@@ -1,11 +1,14 @@
 // How a new bar is put together, whether by the cook or by hand: where each hit of the groove
 // lands, and which strokes are added.
+import json { Json }
 import ./groove { Accent, Groove, Hit, Moment, Step, Voice, groove_steps }
 import ./refit { Refit }
 
 // `places` has a row for each step of the groove, and `added` has one for each step of the new bar.
 // A row has an item for each voice.
 pub data Plating { places: [[Int?; 4]; groove_steps], added: List<[Accent?; 4]> }
+
+pub Plating is Json
 
 pub fn Plating.steps(self) -> Size { @added.size }
 

@@ -1,4 +1,5 @@
 // A groove with all of its seasoning.
+import json { Json }
 import ./groove { Groove, Voice, groove_steps, sound_alike }
 import ./meter { Meter }
 import ./plating { Dish, Plating }
@@ -11,9 +12,13 @@ pub data Way { meter: Meter, recipe: Recipe }
 
 // A seasoned bar is kept whole, and not as changes to the cook's, since a pin can change his.
 pub type Platter { pub readonly groove: Groove, pub readonly seasoned: Map<Way, Plating> = Map() }
+  // This calls no spec function, so that it's also tested as a stored platter is read.
   claim every way, bar in @seasoned {
-    way.meter.signature != :four_four and bar.keeps_the_rules(@groove, way.meter.steps())
+    way.meter.signature != :four_four and bar.is_sound(@groove, way.meter.steps())
   }
+
+pub Way is Json
+pub Platter is Json
 
 pub fn Platter.new(take groove: Groove) -> Platter { Platter { groove } }
 

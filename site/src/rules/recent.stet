@@ -1,6 +1,8 @@
 // The drummer's own grooves that were last replaced by Clear, a pick or a link.
+import format { Flat }
 import json { Json }
-import ./groove { Groove, Voice }
+import ./groove { Voice }
+import ./platter { Platter }
 import ./specials { Special }
 
 const capacity = 5
@@ -10,7 +12,7 @@ const special_grooves = Special.all.map(special => special.groove())
 // pushes out.
 pub type Letter = a | b | c | d | e | f
 
-pub data Entry { key letter: Letter, groove: Groove }
+pub data Entry { key letter: Letter, platter: Flat<Platter> }
 
 // The newest is first.
 pub type Recent { pub readonly entries: List<Entry> }
@@ -19,7 +21,7 @@ pub type Recent { pub readonly entries: List<Entry> }
   // allow(slow-guard): there are five entries at most.
   claim every later, entry in @entries {
     every earlier in 0..later {
-      @entries[earlier].groove != entry.groove and @entries[earlier].letter != entry.letter
+      @entries[earlier].platter != entry.platter and @entries[earlier].letter != entry.letter
     }
   }
 
@@ -29,25 +31,32 @@ pub Recent is Json
 
 pub fn Recent.new() -> Recent { Recent { entries: [] } }
 
-fn is_own(groove: Groove) -> Bool { not groove.is_empty() and not special_grooves.has(groove) }
+fn is_own(platter: Platter) -> Bool {
+  platter.is_seasoned() or not (platter.groove.is_empty() or special_grooves.has(platter.groove))
+}
 
-pub fn Recent.note_replacement(edit self, replaced: Groove, replacement: Groove) {
-  spec would_be_lost = replaced != replacement
-    and (any moment in replaced.moments { not moment.is_rest() })
-    and not special_grooves.has(replaced)
-  claim if would_be_lost { @entries.first()?.groove == replaced } else { identical(self, old self) }
+pub fn Recent.note_replacement(edit self, replaced: Platter, replacement: Platter) {
+  spec is_homemade = (any moment in replaced.groove.moments { not moment.is_rest() })
+    and not special_grooves.has(replaced.groove)
+  spec would_be_lost = replaced != replacement and (is_homemade or replaced.seasoned.size > 0)
+  claim if would_be_lost {
+    @entries.first()?.platter.value == replaced
+  } else {
+    identical(self, old self)
+  }
 
   // The others keep their order and their letters, and only the oldest goes, if there's no room.
-  spec others = (old @entries).filter(entry => entry.groove != replaced)
+  spec others = (old @entries).filter(entry => entry.platter.value != replaced)
   claim if would_be_lost { @entries[1..] == others[..min(others.size, 4)] }
   claim every entry in old @entries {
-    if would_be_lost and entry.groove == replaced { @entries.first() == entry }
+    if would_be_lost and entry.platter.value == replaced { @entries.first() == entry }
   }
 
   if replaced == replacement or not is_own(replaced) { return }
-  letter = @entries.first_where(entry => entry.groove == replaced)?.letter else @free_letter()
-  @entries.retain(entry => entry.groove != replaced)
-  @entries.insert(0, Entry { letter, groove: replaced })
+  letter =
+    @entries.first_where(entry => entry.platter.value == replaced)?.letter else @free_letter()
+  @entries.retain(entry => entry.platter.value != replaced)
+  @entries.insert(0, Entry { letter, platter: Flat(replaced) })
   @entries.truncate(capacity)
 }
 
@@ -56,15 +65,16 @@ fn Recent.free_letter(self) -> Letter {
     else panic("there are more letters than entries")
 }
 
-// As in "Groove B: 8 spatulas, 1 toaster, 2 pins".
+// As in "Groove B: 8 spatulas, 1 toaster, 2 pins, seasoned".
 pub fn Entry.label(self) -> Text {
   var parts = List<Text>(), pins = 0
   for voice in Voice.all {
-    hits = @groove.lane_hits(voice)
+    hits = @platter.value.groove.lane_hits(voice)
     if not hits.is_empty() { parts.push(hits.size.with_noun(voice.name, "{voice.name}s")) }
     pins += hits.count(hit => hit.is_pinned)
   }
 
   if pins > 0 { parts.push(pins.with_noun("pin", "pins")) }
+  if @platter.value.is_seasoned() { parts.push("seasoned") }
   "Groove {@letter.name.upper_ascii()}: {parts.join(", ")}"
 }

@@ -1,5 +1,5 @@
-import ./groove { Hit, Step }
-import ./samples { random_groove }
+import ./groove { Groove, Hit, Step }
+import ./samples { odd_ways, random_platter }
 
 fn bell_on(step: Step) -> Groove {
   var groove = Groove {}
@@ -9,15 +9,22 @@ fn bell_on(step: Step) -> Groove {
 
 // With so few grooves, the same one often comes up twice.
 type Beat = Int where 0 <= it < 8
-type Sample = empty | special(Special) | unpinned(Special) | bell(Beat)
+type Sample = empty | special(Special) | unpinned(Special) | bell(Beat) | seasoned(Special?)
 
-fn Sample.groove(self) -> Groove {
+fn Sample.platter(self) -> Platter {
   match self {
-    :empty => Groove {}
-    :special(special) => special.groove()
-    :unpinned(special) => special.groove().with_all_pins(false)
-    :bell(step) => bell_on(step)
+    :empty => Platter(Groove {})
+    :special(special) => Platter(special.groove())
+    :unpinned(special) => Platter(special.groove().with_all_pins(false))
+    :bell(step) => Platter(bell_on(step))
+    :seasoned(special) => {
+      Platter(special?.groove() else Groove {}).with_act(odd_ways[0], :add(:bell, 1, :soft))
+    }
   }
+}
+
+fn label_of(letter: Letter, take platter: Platter) -> Text {
+  Entry { letter, platter: Flat(platter) }.label()
 }
 
 test "Recent has the last five of one's own grooves that were replaced, each with its own label" (
@@ -25,24 +32,27 @@ test "Recent has the last five of one's own grooves that were replaced, each wit
 ) {
   var recent = Recent(), model = List<Sample>(), current = Sample.empty
   for next in trail {
-    recent.note_replacement(current.groove(), next.groove())
-    if current != next and current is :unpinned(_) | :bell(_) {
+    recent.note_replacement(current.platter(), next.platter())
+    if current != next and current is :unpinned(_) | :bell(_) | :seasoned(_) {
       model = [current] + model.filter(it => it != current)
     }
 
     current = next
-    expect recent.entries.map(it => it.groove) == model[..min(model.size, 5)].map(it => it.groove())
+    expect recent.entries.map(it => it.platter.value)
+      == model[..min(model.size, 5)].map(it => it.platter())
     expect Set.of(recent.entries.map(it => it.label())).size == recent.entries.size
   }
 }
 
-test "a groove is stored with every accent and pin" (seed: u16) {
+test "a groove is stored with every accent and pin, and its seasoning" (seed: u16) {
   var recent = Recent()
-  recent.note_replacement(random_groove(seed), Groove {})
+  recent.note_replacement(random_platter(seed, [odd_ways[seed % 60]]), Platter(Groove {}))
   expect json.try_decode<Recent>(json.encode(recent)) == recent
 }
 
-expect Entry { letter: :a, groove: bell_on(3) }.label() == "Groove A: 1 bell"
+expect label_of(:a, Platter(bell_on(3))) == "Groove A: 1 bell"
 
-expect Entry { letter: :f, groove: Special.rock.groove() }.label()
+expect label_of(:f, Platter(Special.rock.groove()))
   == "Groove F: 1 bell, 8 spatulas, 2 shells, 3 toasters, 2 pins"
+
+expect label_of(:b, Sample.seasoned(none).platter()) == "Groove B: seasoned"

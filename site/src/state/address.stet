@@ -1,17 +1,17 @@
 // The order and the tempo are kept in the page's address, so a reload, a bookmark or a shared link
 // brings them back. An address that has no order gets the last one that this browser saw.
 import browser
+import format { Flat }
 import router
 import widgets/toasts
 import ../rules/link
 import ../rules/order { Order }
-import ../rules/platter { Platter }
 import ./counter
 import ./memory { Slip }
 import ./player { Tempo }
 
 live current = Slip {
-  groove: counter.order.groove(),
+  platter: Flat(counter.order.platter),
   meter: counter.order.meter,
   recipe: counter.order.recipe,
   tempo: player.tempo,
@@ -47,7 +47,7 @@ fn restore() {
   if linked is some(order) {
     counter.start_from(order)
   } else if last is some(slip) {
-    counter.start_from(Order(Platter(slip.groove), slip.meter, slip.recipe))
+    counter.start_from(Order(slip.platter.value, slip.meter, slip.recipe))
     player.set_tempo(slip.tempo)
   }
 

@@ -27,26 +27,28 @@ pub fn use_tool(voice: Voice, step: Step) {
     :pin => edited.set_pin(voice, step, edited.hit(voice, step)?.is_pinned == false)
   }
 
-  set_groove(edited)
+  edit_groove(edited)
 }
 
-pub fn set_all_pins(is_pinned: Bool) { set_groove(counter.order.groove().with_all_pins(is_pinned)) }
+pub fn set_all_pins(is_pinned: Bool) {
+  edit_groove(counter.order.groove().with_all_pins(is_pinned))
+}
 
-pub fn clear() { replace_groove(Groove {}) }
+fn edit_groove(edited: Groove) { set_groove(counter.order.platter.with_groove(edited)) }
 
-pub fn replace_groove(chosen: Groove) {
+pub fn clear() { replace_groove(Platter(Groove {})) }
+
+pub fn replace_groove(chosen: Platter) {
   claim before set_groove(next) {
-    memory.note_replacement(old counter.order.groove(), next) called
+    memory.note_replacement(old counter.order.platter, next) called
   }
 
-  memory.note_replacement(counter.order.groove(), chosen)
+  memory.note_replacement(counter.order.platter, chosen)
   set_groove(chosen)
 }
 
-fn set_groove(edited: Groove) {
-  if edited != counter.order.groove() {
-    @history.record(counter.swap_groove(counter.order.platter.with_groove(edited)))
-  }
+fn set_groove(take next: Platter) {
+  if next != counter.order.platter { @history.record(counter.swap_groove(next)) }
 }
 
 pub fn undo_edit() {

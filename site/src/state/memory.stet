@@ -1,15 +1,16 @@
 // What this browser keeps from one visit to the next. The page works without any of it, so nobody
 // is told if it can't be stored or read.
+import format { Flat }
 import json { Json }
 import storage
-import ../rules/groove { Groove }
 import ../rules/meter { Meter }
+import ../rules/platter { Platter }
 import ../rules/recent { Recent }
 import ../rules/recipe { Recipe }
 import ./player { Tempo }
 
 // An order and its tempo, as they're stored.
-pub data Slip { groove: Groove, meter: Meter, recipe: Recipe, tempo: Tempo }
+pub data Slip { platter: Flat<Platter>, meter: Meter, recipe: Recipe, tempo: Tempo }
 
 Slip is Json
 
@@ -35,12 +36,15 @@ pub fn note_change(shown: Slip) {
 pub fn note_opening(shown: Slip, is_from_address: Bool) {
   before = @in_tab.value
   if is_from_address and before != shown {
-    if @last is some(remembered) { note_replacement(remembered.groove, shown.groove) }
+    if @last is some(remembered) {
+      note_replacement(remembered.platter.value, shown.platter.value)
+    }
+
     @in_browser.set(copy shown)
   }
 
   // The groove that this tab had is the one that was seen to go, so it ends up first.
-  if before is some(slip) { note_replacement(slip.groove, shown.groove) }
+  if before is some(slip) { note_replacement(slip.platter.value, shown.platter.value) }
   @in_tab.set(copy shown)
 }
 
@@ -51,7 +55,7 @@ pub fn note_return(shown: Slip) {
   note_opening(shown, is_from_address: true)
 }
 
-pub fn note_replacement(replaced: Groove, replacement: Groove) {
+pub fn note_replacement(replaced: Platter, replacement: Platter) {
   // This tab may not have heard of another's latest addition, so it starts from what's stored.
   stored = json.try_decode<Recent>(Storage.get(:local, recent_key) else "") else @shelf.value
   var edited = copy stored

@@ -1,6 +1,7 @@
 // The controls for changing the groove.
 import icons { Icon }
 import ../rules/groove { Hit }
+import ../rules/platter { Platter }
 import ../rules/specials { Special }
 import ../state/counter
 import ../state/diner { Tool }
@@ -8,14 +9,15 @@ import ../state/memory
 import ./glyph { Glyph }
 
 pub view GrooveMenu() {
-  live current = Special.all.first_where(special => special.groove() == counter.order.groove())
-  live current_recent = memory.recents.first_where(entry => entry.groove == counter.order.groove())
+  live platter = counter.order.platter
+  live current = Special.all.first_where(special => Platter(special.groove()) == @platter)
+  live current_recent = memory.recents.first_where(entry => entry.platter.value == @platter)
 
   fn pick(name: Str) {
     if Special.from_name(name) is some(special) {
-      diner.replace_groove(special.groove())
+      diner.replace_groove(Platter(special.groove()))
     } else if memory.recents.first_where(it => it.letter.name == name) is some(entry) {
-      diner.replace_groove(entry.groove)
+      diner.replace_groove(entry.platter.value)
     }
   }
 
@@ -25,7 +27,9 @@ pub view GrooveMenu() {
       value={@current?.name else @current_recent?.letter.name else ""}
       on.change={pick(value)}
     >
-      <option value="" disabled>"Your own groove"</option>
+      <option value="" disabled>
+        if @platter.is_seasoned() { "Your own, seasoned" } else { "Your own groove" }
+      </option>
       for special in Special.all { <option value={special.name}>{special.label}</option> }
       if not memory.recents.is_empty() {
         <optgroup label="Recent">
@@ -51,7 +55,11 @@ pub view GrooveMenu() {
     >
       <Icon name={icons.redo_2}/>
     </button>
-    <button class="ghost" disabled={counter.order.groove().is_empty()} on.click={diner.clear()}>
+    <button
+      class="ghost"
+      disabled={@platter.groove.is_empty() and not @platter.is_seasoned()}
+      on.click={diner.clear()}
+    >
       "Clear"
     </button>
   </div>
