@@ -3,6 +3,7 @@
 import ../rules/meter { Signature }
 import ../rules/order { Choice, Order }
 import ../rules/platter { Platter }
+import ../rules/seasoning { Act }
 import ../rules/specials { Special }
 
 const the_usual = Order(Platter(Special.rock.groove()), Signature.five_four.usual_meter(), :sunny)
@@ -17,6 +18,20 @@ pub fn choose(choice: Choice) {
   }
 
   @order = @order.after(choice)
+}
+
+pub fn season(act: Act) {
+  claim if fails { @order == old @order } else { @order == (old @order).with_act(act) }
+  claim @order.groove() == old @order.groove()
+
+  @order = @order.with_act(act)
+}
+
+pub fn unseason() {
+  claim @order == (old @order).as_the_cook_made()
+  claim @order.groove() == old @order.groove()
+
+  @order = @order.as_the_cook_made()
 }
 
 pub fn swap_groove(take edited: Platter) -> ignorable Platter {

@@ -1,16 +1,21 @@
-// What the cook has made of the order, and the ways to edit its groove.
+// What the cook has made of the order, and the ways to edit its groove and season its bars.
 import extra/undo
 import ../rules/groove { Accent, Groove, Step, Voice }
 import ../rules/journey
-import ../rules/platter { Platter }
+import ../rules/platter { Platter, Way }
+import ../rules/seasoning { Act }
 import ./counter
 import ./memory
 
 // What a tap on the old bar does.
 pub type Tool = strike(Accent) | pin
 
+// If an act of seasoning led to a version, it has the bar that the act changed.
+data Version { platter: Platter, seasoned_bar: Way? }
+
 pub var tool = Tool.strike(:medium)
-var history = undo.History<Platter>.new()
+var history = undo.History<Version>.new()
+var seasoned_bar: Way? = none
 
 pub live can_undo = @history.can_undo()
 pub live can_redo = @history.can_redo()
@@ -48,15 +53,55 @@ pub fn replace_groove(chosen: Platter) {
 }
 
 fn set_groove(take next: Platter) {
-  if next != counter.order.platter { @history.record(counter.swap_groove(next)) }
+  if next != counter.order.platter { record(counter.swap_groove(next), none) }
+}
+
+pub fn season(act: Act) {
+  before = counter.order.platter
+  counter.season(act)
+  record_seasoning(before)
+}
+
+pub fn unseason() {
+  before = counter.order.platter
+  counter.unseason()
+  record_seasoning(before)
+}
+
+fn record_seasoning(take before: Platter) {
+  if before != counter.order.platter { record(before, counter.order.way()) }
+}
+
+fn record(take before: Platter, take bar: Way?) {
+  @history.record(Version { platter: before, seasoned_bar: @seasoned_bar })
+  @seasoned_bar = bar
 }
 
 pub fn undo_edit() {
-  var restored = counter.order.platter
-  if @history.undo(edit restored) { counter.swap_groove(restored) }
+  var version = current_version()
+  if not @history.undo(edit version) { return }
+  switch_to(@seasoned_bar)
+  restore(version)
 }
 
 pub fn redo_edit() {
-  var restored = counter.order.platter
-  if @history.redo(edit restored) { counter.swap_groove(restored) }
+  var version = current_version()
+  if not @history.redo(edit version) { return }
+  switch_to(version.seasoned_bar)
+  restore(version)
+}
+
+fn current_version() -> Version {
+  Version { platter: counter.order.platter, seasoned_bar: @seasoned_bar }
+}
+
+fn restore(version: Version) {
+  counter.swap_groove(version.platter)
+  @seasoned_bar = version.seasoned_bar
+}
+
+fn switch_to(bar: Way?) {
+  way = bar else return
+  counter.choose(:grouping(way.meter))
+  counter.choose(:recipe(way.recipe))
 }

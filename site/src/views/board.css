@@ -23,4 +23,5 @@ h2 small { font: 400 0.8rem var(--font-sans); color: var(--faded-ink) }
   .served { display: flex; flex-direction: column }
   .signature { position: static; order: 1; width: auto; height: auto; display: flex; gap: 0.6rem; align-items: baseline }
   .signature b { font-size: 1.2rem }
+  .season-pad { order: 2 }
 }

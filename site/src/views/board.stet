@@ -9,6 +9,7 @@ import ./new_bar { NewBar }
 import ./old_bar { OldBar }
 import ./refusal { Refusal }
 import ./scale { Scale }
+import ./season_pad { SeasonPad }
 import ./tools { GrooveMenu, ToolPad }
 
 const narrow_screen = "(max-width: 640px)"
@@ -55,5 +56,6 @@ view Served(dish: Dish, fitted: Scale) {
       <small>" {dish.bar.size} steps"</small>
     </h2>
     <NewBar dish={dish} meter={@meter} scale={fitted}/>
+    <SeasonPad class="season-pad" dish={dish} scale={fitted}/>
   </div>
 }

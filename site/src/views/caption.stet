@@ -10,6 +10,8 @@ pub view Caption() {
   <p class="caption">
     if diner.journeys.first_where(it => it.id() == pointing.place) is some(trip) {
       <b>{story(trip, counter.order.meter)}</b>
+    } else if counter.order.is_seasoned() {
+      "You've seasoned this bar. An × is a dropped hit, and a dashed ring is an added stroke."
     } else if counter.order.groove().is_empty() {
       "The griddle is bare. Tap some steps above, or pick one of today's specials."
     } else if diner.outcome is :refused(_) {

@@ -1,5 +1,4 @@
 // The four-beat groove, as a grid of buttons. It's one stop for Tab, and the arrows move within it.
-import widgets/list_keys
 import ../rules/groove { Hit, Step, Voice, groove_steps, steps_per_beat }
 import ../rules/journey
 import ../state/counter
@@ -8,6 +7,7 @@ import ../state/player
 import ../state/pointing
 import ./counts { Counts }
 import ./glyph { Glyph }
+import ./grid_keys
 import ./scale { Scale }
 
 var tab_stop: (Voice, Step) = (:bell, 0)
@@ -66,19 +66,7 @@ fn describe(place: Hit?) -> Text {
 }
 
 fn move_focus(event: KeyEvent) {
-  if event.alt or event.ctrl or event.meta { return }
-  (lane, step) = (Int(@tab_stop.0), @tab_stop.1)
-  if list_keys.move_for(event.key, :row) is some(move) {
-    Window.focus("cell-{lane}-{moved(move, step, groove_steps)}")
-  } else if list_keys.move_for(event.key, :column) is some(move) {
-    Window.focus("cell-{moved(move, lane, Voice.all.size)}-{step}")
-  } else {
-    return
-  }
-
+  (lane, step) = grid_keys.follow(event, @tab_stop.0, @tab_stop.1, groove_steps) else return
+  Window.focus("cell-{lane}-{step}")
   event.prevent_default()
-}
-
-fn moved(move: list_keys.Move, from: Size, count: Size) -> Size {
-  list_keys.item_after(move, from, count, :stop, _ => true) else from
 }

@@ -31,6 +31,7 @@
 :global([aria-selected="true"]) .verb { background: var(--yolk) }
 .blurb { min-height: 2.5em; color: var(--faded-ink); font-weight: 400 }
 .tally { font-weight: 600 }
+.seasoned { align-self: start; padding: 0.1rem 0.5rem; border-radius: 1rem; background: #2f7d32; color: white; font-size: 0.72rem; font-weight: 700 }
 .same { color: var(--faded-ink); font-style: italic; font-weight: 600 }
 .recipe svg { width: 100%; height: auto }
 rect { fill: white }

@@ -34,6 +34,9 @@ view Card(recipe: Recipe, offers: Offers) {
       }
       :refused(_) => <span class="tally">"Too many pins"</span>
     }
+    if offers.order.after(:recipe(recipe)).is_seasoned() {
+      <span class="seasoned">"Seasoned"</span>
+    }
     if offers.same_as(recipe) is some(twin) { <span class="same">"Same as {twin.label}"</span> }
   </span>
 }

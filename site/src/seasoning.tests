@@ -1,0 +1,129 @@
+// Seasoning the new bar by hand.
+import clock { FakeClock }
+import test_tabs { BrowserTab, css, open_tab }
+import ./reading { lines, new_lane, old_lane, preview_lane }
+import ./rules/groove { Voice }
+import ./rules/recipe { Recipe }
+import ./sound/fake_speaker { FakeSpeaker }
+import ./sound/midi_reader { read_song }
+import ./sound/speaker { Speaker }
+
+with Clock = FakeClock()
+with test_tabs, Speaker = FakeSpeaker {}
+
+const menu = "Today's specials"
+const reset = "As the cook made it"
+
+// A place in the new bar, such as the spatula's on "5&".
+pub fn spot(voice: Voice, on: Str) -> Text { css("[aria-label^='New bar, {voice.name} on {on}:']") }
+
+fn click_all(tab: BrowserTab, targets: [Text]) {
+  for target in targets { tab.click(target) }
+}
+
+fn objection(tab: BrowserTab) -> Text { tab.texts(css(".objection")).join("") }
+
+fn seasoned_cards(tab: BrowserTab) -> List<Recipe> {
+  Recipe.all.filter(recipe => tab.has_text(css(".recipe-{recipe.name}"), "Seasoned"))
+}
+
+fn showing(tab: BrowserTab) -> Text {
+  tab.texts(css(".signature, [aria-selected='true'] .title b")).join(", ")
+}
+
+fn new_bar(tab: BrowserTab) -> List<Text> { Voice.all.map(voice => new_lane(tab, voice.name)) }
+
+const seasoned_funk: List<Text> = [
+  "--------------------", "m-m-m-m-m-m-m-l-m---", "----l--s-s--l--s----", "L--m--m-l-m---------",
+]
+
+// The ticket's first case, from which several others go on.
+fn season_the_funk() -> BrowserTab {
+  tab = open_tab("/")
+  tab.type(menu, "Greasy Funk")
+  click_all(tab, ["2+3", "Add loud", spot(:toaster, "3"), "Add mid", spot(:spatula, "5")])
+  click_all(tab, ["Drop", spot(:spatula, "5&")])
+  tab
+}
+
+test "strokes are added, changed and taken away, on the page and in the MIDI file" {
+  tab = season_the_funk()
+  expect new_bar(tab) == seasoned_funk and old_lane(tab, "toaster") == "L--m--m---m-----"
+  expect new_lane(tab, "toaster", only: ".garnish") == "--------l-----------"
+  expect new_lane(tab, "spatula", only: ".garnish") == "----------------m---"
+  expect lines(tab, "toaster") == "0>0 3>3 6>6 10>10"
+  expect seasoned_cards(tab) == [Recipe.sunny] and tab.texts(css(".tally"))[0] == "17 kept, 2 added"
+  expect preview_lane(tab, "sunny", "toaster", 20) == "l--m--m-l-m---------"
+  tab.click("MIDI to go")
+  expect read_song(tab.downloads()[0].body).lanes() == seasoned_funk.map(it => it.lower_ascii())
+}
+
+test "seasoning waits in its own bar, Undo goes back to it, and a link carries it" {
+  set_time_limit(120s)
+  tab = season_the_funk()
+  click_all(tab, [css(".recipe-scrambled"), "7/8"])
+  expect seasoned_cards(tab) == []
+  tab.click("Back to 4/4")
+  expect new_bar(tab)
+    == ["----------------", "m-m-m-m-m-m-m-l-", "----l--s-s--l--s", "L--m--m---m-----"]
+  expect tab.is_disabled("Drop") and tab.count(css(".spot")) == 0
+  expect tab.has_text(css(".advice"), "can't be seasoned")
+  tab.click("Undo")
+  expect showing(tab) == "5/4 2+3 20 steps, Sunny side up"
+  expect new_lane(tab, "spatula") == "m-m-m-m-m-m-m-l-m-s-"
+  click_all(tab, ["9/8", "Redo"])
+  expect new_bar(tab) == seasoned_funk
+  click_all(tab, ["7/8", "Copy link"])
+  link = "/?{(tab.copied() else "").cut('?').1 else ""}"
+  tab.reload()
+  for other in [tab, open_tab("/"), open_tab(link, browser: "phone")] {
+    expect showing(other) == "7/8 2+2+3 14 steps, Sunny side up"
+    click_all(other, ["5/4", "2+3"])
+    expect new_bar(other) == seasoned_funk
+  }
+}
+
+test "Undo takes edits and acts in turn, and switches bars only for an act" {
+  tab = open_tab("/")
+  click_all(tab, ["Drop", spot(:shell, "5"), "7/8", "Pin", "Bell on 1: medium"])
+  click_all(tab, [css(".recipe-boiled"), spot(:spatula, "1"), reset, "9/4"])
+  (five, seven) = ("5/4 3+2 20 steps, Sunny side up", "7/8 2+2+3 14 steps, Hard-boiled")
+  nine = "9/4 2+2+2+3 36 steps"
+  for (button, expected, cards) in [
+    ("Undo", seven[..], 1),
+    ("Undo", seven, 0),
+    ("Undo", "{nine}, Hard-boiled", 0),
+    ("Undo", five, 0),
+    ("Redo", five, 1),
+    ("Redo", "{nine}, Sunny side up", 0),
+    ("Redo", seven, 1),
+    ("Redo", seven, 0),
+  ] {
+    click_all(tab, [css(".signatures button", text: "9/4"), button])
+    expect showing(tab) == expected and seasoned_cards(tab).size == cards
+  }
+
+  expect tab.is_disabled("Redo") and tab.is_disabled(reset)
+}
+
+test "a pinned hit isn't dropped, a survivor keeps its accent, and neither leaves anything to undo" {
+  tab = open_tab("/")
+  before = new_bar(tab)
+  click_all(tab, ["Drop", spot(:shell, "2")])
+  expect objection(tab).starts_with("The shell crack on 2 is pinned")
+  tab.click(spot(:bell, "2"))
+  expect objection(tab) == "There's no stroke there."
+  click_all(tab, ["Add soft", spot(:toaster, "4")])
+  expect objection(tab).starts_with("The toaster pop on 4 is from your groove")
+  expect new_bar(tab) == before and tab.is_disabled("Undo") and seasoned_cards(tab) == []
+  tab.click("7/4")
+  expect objection(tab) == ""
+}
+
+test "taking away the cook's scrape and adding it again leaves the bar his" {
+  tab = open_tab("/")
+  click_all(tab, ["Add soft", spot(:spatula, "3")])
+  expect new_lane(tab, "spatula") == "m-s-m-s---s-m-s-m-s-" and seasoned_cards(tab).size == 1
+  tab.click(spot(:spatula, "3"))
+  expect seasoned_cards(tab) == [] and tab.value(menu) == "rock"
+}
