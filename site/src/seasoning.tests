@@ -127,3 +127,111 @@ test "taking away the cook's scrape and adding it again leaves the bar his" {
   tab.click(spot(:spatula, "3"))
   expect seasoned_cards(tab) == [] and tab.value(menu) == "rock"
 }
+
+fn move(tab: BrowserTab, voice: Voice, on: Str, to: Str) {
+  click_all(tab, ["Move", spot(voice, on), spot(voice, to)])
+}
+
+// The steps that are shown as places where the held hit may go.
+fn open_steps(tab: BrowserTab) -> List<Int> {
+  List.filled_by(36, step => Int(step)).filter(step => tab.count(css("#spot-0-{step}.open")) == 1)
+}
+
+test "a step moves between its neighbors, with all its hits, and never onto or past one" {
+  tab = open_tab("/")
+  click_all(tab, ["2+3", css(".recipe-scrambled"), "Move", spot(:shell, "4&")])
+  expect open_steps(tab) == [12, 13, 14, 15, 16] and tab.count(css(".held")) == 2
+  before = new_bar(tab)
+  for to in ["5e", "5&"] {
+    tab.click(spot(:shell, to))
+    expect objection(tab).starts_with("The spatula scrape on 5e is in the way.")
+    expect new_bar(tab) == before and tab.is_disabled("Undo")
+  }
+
+  tab.click(spot(:shell, "5"))
+  expect new_lane(tab, "spatula") == "m-s-m-s-m--s----ms--" and open_steps(tab) == []
+  move(tab, :spatula, "5e", "5&")
+  move(tab, :toaster, "3a", "3&")
+  click_all(tab, ["Add mid", spot(:spatula, "4"), "Add soft", spot(:spatula, "4&")])
+  expect new_bar(tab)[1..]
+    == ["m-s-m-s-m-s-m-s-m-s-", "----L-----------l---", "L-------m-m---------"]
+  expect lines(tab, "shell") == "4>4 12>16"
+  expect tab.texts(css(".tally"))[1] == "11 kept, 3 stretched, 2 added"
+}
+
+test "a rescued hit goes between its neighbors, or joins the survivors from its step" {
+  tab = open_tab("/")
+  click_all(tab, ["9/8", "3+3+3", "Rescue", "Rescue the toaster from 3&"])
+  expect open_steps(tab) == [11] and tab.has_text(css(".advice"), "can go only on 6&.")
+  tab.click(spot(:toaster, "7"))
+  expect objection(tab).starts_with("The shell crack on 7 is in the way.")
+  tab.click(spot(:toaster, "6&"))
+  expect lines(tab, "toaster").ends_with("10>11") and lines(tab, "spatula").contains("10x")
+  tab.click("Rescue the spatula from 3&")
+  expect new_lane(tab, "spatula") == "m-s-s-m-s-msm-s-s-"
+  expect new_lane(tab, "toaster") == "L---------mm------"
+
+  tab.type(menu, "Lunch Rush")
+  click_all(tab, ["5/8", "2+3", "Rescue the toaster from 1&"])
+  expect objection(tab)
+    == "The toaster pop from 1& has nowhere to go, "
+      + "between the spatula scrape on 1& and the shell crack on 2."
+  expect seasoned_cards(tab) == [] and open_steps(tab) == []
+}
+
+test "added strokes stay put, are in nobody's way, and are replaced for good in their own voice" {
+  tab = open_tab("/")
+  click_all(tab, ["Drop", spot(:spatula, "2"), "Add loud", spot(:toaster, "3&")])
+  move(tab, :spatula, "2&", "3&")
+  expect new_lane(tab, "spatula", only: ".garnish") == "--------s-----------"
+  expect new_lane(tab, "toaster", only: ".garnish") == "----------l---------"
+  move(tab, :spatula, "3&", "2&")
+  tab.click(spot(:toaster, "3&"))
+  expect objection(tab).starts_with("An added stroke stays on its step.")
+  expect new_lane(tab, "spatula") == "m-s---s-s---m-s-m-s-"
+  expect new_lane(tab, "toaster") == "L---------l-m-m-----"
+}
+
+test "a seasoned bar can be the same as another, and moving the hit back ends both" {
+  tab = open_tab(
+    "/?order=----------------.----------------.----L-------L---.L-------M-------.seven_eight_223.scrambled"
+  )
+  card = css(".recipe-scrambled .seasoned, .recipe-scrambled .same")
+  move(tab, :shell, "6&", "7")
+  expect tab.texts(card) == ["Seasoned", "Same as Sunny side up"]
+  move(tab, :shell, "7", "6&")
+  expect tab.texts(card) == []
+}
+
+test "a held hit is let go by Cancel, Escape, its own step or another bar" {
+  tab = open_tab("/")
+  click_all(tab, ["Move", spot(:shell, "5")])
+  expect open_steps(tab) == [15, 16, 17]
+  way_out = each("Cancel", "escape", spot(:bell, "5"), css(".recipe-boiled"))
+  if way_out == "escape" { tab.press("escape") } else { tab.click(way_out) }
+  expect open_steps(tab) == []
+  tab.click(spot(:shell, "5e"))
+  expect objection(tab) == "No hit of your groove is on 5e." and tab.is_disabled("Undo")
+}
+
+fn press_all(tab: BrowserTab, keys: Str) {
+  for key in keys.split(' ') { tab.press(key) }
+}
+
+test "every act can be done by keys alone" {
+  tab = open_tab("/")
+  tab.focus("Drop")
+  press_all(tab, "enter tab tab tab tab tab down end left enter")
+  expect new_lane(tab, "spatula") == "m-s-m-s-s-s-m-s-m---"
+
+  // Rescuing takes the focus to the first open step.
+  press_all(tab, "shift+tab shift+tab shift+tab shift+tab shift+tab enter")
+  press_all(tab, "tab tab tab tab tab tab enter right right enter")
+  expect new_lane(tab, "spatula") == "m-s-m-s-s-s-m-s-m--s"
+  press_all(tab, "shift+tab shift+tab enter tab tab down enter")
+  expect new_lane(tab, "shell") == "----L-----------l--l"
+  press_all(tab, "{"shift+tab ".repeat(7)}enter {"tab ".repeat(7)}left left left enter right space")
+  expect new_lane(tab, "shell") == "----L------------l-l"
+  press_all(tab, "shift+tab enter")
+  expect seasoned_cards(tab) == []
+}

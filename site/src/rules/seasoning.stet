@@ -91,6 +91,18 @@ fn check_room(plating: Plating, from: Step, to: Int) {
   }
 }
 
+// The steps of the new bar that this step of the groove may be put on.
+pub fn openings(plating: Plating, from: Step) -> List<Int> {
+  claim if plating.is_in_order() {
+    every to: Int { result.has(to) == has_room(plating, from, to) }
+  }
+
+  (before, after) = (survivor_before(plating, from), survivor_after(plating, from))
+  List
+    .filled_by(plating.steps(), to => Int(to))
+    .filter(to => (before?.on else -1) < to < (after?.on else plating.steps()))
+}
+
 // One hit stands for all that survive from a step. It's the one in the lowest lane, since a drummer
 // finds a place by its drums sooner than by its cymbals.
 pub fn survivor_from(plating: Plating, from: Step) -> Survivor? {

@@ -1,5 +1,5 @@
 // The tools for seasoning the new bar, and what a tap on it does.
-import ../rules/groove { Accent, Voice }
+import ../rules/groove { Accent, Step, Voice }
 import ../rules/journey
 import ../rules/plating { Plating }
 import ../rules/seasoning { Act, Objection, Survivor }
@@ -7,33 +7,112 @@ import ./counter
 import ./diner
 import ./player
 
-pub type Tool = drop | add(Accent)
+pub type Tool = move | drop | rescue | add(Accent)
 
 // Until one is chosen, the new bar is only a picture.
 pub var tool: Tool? = none
+
+// A survivor that's being moved, or a dropped hit that's being rescued, and is waiting for a place.
+pub type Held = survivor(Survivor) | dropped(Voice, Step)
+
+pub var held: Held? = none
 
 // Why the last thing that was tried was refused.
 pub var complaint: Text? = none
 
 pub live can_season = diner.outcome is :served(_) and not counter.order.meter.is_original()
 
-// A complaint is about one bar, just as it was.
+pub live openings: List<Int> = if (@held, diner.outcome) is (some(hit), :served(dish)) {
+  seasoning.openings(dish.plating, hit.from())
+} else {
+  []
+}
+
+pub fn Held.from(self) -> Step {
+  match self {
+    :survivor(hit) => hit.from
+    :dropped(_, from) => from
+  }
+}
+
+pub fn Held.name(self) -> Text {
+  match self {
+    :survivor(hit) => name(hit)
+    :dropped(voice, from) => "{voice.stroke.lower_ascii()} from {journey.count_name(from)}"
+  }
+}
+
+// What's held or refused belongs to one bar, just as it was.
 task follow_the_bar {
   restart on counter.order
 
-  @complaint = none
+  let_go()
 }
 
 pub fn choose_tool(chosen: Tool?) {
   @tool = chosen
+  let_go()
+}
+
+pub fn let_go() {
+  @held = none
   @complaint = none
 }
 
 pub fn tap(voice: Voice, on: Int) {
   (some(chosen), :served(dish)) = (@tool, diner.outcome) else return
+  if @held is some(hit) { return put_down(hit, on) }
   match chosen {
+    :move => pick_up(dish.plating, voice, on)
+    :rescue => @complaint = "First choose a dropped hit to rescue."
     :drop => drop(dish.plating, voice, on)
     :add(accent) => add(dish.plating, voice, on, accent)
+  }
+}
+
+// A tap on a silent place takes the survivors on its step.
+fn pick_up(bar: Plating, tapped: Voice, on: Int) {
+  if bar.stroke(tapped, on) is not none {
+    @complaint = "An added stroke stays on its step. Take it away, and add another."
+    return
+  }
+
+  for voice in [tapped] + Voice.all.reversed() {
+    from = bar.origin(voice, on) else continue
+    return hold(bar, :survivor(Survivor { voice, from, on }), on)
+  }
+
+  @complaint = "No hit of your groove is on {place_name(on)}."
+}
+
+// Gives the step that the hit has rejoined, or else the first that it may be put on.
+pub fn rescue(voice: Voice, from: Step) -> Int? {
+  :served(dish) = diner.outcome else return none
+  if seasoning.survivor_from(dish.plating, from) is some(mate) {
+    attempt(:rescue(voice, from, mate.on))
+    return mate.on
+  }
+
+  hold(dish.plating, :dropped(voice, from), none)
+  @openings.first()
+}
+
+fn hold(bar: Plating, hit: Held, place: Int?) {
+  let_go()
+  if seasoning.openings(bar, hit.from()).any(to => to != place) {
+    @held = hit
+    return
+  }
+
+  before = seasoning.survivor_before(bar, hit.from()).map(name) else "start of the bar"
+  after = seasoning.survivor_after(bar, hit.from()).map(name) else "end of the bar"
+  @complaint = "The {hit.name()} has nowhere to go, between the {before} and the {after}."
+}
+
+fn put_down(hit: Held, to: Int) {
+  match hit {
+    :survivor(moving) => if to == moving.on { let_go() } else { attempt(:move(moving.from, to)) }
+    :dropped(voice, from) => attempt(:rescue(voice, from, to))
   }
 }
 
@@ -50,9 +129,14 @@ fn add(bar: Plating, voice: Voice, on: Int, accent: Accent) {
   if @complaint is none { player.audition(:stroke(voice, accent)) }
 }
 
+// After a refusal, whatever was held still is, so another place can be tried.
 fn attempt(act: Act) {
-  @complaint = none
-  diner.season(act) catch objection { @complaint = explain(objection) }
+  diner.season(act) catch objection {
+    @complaint = explain(objection)
+    return
+  }
+
+  let_go()
 }
 
 fn explain(objection: Objection) -> Text {
@@ -71,7 +155,7 @@ fn explain(objection: Objection) -> Text {
 }
 
 // As in "shell crack on 4&".
-pub fn name(hit: Survivor) -> Text { "{hit.voice.stroke.lower_ascii()} on {place_name(hit.on)}" }
+fn name(hit: Survivor) -> Text { "{hit.voice.stroke.lower_ascii()} on {place_name(hit.on)}" }
 
 pub fn place_name(step: Int) -> Text {
   journey.count_name(step, counter.order.meter.signature.steps_per_count)

@@ -9,7 +9,7 @@ import ../state/pointing
 pub view Caption() {
   <p class="caption">
     if diner.journeys.first_where(it => it.id() == pointing.place) is some(trip) {
-      <b>{story(trip, counter.order.meter)}</b>
+      <b>{story(trip, counter.order.meter, counter.order.is_seasoned())}</b>
     } else if counter.order.is_seasoned() {
       "You've seasoned this bar. An × is a dropped hit, and a dashed ring is an added stroke."
     } else if counter.order.groove().is_empty() {
@@ -24,12 +24,15 @@ pub view Caption() {
   </p>
 }
 
-fn story(trip: Journey, meter: Meter) -> Text {
+fn story(trip: Journey, meter: Meter, is_seasoned: Bool) -> Text {
   role = weight.role(trip.voice, trip.from)
   weighing = "{trip.voice.stroke} on {journey.count_name(trip.from)}: "
     + "a {trip.hit.accent.name} {role.name}, weight {trip.weight()}."
   fate = trip.fate else return weighing
-  to = trip.to else return "{weighing} It was dropped. Pin it to keep it."
+
+  // A pin on a dropped hit would cost a seasoned bar its seasoning.
+  remedy = if is_seasoned { "Rescue it to bring it back." } else { "Pin it to keep it." }
+  to = trip.to else return "{weighing} It was dropped. {remedy}"
   landing = journey.count_name(to, meter.signature.steps_per_count)
   "{weighing} It was {fate.name}, and lands on {landing}."
 }

@@ -13,3 +13,5 @@
 }
 
 .spot:hover { border-color: var(--ink) }
+.spot.open { border-radius: 0; background: #f7b31955 }
+.spot.held { border: 2px solid var(--cherry); border-radius: 6px }

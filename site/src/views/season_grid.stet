@@ -40,10 +40,16 @@ pub view SeasonGrid(dish: Dish, scale: Scale) {
 pub fn focus(voice: Voice, step: Int) { Window.focus("spot-{Int(voice)}-{step}") }
 
 view Spot(dish: Dish, voice: Voice, step: Size, is_tab_stop: Bool) {
+  live is_open = shaker.openings.has(step)
+  live is_held = shaker.held is some(hit) and dish.plating.origin(voice, step) == hit.from()
+  live note = if @is_held { ", held" } else if @is_open { ", open" } else { "" }
+
   <button
     id="spot-{Int(voice)}-{step}"
     class="spot plain"
-    aria-label="New bar, {voice.name} on {shaker.place_name(step)}: {describe(dish, voice, step)}"
+    class.open={@is_open}
+    class.held={@is_held}
+    aria-label="New bar, {voice.name} on {shaker.place_name(step)}: {describe(dish, voice, step)}{@note}"
     tabindex={if is_tab_stop { 0 } else { -1 }}
     on.focus={@last_focused = (voice, step)}
     on.click={shaker.tap(voice, step)}

@@ -1,6 +1,7 @@
 // The controls for seasoning the new bar.
 import icons { Icon }
 import ../rules/groove { Hit }
+import ../rules/journey { Journey }
 import ../rules/plating { Dish }
 import ../state/counter
 import ../state/diner
@@ -14,7 +15,9 @@ pub view SeasonPad(dish: Dish, scale: Scale, ...div) {
     <div class="rack">
       <h3 id="season-label">"Season it"</h3>
       <div class="choices" role="group" aria-labelledby="season-label">
+        <ToolButton tool={:move}><Icon name={icons.move_horizontal}/>"Move"</ToolButton>
         <ToolButton tool={:drop}><Icon name={icons.x}/>"Drop"</ToolButton>
+        <ToolButton tool={:rescue}><Icon name={icons.life_buoy}/>"Rescue"</ToolButton>
         <ToolButton tool={:add(:soft)}>"Add soft"</ToolButton>
         <ToolButton tool={:add(:medium)}>"Add mid"</ToolButton>
         <ToolButton tool={:add(:loud)}>"Add loud"</ToolButton>
@@ -28,9 +31,13 @@ pub view SeasonPad(dish: Dish, scale: Scale, ...div) {
       </button>
     </div>
     if shaker.can_season and shaker.tool is not none { <SeasonGrid dish={dish} scale={scale}/> }
-    <p class="advice" class.objection={shaker.complaint is not none} role="status">
-      "{shaker.complaint else advice()}"
-    </p>
+    <div class="advice" class.objection={shaker.complaint is not none}>
+      <p role="status">"{shaker.complaint else advice()}"</p>
+      if shaker.held is not none {
+        <button class="link" on.click={shaker.let_go()}>"Cancel"</button>
+      }
+    </div>
+    if shaker.can_season and shaker.tool == :rescue { <DroppedHits/> }
   </div>
 }
 
@@ -47,13 +54,42 @@ view ToolButton(tool: Tool, children: view()) {
   </button>
 }
 
+view DroppedHits() {
+  fn rescue(trip: Journey) {
+    if shaker.rescue(trip.voice, trip.from) is some(step) { season_grid.focus(trip.voice, step) }
+  }
+
+  <div class="choices scraps" role="group" aria-label="Dropped hits">
+    for trip in diner.journeys if trip.fate == :dropped key trip.id() {
+      <button
+        aria-label="Rescue the {trip.voice.name} from {journey.count_name(trip.from)}"
+        aria-pressed={shaker.held == :dropped(trip.voice, trip.from)}
+        on.click={rescue(trip)}
+      >
+        <span class="sample"><Glyph voice={trip.voice} hit={trip.hit}/></span>
+        "from {journey.count_name(trip.from)}"
+      </button>
+    }
+  </div>
+}
+
 fn advice() -> Text {
   if not shaker.can_season {
     return "4/4 is always your own bar, so it can't be seasoned."
   }
 
+  if (shaker.held, shaker.openings.first(), shaker.openings.last())
+      is (some(hit), some(first), some(last)) {
+    (start, end) = (shaker.place_name(first), shaker.place_name(last))
+    room = if first == last { "only on {start}" } else { "on any step from {start} to {end}" }
+    return "The {hit.name()} can go {room}. Tap a yellow step."
+  }
+
   match shaker.tool {
     none => "Nearly right? Choose a tool, and change the new bar by hand."
+    some(:move) => "Tap a hit in the new bar, and then its new step. Hits on one step go together."
+    some(:rescue) if diner.journeys.all(trip => trip.fate != :dropped) => "No hit has been dropped."
+    some(:rescue) => "Choose a dropped hit to bring back."
     some(:drop) => "Tap a hit to drop it, or an added stroke to take it away."
     some(:add(_)) =>
       "Tap a silent place to add a stroke. Tap an added one to change it or take it away."
