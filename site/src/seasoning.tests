@@ -235,3 +235,76 @@ test "every act can be done by keys alone" {
   press_all(tab, "shift+tab enter")
   expect seasoned_cards(tab) == []
 }
+
+const lost = "Seasoning was lost from 1 bar. Undo brings it back."
+
+test "a pin moves nothing in a seasoned bar, unless the bar lacks its hit" {
+  tab = open_tab("/")
+  click_all(tab, ["Drop", spot(:shell, "5"), "Pin", "Toaster on 3: medium"])
+  pinned = new_bar(tab)
+  expect pinned[1..] == ["m-s-m-s-s-s-m-s-m-s-", "----L---------------", "L-----------M-m-----"]
+  expect not tab.is_visible(lost)
+  tab.click("Shell on 4: loud")
+  expect new_lane(tab, "shell") == "----L-----------L---" and seasoned_cards(tab) == []
+  expect tab.is_visible(lost)
+  tab.click("Undo")
+  expect old_lane(tab, "shell") == "----L-------l---" and new_bar(tab) == pinned
+}
+
+test "Pin all counts the bars that lose their seasoning, though none of them is showing" {
+  tab = open_tab("/")
+  click_all(tab, ["Drop", spot(:shell, "5"), css(".recipe-boiled"), "Add soft", spot(:bell, "2")])
+  click_all(tab, [css(".recipe-scrambled"), spot(:bell, "2"), "Pin all"])
+  expect tab.is_visible("Seasoning was lost from 2 bars. Undo brings it back.")
+  expect seasoned_cards(tab) == [Recipe.scrambled]
+}
+
+test "a new stroke in the groove loses the seasoning, and a pick sends it to Recent" {
+  tab = season_the_funk()
+  click_all(tab, ["Soft", "Bell on 2: rest"])
+  expect seasoned_cards(tab) == [] and tab.is_visible(lost)
+  tab.click("Undo")
+  expect new_bar(tab) == seasoned_funk
+  tab.type(menu, "Disco Fries")
+  expect tab.has_text(css(".toasts"), "Your seasoning went to Recent with its groove.")
+  tab.reload()
+  label = "Groove A: 8 spatulas, 5 shells, 4 toasters, 1 pin, seasoned"
+  expect tab.texts(css("optgroup option")) == [label]
+  tab.type(menu, label)
+  expect new_bar(tab) == seasoned_funk
+  tab.click(reset)
+  expect new_lane(tab, "spatula") == "m-m-m-m-m-m-m-l-s-s-"
+  expect new_lane(tab, "toaster") == "L--m--m---m---------"
+}
+
+test "undoing a pick stays in its bar, even if the pick only took the seasoning off" {
+  tab = season_the_funk()
+  tab.click("7/8")
+  tab.type(menu, "Greasy Funk")
+  tab.click("Undo")
+  expect showing(tab) == "7/8 2+2+3 14 steps, Sunny side up" and tab.value(menu) == "a"
+}
+
+test "an empty groove can be seasoned, and then cleared into Recent" {
+  tab = open_tab("/")
+  click_all(tab, ["Clear", "Add loud", spot(:bell, "5a")])
+  expect tab.texts(css(".tally")) == ["1 added", "Nothing to cook", "Nothing to cook"]
+  tab.click("Clear")
+  expect seasoned_cards(tab) == [] and tab.texts(css("optgroup option")) == ["Groove A: seasoned"]
+}
+
+test "the caption and the ticket follow each hit of a seasoned bar" {
+  set_time_limit(120s)
+  tab = open_tab("/")
+  click_all(tab, ["Drop", spot(:spatula, "5")])
+  move(tab, :shell, "5", "4a")
+  tab.hover("Shell on 4: loud")
+  expect tab.has_text(css(".caption"), "It was squeezed, and lands on 4a.")
+  tab.hover("Spatula on 4: medium")
+  expect tab.has_text(css(".caption"), "It was dropped. Rescue it to bring it back.")
+  tab.click("The ticket: how each hit was weighed")
+  expect tab.texts(css(".ticket tbody tr", showing: "("))[11..13] == [
+    "4 Spatula scrape timekeeper (1) medium (×2) 2 dropped –",
+    "4 Shell crack backbeat (5) loud (×3) 15 squeezed 4a",
+  ]
+}

@@ -1,5 +1,6 @@
 // What the cook has made of the order, and the ways to edit its groove and season its bars.
 import extra/undo
+import widgets/toasts
 import ../rules/groove { Accent, Groove, Step, Voice }
 import ../rules/journey
 import ../rules/platter { Platter, Way }
@@ -39,13 +40,28 @@ pub fn set_all_pins(is_pinned: Bool) {
   edit_groove(counter.order.groove().with_all_pins(is_pinned))
 }
 
-fn edit_groove(edited: Groove) { set_groove(counter.order.platter.with_groove(edited)) }
+fn edit_groove(edited: Groove) {
+  next = counter.order.platter.with_groove(edited)
+  lost = counter.order.platter.seasoned.size - next.seasoned.size
+  set_groove(next)
+  if lost > 0 {
+    toasts.show(
+      "Seasoning was lost from {lost.with_noun("bar", "bars")}. Undo brings it back.",
+      kind: :warning,
+      duration: 8s,
+    )
+  }
+}
 
 pub fn clear() { replace_groove(Platter(Groove {})) }
 
 pub fn replace_groove(chosen: Platter) {
   claim before set_groove(next) {
     memory.note_replacement(old counter.order.platter, next) called
+  }
+
+  if counter.order.platter.is_seasoned() and chosen != counter.order.platter {
+    toasts.show("Your seasoning went to Recent with its groove. Undo brings it back.")
   }
 
   memory.note_replacement(counter.order.platter, chosen)
