@@ -2,36 +2,20 @@
 // rules what they should be.
 import clock { FakeClock }
 import test_tabs { BrowserTab, css, open_tab, wait }
-import ./reading { lines, new_lane, preview_lane }
+import ./reading { heard_lane, lines, new_lane, preview_lane }
 import ./rules/groove { Voice }
 import ./rules/link
 import ./rules/notation
 import ./rules/order { Order }
 import ./rules/platter { Platter }
 import ./rules/recipe { Recipe }
-import ./rules/samples { all_meters, random_groove }
+import ./rules/samples { all_meters, odd_ways, random_groove, random_platter }
 import ./sound/fake_speaker { FakeSpeaker }
 import ./sound/midi_reader { read_song }
 import ./sound/speaker { Speaker }
 
 with Clock = FakeClock()
 with test_tabs, Speaker = FakeSpeaker {}
-
-// The first bar that was played, at 150 beats a minute.
-fn heard_lane(voice: Voice, steps: Size) -> Text {
-  played = Speaker.play.calls.map(call => call.args)
-  var lane: List<Text> = List.filled(steps, "-")
-  for note in played {
-    :stroke(struck, accent) = note.sound else continue
-    time = ((note.at - played[0].at) / 0.1).round_to(2)
-    step = time.to_int_clamped()
-    if struck != voice or step >= steps { continue }
-    expect F64(step) == time and lane[step] == "-"
-    lane[step] = accent.name[..1]
-  }
-
-  lane.join("")
-}
 
 // Carries each hit of the old lane along its line, of which it has to have just one.
 fn lane_by_lines(tab: BrowserTab, voice: Voice, old_lane: Str, steps: Size) -> Text {
@@ -50,7 +34,21 @@ fn lane_by_lines(tab: BrowserTab, voice: Voice, old_lane: Str, steps: Size) -> T
 test "in every meter, the new bar, its lines, its card, its sound and its MIDI file agree" {
   set_time_limit(10m)
   index = each(0..all_meters.size)
-  order = Order(Platter(random_groove(u16(index))), all_meters[index], Recipe.all[index % 3])
+  expect_outputs_to_agree(
+    Order(Platter(random_groove(u16(index))), all_meters[index], Recipe.all[index % 3])
+  )
+}
+
+test "at every odd length, they all agree about a seasoned bar" {
+  set_time_limit(10m)
+  (index, seed) = each((1, 1), (8, 6), (26, 2), (30, 5), (40, 10), (57, 11))
+  way = odd_ways[index]
+  order = Order(random_platter(u16(seed), [way]), way.meter, way.recipe)
+  expect order.is_seasoned()
+  expect_outputs_to_agree(order)
+}
+
+fn expect_outputs_to_agree(order: Order) {
   steps = order.meter.steps()
   tab = open_tab("/?order={link.write(order)}&bpm=150")
   for label in ["MIDI to go", "New bar", "Play"] { tab.click(label) }

@@ -1,5 +1,8 @@
-// Helpers that read the drawings back, by where things are drawn and not by any label.
+// Helpers that read the drawings back, by where things are drawn and not by any label, and the
+// sound too.
 import test_tabs { BrowserTab, css }
+import ./rules/groove { Voice }
+import ./sound/speaker { Speaker }
 
 const lane_names: List<Text> = ["bell", "spatula", "shell", "toaster"]
 
@@ -72,4 +75,20 @@ pub fn lines(tab: BrowserTab, voice: Str, columns: Int = 20) -> Text {
 
 fn column(x: Str, columns: Int) -> Int {
   ((x.to_float() else panic("not a number")) * F64(columns) / 100.0).floor().to_int_clamped()
+}
+
+// The first bar that was played, at 150 beats a minute, after this many other sounds.
+pub fn heard_lane(voice: Voice, steps: Size, skipping: Size = 0) -> Text {
+  played = Speaker.play.calls[skipping..].map(call => call.args)
+  var lane: List<Text> = List.filled(steps, "-")
+  for note in played {
+    :stroke(struck, accent) = note.sound else continue
+    time = ((note.at - played[0].at) / 0.1).round_to(2)
+    step = time.to_int_clamped()
+    if struck != voice or step >= steps { continue }
+    expect F64(step) == time and lane[step] == "-"
+    lane[step] = accent.name[..1]
+  }
+
+  lane.join("")
 }

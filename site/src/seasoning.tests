@@ -1,7 +1,7 @@
 // Seasoning the new bar by hand.
 import clock { FakeClock }
-import test_tabs { BrowserTab, css, open_tab }
-import ./reading { lines, new_lane, old_lane, preview_lane }
+import test_tabs { BrowserTab, css, open_tab, wait }
+import ./reading { heard_lane, lines, new_lane, old_lane, preview_lane }
 import ./rules/groove { Voice }
 import ./rules/recipe { Recipe }
 import ./sound/fake_speaker { FakeSpeaker }
@@ -56,6 +56,19 @@ test "strokes are added, changed and taken away, on the page and in the MIDI fil
   expect preview_lane(tab, "sunny", "toaster", 20) == "l--m--m-l-m---------"
   tab.click("MIDI to go")
   expect read_song(tab.downloads()[0].body).lanes() == seasoned_funk.map(it => it.lower_ascii())
+}
+
+test "seasoning is heard, even if it's done while that bar is playing" {
+  tab = season_the_funk()
+  tab.type("Tempo", "150")
+  auditions = Speaker.play.calls.size
+  click_all(tab, ["New bar", "Play"])
+  for _ in 0..8 { wait(50ms) }
+  click_all(tab, ["Add soft", spot(:bell, "5a")])
+  for _ in 0..32 { wait(50ms) }
+  expect heard_lane(:bell, 20, skipping: auditions) == "-------------------s"
+  expect Voice.all[1..].map(voice => heard_lane(voice, 20, skipping: auditions))
+    == seasoned_funk[1..].map(it => it.lower_ascii())
 }
 
 test "seasoning waits in its own bar, Undo goes back to it, and a link carries it" {
