@@ -1,5 +1,6 @@
 // These need a real browser, for its layout and its Web Audio.
 import test_tabs { becomes_true, css, open_tab }
+import ./reading { new_lane }
 
 with test_tabs
 
@@ -40,4 +41,46 @@ test "the address keeps up with a tempo that's swept to and fro" {
 test "random use never breaks the page" {
   set_time_limit(180s)
   open_tab("/").run_random_steps(60)
+}
+
+test "on a phone, a finger can season the far end of a bar of 9/4" {
+  set_time_limit(120s)
+  tab = open_tab("/")
+  tab.resize(390, 844)
+  tab.tap("9/4")
+
+  // A tap near the end of the picture brings up that part of the close-up, and changes nothing.
+  picture = tab.bounding_box(css(".new-bar"))
+  tab.finger_down(css(".new-bar"), picture.width * 33.5 / 36.0, picture.height * 0.9)
+  tab.finger_up()
+  target = tab.bounding_box(css("#spot-3-33"))
+  expect tab.is_focused(css("#spot-3-33")) and tab.is_disabled("Undo")
+  expect target.width >= 36.0 and target.height >= 36.0 and target.x + target.width <= 390.0
+
+  for label in ["Add loud", css("#spot-3-35"), "Drop", css("#spot-1-26"), "Move"] { tab.tap(label) }
+  for label in [css("#spot-2-24"), css("#spot-2-25"), "Rescue", "Rescue the spatula from 4&"] {
+    tab.tap(label)
+  }
+
+  tab.tap(css("#spot-1-31"))
+  expect ["spatula", "shell", "toaster"].map(voice => Text(new_lane(tab, voice)[24..]))
+    == ["-m--s-sss-s-", "-l----------", "-----------l"]
+  expect not tab.overflows_horizontally(css("html"))
+  tab.tap("Done")
+  expect tab.count(css(".spot")) == 0
+}
+
+test "with a mouse, a click on the picture picks that hit up, and the buttons lie over their steps" {
+  set_time_limit(120s)
+  tab = open_tab("/")
+  tab.set_reduced_motion(true)  // The hits would still be sliding as they were measured.
+  tab.click("5/8")
+  picture = tab.bounding_box(css(".new-bar"))
+  tab.point_at(css(".new-bar"), picture.width * 8.5 / 20.0, picture.height * 0.6)
+  tab.pointer_down()
+  tab.pointer_up()
+  expect tab.has_text(css(".advice"), "The shell crack on 5 can go on any step from 4& to 5&.")
+  button = tab.bounding_box(css("#spot-2-8"))
+  drawn = tab.bounding_boxes(css(".serving.voice-shell"))[1]
+  expect (button.x - drawn.x).abs() < 1.0 and (button.y - drawn.y).abs() < 1.0
 }

@@ -1,25 +1,33 @@
 // The old bar above the new one, with lines between them.
 import widgets/tabs
+import ../rules/groove { Voice }
 import ../rules/plating { Dish }
 import ../state/counter
 import ../state/diner
+import ../state/shaker
 import ./caption { Caption }
 import ./lines { Lines }
 import ./new_bar { NewBar }
 import ./old_bar { OldBar }
 import ./refusal { Refusal }
 import ./scale { Scale }
+import ./season_grid
 import ./season_pad { SeasonPad }
 import ./tools { GrooveMenu, ToolPad }
 
 const narrow_screen = "(max-width: 640px)"
 
+// A step of a long bar is too thin for a finger, or for anything on a narrow screen.
+const clumsy_pointing = "{narrow_screen}, (pointer: coarse)"
+
 var is_narrow = Window.matches_media(narrow_screen)
+var is_close_up = Window.matches_media(clumsy_pointing)
 
 task follow_window {
   loop {
     await Window.wait_for(["resize"])
     @is_narrow = Window.matches_media(narrow_screen)
+    @is_close_up = Window.matches_media(clumsy_pointing)
   }
 }
 
@@ -55,7 +63,15 @@ view Served(dish: Dish, fitted: Scale) {
       <small>" {@meter.grouping_label()}"</small>
       <small>" {dish.bar.size} steps"</small>
     </h2>
-    <NewBar dish={dish} meter={@meter} scale={fitted}/>
-    <SeasonPad class="season-pad" dish={dish} scale={fitted}/>
+    <NewBar dish={dish} meter={@meter} scale={fitted} on.tap={reach_for(value.0, value.1)}/>
+    <SeasonPad class="season-pad" dish={dish} scale={fitted} is_close_up={@is_close_up}/>
   </div>
+}
+
+// A tap on the picture starts seasoning there. If there's a close-up, it only brings that place up.
+fn reach_for(voice: Voice, step: Int) {
+  if not shaker.can_season { return }
+  if shaker.tool is none { shaker.choose_tool(:move) }
+  season_grid.focus(voice, step)
+  if not @is_close_up { shaker.tap(voice, step) }
 }

@@ -24,3 +24,5 @@
 .crumb { fill: #f3c987; stroke: none }
 .needle { stroke-width: 1.8 }
 .pin { fill: #ee2d2a; stroke: white }
+.ring { fill: #eef8e8; stroke: #2f7d32; stroke-dasharray: 2.6 2.5; stroke-linecap: butt }
+.ring + .food { opacity: 0.75; transform: scale(0.82) }

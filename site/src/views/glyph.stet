@@ -1,8 +1,10 @@
 import ../rules/groove { Hit, Voice }
 
-// A hit is drawn as the thing that it cooks, and is larger the louder it is.
-pub view Glyph(voice: Voice, hit: Hit = Hit { accent: :medium }) {
+// A hit is drawn as the thing that it cooks, and is larger the louder it is. An added stroke is
+// paler, and has a ring.
+pub view Glyph(voice: Voice, hit: Hit = Hit { accent: :medium }, is_added: Bool = false) {
   <svg class="glyph voice-{voice.name} {hit.accent.name}" viewBox="0 0 24 24" aria-hidden="true">
+    if is_added { <circle class="ring" cx="12" cy="12" r="11.3"/> }
     <g class="food"><Food voice={voice}/></g>
     if hit.is_pinned {
       <path class="needle" d="M19 4l-6 8"/>

@@ -22,14 +22,3 @@
   justify-content: center;
   transition: left 0.35s ease;
 }
-
-.garnish { opacity: 0.75 }
-
-.garnish::before {
-  content: "";
-  position: absolute;
-  width: min(24px, 130%);
-  aspect-ratio: 1;
-  border: 1.5px dashed #2f7d32;
-  border-radius: 50%;
-}

@@ -1,4 +1,5 @@
 // The refitted bar, with a plate for each group.
+import ../rules/groove { Voice }
 import ../rules/journey { Portion }
 import ../rules/meter { Meter }
 import ../rules/plating { Dish }
@@ -8,24 +9,33 @@ import ./counts { Counts }
 import ./glyph { Glyph }
 import ./scale { Scale }
 
-pub view NewBar(dish: Dish, meter: Meter, scale: Scale) {
-  <div class="new-bar" role="img" aria-label="The new bar, of {dish.bar.size} steps">
-    for index, group in meter.groups() key index {
-      <div
-        class="plate"
-        style.left="{scale.new_span(group.target.start)}%"
-        style.width="{scale.new_span(group.target.length)}%"
-      >
-        for step in 0..group.target.length {
-          <i class.on-count={step % meter.signature.steps_per_count == 0}></i>
-        }
-      </div>
-    }
-    // Each hit keeps its element from one refit to the next, so it slides to its new place.
-    // Garnish comes last, so that it never changes their order.
-    for portion in journey.portions(dish).sorted_by(it => it.is_added()) key portion.id() {
-      <Serving portion={portion} scale={scale}/>
-    }
+pub view NewBar(dish: Dish, meter: Meter, scale: Scale, on.tap: (Voice, Int)) {
+  fn tap(event: PointerEvent) {
+    lane = (4.0 * event.y / event.height).floor().to_int_clamped(0, 3)
+    step = (100.0 * event.x / event.width / scale.new_step).floor().to_int_clamped()
+    if 0 <= step < dish.bar.size { on.tap((Voice.all[lane], step)) }
+  }
+
+  // A tap here is only a shortcut to the grid of buttons, which the keys can reach.
+  <div role="presentation" on.click={tap(event)}>
+    <div class="new-bar" role="img" aria-label="The new bar, of {dish.bar.size} steps">
+      for index, group in meter.groups() key index {
+        <div
+          class="plate"
+          style.left="{scale.new_span(group.target.start)}%"
+          style.width="{scale.new_span(group.target.length)}%"
+        >
+          for step in 0..group.target.length {
+            <i class.on-count={step % meter.signature.steps_per_count == 0}></i>
+          }
+        </div>
+      }
+      // Each hit keeps its element from one refit to the next, so it slides to its new place.
+      // Garnish comes last, so that it never changes their order.
+      for portion in journey.portions(dish).sorted_by(it => it.is_added()) key portion.id() {
+        <Serving portion={portion} scale={scale}/>
+      }
+    </div>
   </div>
   <div style.width="{scale.new_span(dish.bar.size)}%">
     <Counts
@@ -45,6 +55,6 @@ view Serving(portion: Portion, scale: Scale) {
     style.top="{Int(portion.voice) * 25}%"
     style.width="{scale.new_span(1)}%"
   >
-    <Glyph voice={portion.voice} hit={portion.hit}/>
+    <Glyph voice={portion.voice} hit={portion.hit} is_added={portion.is_added()}/>
   </span>
 }

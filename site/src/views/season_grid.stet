@@ -1,14 +1,20 @@
-// The new bar as a grid of buttons, which lies over its picture.
+// The new bar as a grid of buttons, which lies over its picture, or else is a close-up that
+// scrolls sideways.
 import ../rules/groove { Voice }
 import ../rules/journey
 import ../rules/plating { Dish }
+import ../state/counter
 import ../state/shaker
+import ./counts { Counts }
+import ./glyph { Glyph }
 import ./grid_keys
 import ./scale { Scale }
 
 var last_focused: (Voice, Size) = (:bell, 0)
 
-pub view SeasonGrid(dish: Dish, scale: Scale) {
+pub view SeasonGrid(dish: Dish, scale: Scale, is_close_up: Bool) {
+  live meter = counter.order.meter
+  live group_starts = @meter.groups().map(group => group.target.start)
   live steps = dish.bar.size
 
   // The bar may be shorter than it was.
@@ -21,25 +27,45 @@ pub view SeasonGrid(dish: Dish, scale: Scale) {
   }
 
   <div
-    class="season-grid"
+    class={if is_close_up { "close-up" } else { "overlay" }}
     role="group"
     aria-label="The new bar's steps"
-    style.width="{scale.new_span(@steps)}%"
+    style.width="{if is_close_up { 100.0 } else { scale.new_span(@steps) }}%"
     on.keydown={move_focus(event)}
   >
-    for voice in Voice.all {
-      <div class="spots">
-        for step in 0..@steps {
-          <Spot dish={dish} voice={voice} step={step} is_tab_stop={@tab_stop == (voice, step)}/>
-        }
-      </div>
-    }
+    <div class="sheet">
+      if is_close_up {
+        <div class="ruler">
+          <Counts
+            side={:new_bar}
+            steps={@steps}
+            steps_per_count={@meter.signature.steps_per_count}
+          />
+        </div>
+      }
+      for voice in Voice.all {
+        <div class="spots voice-{voice.name}">
+          if is_close_up { <b aria-hidden="true">{voice.label}</b> }
+          for step in 0..@steps {
+            <Spot
+              dish={dish}
+              voice={voice}
+              step={step}
+              is_close_up={is_close_up}
+              class.on-count={step % @meter.signature.steps_per_count == 0}
+              class.group-start={@group_starts.has(step)}
+              tabindex={if @tab_stop == (voice, step) { 0 } else { -1 }}
+            />
+          }
+        </div>
+      }
+    </div>
   </div>
 }
 
 pub fn focus(voice: Voice, step: Int) { Window.focus("spot-{Int(voice)}-{step}") }
 
-view Spot(dish: Dish, voice: Voice, step: Size, is_tab_stop: Bool) {
+view Spot(dish: Dish, voice: Voice, step: Size, is_close_up: Bool, ...button) {
   live is_open = shaker.openings.has(step)
   live is_held = shaker.held is some(hit) and dish.plating.origin(voice, step) == hit.from()
   live note = if @is_held { ", held" } else if @is_open { ", open" } else { "" }
@@ -50,10 +76,14 @@ view Spot(dish: Dish, voice: Voice, step: Size, is_tab_stop: Bool) {
     class.open={@is_open}
     class.held={@is_held}
     aria-label="New bar, {voice.name} on {shaker.place_name(step)}: {describe(dish, voice, step)}{@note}"
-    tabindex={if is_tab_stop { 0 } else { -1 }}
     on.focus={@last_focused = (voice, step)}
     on.click={shaker.tap(voice, step)}
-  ></button>
+    ...
+  >
+    if is_close_up and dish.bar.get(step)?.hit(voice) is some(hit) {
+      <Glyph voice={voice} hit={hit} is_added={dish.plating.origin(voice, step) is none}/>
+    }
+  </button>
 }
 
 fn describe(dish: Dish, voice: Voice, step: Int) -> Text {

@@ -9,6 +9,7 @@ h3 { position: absolute; right: 100%; width: var(--gutter); margin: 0; font: 700
 .advice p { margin: 0 }
 .advice button { flex: none; font-size: inherit }
 .objection { background: #fdebe2; box-shadow: inset 0 0 0 1.5px var(--cherry); color: #9c1f1c; font-weight: 600 }
+.swipe { display: flex; align-items: center; justify-content: space-between; margin: 0.3rem 0 0; color: var(--faded-ink); font-size: 0.75rem }
 .scraps { margin-top: 0.35rem }
 .choices.scraps > button { flex: none; gap: 0.2rem; padding-inline: 0.4rem; font-size: 0.8rem }
 
@@ -17,4 +18,5 @@ h3 { position: absolute; right: 100%; width: var(--gutter); margin: 0; font: 700
   .rack .choices { order: 1; flex-basis: 100%; gap: 0.2rem }
   .rack .choices > button { flex: 1 1 0; flex-direction: column; gap: 0; min-width: 0; height: 48px; padding: 0; font-size: 0.72rem }
   .sample { height: 22px; align-items: center }
+  .advice { min-height: calc(2lh + 0.3rem) }
 }

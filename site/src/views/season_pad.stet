@@ -10,7 +10,7 @@ import ./glyph { Glyph }
 import ./scale { Scale }
 import ./season_grid { SeasonGrid }
 
-pub view SeasonPad(dish: Dish, scale: Scale, ...div) {
+pub view SeasonPad(dish: Dish, scale: Scale, is_close_up: Bool, ...div) {
   <div ...>
     <div class="rack">
       <h3 id="season-label">"Season it"</h3>
@@ -30,7 +30,15 @@ pub view SeasonPad(dish: Dish, scale: Scale, ...div) {
         "As the cook made it"
       </button>
     </div>
-    if shaker.can_season and shaker.tool is not none { <SeasonGrid dish={dish} scale={scale}/> }
+    if shaker.can_season and shaker.tool is not none {
+      if is_close_up {
+        <p class="swipe">
+          "Swipe this close-up, or tap the bar above to jump."
+          <button class="link" on.click={shaker.choose_tool(none)}>"Done"</button>
+        </p>
+      }
+      <SeasonGrid dish={dish} scale={scale} is_close_up={is_close_up}/>
+    }
     <div class="advice" class.objection={shaker.complaint is not none}>
       <p role="status">"{shaker.complaint else advice()}"</p>
       if shaker.held is not none {
@@ -66,7 +74,7 @@ view DroppedHits() {
         aria-pressed={shaker.held == :dropped(trip.voice, trip.from)}
         on.click={rescue(trip)}
       >
-        <span class="sample"><Glyph voice={trip.voice} hit={trip.hit}/></span>
+        <span class="sample"><Glyph voice={trip.voice} hit={Hit { accent: :loud }}/></span>
         "from {journey.count_name(trip.from)}"
       </button>
     }
