@@ -84,3 +84,44 @@ test "with a mouse, a click on the picture picks that hit up, and the buttons li
   drawn = tab.bounding_boxes(css(".serving.voice-shell"))[1]
   expect (button.x - drawn.x).abs() < 1.0 and (button.y - drawn.y).abs() < 1.0
 }
+
+test "on a phone, Play and Stop are in sight from the top of the bars to the end of the close-up" {
+  set_time_limit(120s)
+  tab = open_tab("/")
+  tab.resize(390, 664)
+  play = css(".board .play")
+  for (place, label) in [(css("#cell-0-1"), "Play"), ("Drop", "Stop"), (css("#spot-3-1"), "Play")] {
+    tab.tap(place)
+    box = tab.bounding_box(play)
+    expect 0.0 <= box.y <= 664.0 - box.height and tab.texts(play) == [label]
+    tab.tap(play)
+  }
+}
+
+test "in 9/4, the first and last hits of a group stay on their plate" {
+  set_time_limit(120s)
+  tab = open_tab("/?order={"LLLLLLLLLLLLLLLL.".repeat(4)}nine_four_2223.scrambled")
+  for target in ["Add loud", css("#spot-0-7"), css("#spot-3-35")] { tab.click(target) }
+  for width in [340, 390, 800, 1280] {
+    tab.resize(width, 800)
+    plates = tab.bounding_boxes(css(".plate"))
+    for hit in tab.bounding_boxes(css(".serving .glyph")) {
+      expect plates.any(it => it.x + 2.0 <= hit.x and hit.x + hit.width <= it.x + it.width - 2.0)
+    }
+  }
+}
+
+test "the chant's words stand apart, and their syllables don't" {
+  set_time_limit(120s)
+  tab = open_tab("/")
+  tab.click("9/4")
+  expect tab.texts(css(".speech p")) == ["BAcon PANcake COFfee MARmalade"]
+  for width in [390, 1280] {
+    tab.resize(width, 800)
+    boxes = tab.bounding_boxes(css(".word span"))
+    for count in 1..9 {
+      gap = boxes[count].x - boxes[count - 1].x - boxes[count - 1].width
+      expect if count is 2 | 4 | 6 { gap >= 12.0 } else { gap.abs() < 0.5 }
+    }
+  }
+}

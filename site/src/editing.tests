@@ -86,6 +86,7 @@ test "the keys do what the help says" {
   tab = open_tab("/")
   tab.click("Help")
   expect tab.has_text(role(:dialog), "Play or stop")
+  expect tab.has_text(role(:dialog), "Seasoning the new bar")
   tab.click("Got it")
   tab.press("2")
   expect new_lane(tab, "shell") == "------L---------l---"

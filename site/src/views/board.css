@@ -17,6 +17,16 @@ h2 small { font: 400 0.8rem var(--font-sans); color: var(--faded-ink) }
 
 .signature b { color: var(--cherry); font-size: 1.9rem }
 
+.within-reach { display: none }
+
+/* Here the other Play is above the board and not beside it. This one and Undo stay in sight. */
+@media (max-width: 1060px) {
+  header { position: sticky; top: 0; z-index: 2; margin-block: -0.3rem 0; padding-block: 0.3rem; background: var(--cream) }
+  .within-reach { display: block }
+  .within-reach :global(.play) { height: 40px }
+  .bars :global(button) { scroll-margin-block: 6rem 4.5rem }
+}
+
 @media (max-width: 640px) {
   .board { --gutter: 0px; --lane: 36px; --lines: 70px }
   .tool-pad { position: relative; width: auto; margin-bottom: 0.3rem }
@@ -24,4 +34,5 @@ h2 small { font: 400 0.8rem var(--font-sans); color: var(--faded-ink) }
   .signature { position: static; order: 1; width: auto; height: auto; display: flex; gap: 0.6rem; align-items: baseline }
   .signature b { font-size: 1.2rem }
   .season-pad { order: 2 }
+  .within-reach { margin-left: auto }
 }

@@ -14,6 +14,7 @@ import ./scale { Scale }
 import ./season_grid
 import ./season_pad { SeasonPad }
 import ./tools { GrooveMenu, ToolPad }
+import ./transport { PlayButton }
 
 const narrow_screen = "(max-width: 640px)"
 
@@ -37,6 +38,7 @@ pub view Board() {
   <section class="panel board" aria-label="The two bars">
     <header>
       <h2>"Your groove " <small>"4/4, 16 steps"</small></h2>
+      <div class="within-reach"><PlayButton/></div>
       <GrooveMenu/>
     </header>
     <div class="bars">

@@ -22,3 +22,13 @@
   justify-content: center;
   transition: left 0.35s ease;
 }
+
+/* A hit that's wider than its step keeps inside the rim of its plate. */
+.serving > :global(.glyph) { margin-inline: auto; max-width: max(115%, 15px) }
+.first { justify-content: flex-start; padding-left: 3px }
+.last { justify-content: flex-end; padding-right: 3px }
+.first > :global(.glyph), .last > :global(.glyph) { max-width: max(115% + 3px, 15px) }
+
+@media (max-width: 640px) {
+  .plate { border-radius: 7px }
+}

@@ -1,7 +1,7 @@
 // The refitted bar, with a plate for each group.
 import ../rules/groove { Voice }
 import ../rules/journey { Portion }
-import ../rules/meter { Meter }
+import ../rules/meter { Group, Meter }
 import ../rules/plating { Dish }
 import ../state/diner
 import ../state/player
@@ -10,6 +10,8 @@ import ./glyph { Glyph }
 import ./scale { Scale }
 
 pub view NewBar(dish: Dish, meter: Meter, scale: Scale, on.tap: (Voice, Int)) {
+  live groups = meter.groups()
+
   fn tap(event: PointerEvent) {
     lane = (4.0 * event.y / event.height).floor().to_int_clamped(0, 3)
     step = (100.0 * event.x / event.width / scale.new_step).floor().to_int_clamped()
@@ -19,7 +21,7 @@ pub view NewBar(dish: Dish, meter: Meter, scale: Scale, on.tap: (Voice, Int)) {
   // A tap here is only a shortcut to the grid of buttons, which the keys can reach.
   <div role="presentation" on.click={tap(event)}>
     <div class="new-bar" role="img" aria-label="The new bar, of {dish.bar.size} steps">
-      for index, group in meter.groups() key index {
+      for index, group in @groups key index {
         <div
           class="plate"
           style.left="{scale.new_span(group.target.start)}%"
@@ -33,7 +35,7 @@ pub view NewBar(dish: Dish, meter: Meter, scale: Scale, on.tap: (Voice, Int)) {
       // Each hit keeps its element from one refit to the next, so it slides to its new place.
       // Garnish comes last, so that it never changes their order.
       for portion in journey.portions(dish).sorted_by(it => it.is_added()) key portion.id() {
-        <Serving portion={portion} scale={scale}/>
+        <Serving portion={portion} groups={@groups} scale={scale}/>
       }
     </div>
   </div>
@@ -46,10 +48,12 @@ pub view NewBar(dish: Dish, meter: Meter, scale: Scale, on.tap: (Voice, Int)) {
   </div>
 }
 
-view Serving(portion: Portion, scale: Scale) {
+view Serving(portion: Portion, groups: [Group], scale: Scale) {
   <span
     class="serving voice-{portion.voice.name}"
     class.garnish={portion.is_added()}
+    class.first={groups.any(group => group.target.start == portion.step)}
+    class.last={groups.any(group => group.target.end() - 1 == portion.step)}
     class.struck={player.is_at(:new_bar, portion.step)}
     style.left="{scale.new_span(portion.step)}%"
     style.top="{Int(portion.voice) * 25}%"

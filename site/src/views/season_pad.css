@@ -8,7 +8,10 @@ h3 { position: absolute; right: 100%; width: var(--gutter); margin: 0; font: 700
 .advice { display: flex; align-items: center; justify-content: space-between; gap: 0.6rem; min-height: 26px; margin: 0.35rem 0 0; padding: 0.15rem 0.5rem; border-radius: 6px; background: var(--crust); font-size: 0.8rem }
 .advice p { margin: 0 }
 .advice button { flex: none; font-size: inherit }
-.objection { background: #fdebe2; box-shadow: inset 0 0 0 1.5px var(--cherry); color: #9c1f1c; font-weight: 600 }
+
+/* A refusal stays in sight, even if the close-up is at the foot of the screen. */
+.objection { position: sticky; bottom: 0; background: #fdebe2; box-shadow: inset 0 0 0 1.5px var(--cherry); color: #9c1f1c; font-weight: 600 }
+
 .swipe { display: flex; align-items: center; justify-content: space-between; margin: 0.3rem 0 0; color: var(--faded-ink); font-size: 0.75rem }
 .scraps { margin-top: 0.35rem }
 .choices.scraps > button { flex: none; gap: 0.2rem; padding-inline: 0.4rem; font-size: 0.8rem }

@@ -18,8 +18,9 @@
 }
 
 small { color: var(--faded-ink) }
-p { display: flex; flex-wrap: wrap; justify-content: center; gap: 0 0.35em; margin: 0; font: 700 1.15rem / 30px var(--font-sans) }
-.long { font-size: 0.95rem }
-.word span { padding: 2px 1px; border-radius: 5px }
+p { display: flex; flex-wrap: wrap; justify-content: center; gap: 0.2rem 0.55em; margin: 0; font: 700 1.1rem / 28px var(--font-sans) }
+.long { column-gap: 0.45em; font-size: 0.88rem }
+.word { padding-inline: 0.35em; border-radius: 8px; background: var(--crust) }
+.word span { padding-block: 2px; border-radius: 5px }
 .word span:first-child { color: var(--cherry) }
 .word span.spoken { background: var(--yolk); color: var(--ink) }

@@ -11,6 +11,7 @@ pub view Speech() {
     <small>"Say it with me, a syllable to each count:"</small>
     <p class.long={@meter.signature.counts > 7}>
       for index, word in chant.words(@meter) key index {
+        if index > 0 { " " }
         <span class="word">
           for syllable in word {
             <span class.spoken={syllable.count == @count}>{syllable.text}</span>

@@ -5,10 +5,7 @@ import ../state/player
 pub view Transport() {
   <section class="panel" aria-label="Playing">
     <div class="top">
-      <button class="primary play" on.click={player.play_or_stop()}>
-        <Icon name={if player.is_playing { icons.square } else { icons.play }}/>
-        if player.is_playing { "Stop" } else { "Play" }
-      </button>
+      <PlayButton/>
       <div class="choices" role="group" aria-label="What to play">
         for routine in Routine.all {
           <button aria-pressed={routine == player.routine} on.click={player.set_routine(routine)}>
@@ -38,4 +35,11 @@ pub view Transport() {
       </label>
     </div>
   </section>
+}
+
+pub view PlayButton() {
+  <button class="primary play" on.click={player.play_or_stop()}>
+    <Icon name={if player.is_playing { icons.square } else { icons.play }}/>
+    if player.is_playing { "Stop" } else { "Play" }
+  </button>
 }
