@@ -19,8 +19,8 @@ import ./views/transport { Transport }
 
 with Speaker = WebAudio {}
 
-// Only the controls for editing change the groove. Nothing else can, such as playing it, or
-// choosing a meter, a grouping, a recipe or a tool.
+// Only the controls for editing change the groove. Nothing else can, such as playing it, seasoning
+// a bar, or choosing a meter, a grouping, a recipe or a tool.
 claim never uses Order.swap_groove except [
   old_bar.tap,
   tools.GrooveMenu,

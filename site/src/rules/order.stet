@@ -35,10 +35,18 @@ pub fn Order.outcome(self) -> Outcome {
 }
 
 pub fn Order.with_act(self, act: Act) -> Order {
+  claim if succeeds { result.meter == @meter and result.recipe == @recipe }
+  claim if succeeds {
+    result.platter == @platter.with_act(Way { meter: @meter, recipe: @recipe }, act)
+  }
+
   Order { ..self, platter: @platter.with_act(@way(), act) }
 }
 
 pub fn Order.as_the_cook_made(self) -> Order {
+  claim result.meter == @meter and result.recipe == @recipe
+  claim result.platter == @platter.as_the_cook_made(Way { meter: @meter, recipe: @recipe })
+
   Order { ..self, platter: @platter.as_the_cook_made(@way()) }
 }
 

@@ -36,6 +36,12 @@ pub fn Plating.origin(self, voice: Voice, step: Int) -> Step? {
 }
 
 pub fn Plating.has_every_pin(self, groove: Groove) -> Bool {
+  claim result == every from in 0..groove_steps {
+    every voice: Voice {
+      if groove.hit(voice, from)?.is_pinned == true { @place(voice, from) is not none }
+    }
+  }
+
   for from in 0..groove_steps {
     for voice in Voice.all {
       if groove.hit(voice, from)?.is_pinned == true and @place(voice, from) is none { return false }
@@ -50,7 +56,19 @@ pub fn Plating.is_sound(self, groove: Groove, steps: Int) -> Bool {
 
   if @steps() != steps or not @has_every_pin(groove) { return false }
   for from in 0..groove_steps {
-    for voice in Voice.all {
+    invariant every done in 0..from {
+      every lane: Voice {
+        if @place(lane, done) is some(to) { @follows_the_earlier_hits(done, to) }
+      }
+    }
+
+    for index, voice in Voice.all {
+      invariant every lane: Voice {
+        if Int(lane) < index and @place(lane, from) is some(to) {
+          @follows_the_earlier_hits(from, to)
+        }
+      }
+
       to = @place(voice, from) else continue
       if groove.hit(voice, from) is none or @stroke(voice, to) is not none { return false }
       if not 0 <= to < steps or not @follows_the_earlier_hits(from, to) { return false }
@@ -61,6 +79,14 @@ pub fn Plating.is_sound(self, groove: Groove, steps: Int) -> Bool {
 }
 
 fn Plating.follows_the_earlier_hits(self, from: Step, to: Int) -> Bool {
+  claim result == every earlier in 0..=from {
+    every voice: Voice {
+      if @place(voice, earlier) is some(on) {
+        if earlier == from { on == to } else { on < to }
+      }
+    }
+  }
+
   for earlier in 0..=from {
     for voice in Voice.all {
       on = @place(voice, earlier) else continue

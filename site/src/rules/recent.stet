@@ -53,9 +53,33 @@ pub fn Recent.note_replacement(edit self, replaced: Platter, replacement: Platte
   }
 
   if replaced == replacement or not is_own(replaced) { return }
+  prove every one in @entries {
+    every other in @entries {
+      if one.platter.value == replaced and other.platter.value == replaced {
+        one.platter == other.platter
+      }
+    }
+  }
+
+  prove every one in @entries {
+    every other in @entries {
+      if one.platter.value == replaced and other.platter.value == replaced {
+        one.letter == other.letter
+      }
+    }
+  }
+
   letter =
     @entries.first_where(entry => entry.platter.value == replaced)?.letter else @free_letter()
   @entries.retain(entry => entry.platter.value != replaced)
+  prove every entry in @entries { entry.letter != letter }
+  prove every entry in @entries { Flat(replaced) != entry.platter }
+  prove every later, entry in @entries {
+    every earlier in 0..later {
+      @entries[earlier].platter != entry.platter and @entries[earlier].letter != entry.letter
+    }
+  }
+
   @entries.insert(0, Entry { letter, platter: Flat(replaced) })
   @entries.truncate(capacity)
 }

@@ -28,12 +28,54 @@ pub fn apply(plating: Plating, groove: Groove, act: Act) -> Plating {
   claim if succeeds { does_just_what_it_names(act, plating, result) }
   claim if fails objection { is_fair(objection, plating, groove, act) }
 
+  next = carry_out(plating, groove, act)
+  proof an_allowed_act_keeps_the_rules(plating, groove, act, next)
+  next
+}
+
+proof fn an_allowed_act_keeps_the_rules(before: Plating, groove: Groove, act: Act, after: Plating) {
+  require before.keeps_the_rules(groove, before.added.size) and is_allowed(before, groove, act)
+  require does_just_what_it_names(act, before, after) and after.added.size == before.added.size
+  claim after.keeps_the_rules(groove, before.added.size)
+
+  prove after.is_in_order() by { cases act }
+}
+
+fn carry_out(plating: Plating, groove: Groove, act: Act) -> Plating {
+  proved require plating.keeps_the_rules(groove, plating.added.size)
+  claim succeeds == is_allowed(plating, groove, act)
+  claim if succeeds {
+    does_just_what_it_names(act, plating, result) and result.added.size == plating.added.size
+  }
+
+  claim if fails objection { is_fair(objection, plating, groove, act) }
+
   var next = plating
   match act {
     :move(from, to) => {
       if survivor_from(plating, from) is none { fail Objection.nothing_there }
       check_room(plating, from, to)
-      for voice in Voice.all {
+      for index, voice in Voice.all {
+        invariant next.added.size == plating.added.size
+        invariant every step in 0..groove_steps {
+          every lane: Voice {
+            was = plating.place(lane, step)
+            next.place(lane, step)
+              == if step == from and Int(lane) < index and was is not none { some(to) } else { was }
+          }
+        }
+
+        invariant every step in 0..plating.added.size {
+          every lane: Voice {
+            next.stroke(lane, step)
+              == if step == to and Int(lane) < index and plating.place(lane, from) is not none {
+                none
+              } else {
+                plating.stroke(lane, step)
+              }
+          }
+        }
+
         if plating.place(voice, from) is not none { land(edit next, voice, from, to) }
       }
     }
@@ -81,6 +123,15 @@ fn land(edit plating: Plating, voice: Voice, from: Step, to: Int) {
 }
 
 fn check_room(plating: Plating, from: Step, to: Int) {
+  proved require plating.is_in_order()
+  claim succeeds == has_room(plating, from, to)
+  claim if fails objection {
+    objection == :outside_the_bar
+      or (objection is :in_the_way(hit)
+        and is_there(hit, plating)
+        and is_in_the_way(hit.from, hit.on, from, to))
+  }
+
   if not 0 <= to < plating.steps() { fail Objection.outside_the_bar }
   if survivor_before(plating, from) is some(before) and to <= before.on {
     fail Objection.in_the_way(before)
@@ -106,11 +157,22 @@ pub fn openings(plating: Plating, from: Step) -> List<Int> {
 // One hit stands for all that survive from a step. It's the one in the lowest lane, since a drummer
 // finds a place by its drums sooner than by its cymbals.
 pub fn survivor_from(plating: Plating, from: Step) -> Survivor? {
+  claim if result is some(hit) {
+    hit.from == from and is_there(hit, plating)
+  } else {
+    every voice: Voice { plating.place(voice, from) is none }
+  }
+
   voice = try Voice.all.last_where(voice => plating.place(voice, from) is not none)
   Survivor { voice, from, on: try plating.place(voice, from) }
 }
 
 pub fn survivor_before(plating: Plating, from: Step) -> Survivor? {
+  claim if result is some(hit) { hit.from < from and is_there(hit, plating) }
+  claim every step in ((result?.from else -1) + 1)..from {
+    every voice: Voice { plating.place(voice, step) is none }
+  }
+
   for earlier in reverse 0..from {
     if survivor_from(plating, earlier) is some(found) { return found }
   }
@@ -119,6 +181,11 @@ pub fn survivor_before(plating: Plating, from: Step) -> Survivor? {
 }
 
 pub fn survivor_after(plating: Plating, from: Step) -> Survivor? {
+  claim if result is some(hit) { hit.from > from and is_there(hit, plating) }
+  claim every step in (from + 1)..(result?.from else groove_steps) {
+    every voice: Voice { plating.place(voice, step) is none }
+  }
+
   for later in (from + 1)..groove_steps {
     if survivor_from(plating, later) is some(found) { return found }
   }

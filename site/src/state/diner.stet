@@ -60,12 +60,12 @@ pub fn replace_groove(chosen: Platter) {
     memory.note_replacement(old counter.order.platter, next) called
   }
 
-  if counter.order.platter.is_seasoned() and chosen != counter.order.platter {
-    toasts.show("Your seasoning went to Recent with its groove. Undo brings it back.")
-  }
-
+  loses_seasoning = counter.order.platter.is_seasoned() and chosen != counter.order.platter
   memory.note_replacement(counter.order.platter, chosen)
   set_groove(chosen)
+  if loses_seasoning {
+    toasts.show("Your seasoning went to Recent with its groove. Undo brings it back.")
+  }
 }
 
 fn set_groove(take next: Platter) {

@@ -5,7 +5,7 @@ import ./diner
 import ./player
 import ./shaker
 
-pub type Shortcut = play_or_stop | cook(Recipe) | undo | redo | let_go
+pub type Shortcut = play_or_stop | cook(Recipe) | undo | redo
 
 pub const commands: List<Command<Shortcut>> = [
   Command { id: Shortcut.play_or_stop, label: "Play or stop", keys: "p" },
@@ -14,18 +14,17 @@ pub const commands: List<Command<Shortcut>> = [
   Command { id: Shortcut.cook(:boiled), label: Recipe.boiled.label, keys: "3" },
   Command { id: Shortcut.undo, label: "Undo", keys: "mod+z" },
   Command { id: Shortcut.redo, label: "Redo", keys: "mod+shift+z" },
-  Command { id: Shortcut.let_go, label: "Cancel a move or a rescue", keys: "escape" },
 ]
 
 var listener = shortcuts.Listener()
 
 pub fn press(event: KeyEvent) {
+  if event.key == "Escape" { return shaker.let_go() }
   shortcut = @listener.press(event, commands) else return
   match shortcut {
     :play_or_stop => if not event.repeat { player.play_or_stop() }
     :cook(recipe) => counter.choose(:recipe(recipe))
     :undo | :redo => undo_or_redo(shortcut)
-    :let_go => shaker.let_go()
   }
 }
 

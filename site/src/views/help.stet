@@ -43,7 +43,8 @@ pub view Help() {
         <li><b>"As the cook made it "</b>"takes all the seasoning off this bar."</li>
       </ul>
       <p>
-        "With keys, Tab from the tools into the bar, move by the arrows, and press Enter or Space to tap."
+        "With keys, Tab from the tools into the bar, move by the arrows, and press Enter or Space to tap. "
+        "Escape cancels a move or a rescue."
       </p>
       <p>
         "Each meter, grouping and recipe keeps its own seasoning. Changing your groove's strokes takes it all off, "
