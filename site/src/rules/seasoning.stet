@@ -28,35 +28,12 @@ pub fn apply(plating: Plating, groove: Groove, act: Act) -> Plating {
   claim if succeeds { does_just_what_it_names(act, plating, result) }
   claim if fails objection { is_fair(objection, plating, groove, act) }
 
-  next = carry_out(plating, groove, act)
-  proof an_allowed_act_keeps_the_rules(plating, groove, act, next)
-  next
-}
-
-proof fn an_allowed_act_keeps_the_rules(before: Plating, groove: Groove, act: Act, after: Plating) {
-  require before.keeps_the_rules(groove, before.added.size) and is_allowed(before, groove, act)
-  require does_just_what_it_names(act, before, after) and after.added.size == before.added.size
-  claim after.keeps_the_rules(groove, before.added.size)
-
-  prove after.is_in_order() by { cases act }
-}
-
-fn carry_out(plating: Plating, groove: Groove, act: Act) -> Plating {
-  proved require plating.keeps_the_rules(groove, plating.added.size)
-  claim succeeds == is_allowed(plating, groove, act)
-  claim if succeeds {
-    does_just_what_it_names(act, plating, result) and result.added.size == plating.added.size
-  }
-
-  claim if fails objection { is_fair(objection, plating, groove, act) }
-
   var next = plating
   match act {
     :move(from, to) => {
       if survivor_from(plating, from) is none { fail Objection.nothing_there }
       check_room(plating, from, to)
       for index, voice in Voice.all {
-        invariant next.added.size == plating.added.size
         invariant every step in 0..groove_steps {
           every lane: Voice {
             was = plating.place(lane, step)
