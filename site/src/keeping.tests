@@ -23,6 +23,7 @@ table Button | label: Str {
 
 type Deed =
   | tap(Voice, Step)
+  | season(Voice, Step)
   | press(Button)
   | special(Special)
   | meter(Signature, grouping: u8)
@@ -36,6 +37,10 @@ type Deeds = List<Deed> where it.size <= 8
 fn carry_out(tab: BrowserTab, deed: Deed) {
   match deed {
     :tap(voice, step) => tab.click(css("#cell-{Int(voice)}-{step}"))
+    :season(voice, step) => if tab.count(css(".rack .choices :enabled")) > 0 {
+      tab.click("Add loud")
+      tab.click(css("#spot-{Int(voice)}-{step % 10}"))
+    }
     :press(button) => if tab.is_enabled(button.label) { tab.click(button.label) }
     :special(special) => tab.type("Today's specials", special.label)
     :meter(signature, grouping) => {
@@ -55,7 +60,7 @@ fn order_shown(tab: BrowserTab) -> List<Text> {
   lanes = screen.lines().filter(line => Voice.all.any(it => line.contains("[{it.label} on 1: ")))
   lanes.map(lane => Text(lane))
     + tab.texts(css(".signatures [aria-pressed='true'], .groupings [aria-pressed='true']"))
-    + tab.texts(css("[aria-selected='true'] .title, .tempo"))
+    + tab.texts(css("[aria-selected='true'] .title, .tempo, .tally"))
 }
 
 test "a reload brings back the order and the tempo that were showing" (deeds: Deeds) {
@@ -67,7 +72,7 @@ test "a reload brings back the order and the tempo that were showing" (deeds: De
   for deed in deeds { carry_out(tab, deed) }
 
   before = order_shown(tab)
-  expect before.size == 8
+  expect before.size == 11
   tab.reload()
   expect order_shown(tab) == before
 }

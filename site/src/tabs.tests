@@ -3,39 +3,52 @@ import format { Flat }
 import random
 import test_tabs { BrowserTab, css, open_tab }
 import ./rules/groove { Groove }
-import ./rules/notation
-import ./rules/platter { Platter }
+import ./rules/link
+import ./rules/meter { Signature }
+import ./rules/order { Order }
+import ./rules/platter { Platter, Way }
 import ./rules/recent { Entry }
-import ./rules/samples { random_groove }
+import ./rules/samples { random_platter }
 import ./rules/specials { Special }
 import ./sound/fake_speaker { FakeSpeaker }
 import ./sound/speaker { Speaker }
 
 with test_tabs, Speaker = FakeSpeaker {}
 
-type Deed = tap | clear | special | recall | link_here | link_in_new_tab | bare_in_new_tab | reload
+type Deed =
+  | tap
+  | season
+  | clear
+  | special
+  | recall
+  | link_here
+  | link_in_new_tab
+  | bare_in_new_tab
+  | reload
 
-data Model { grooves: List<Groove>, remembered: Groove, recent: List<Groove> = [] }
+data Model { grooves: List<Platter>, remembered: Platter, recent: List<Platter> = [] }
 
-fn Model.change(edit self, tab: Size, groove: Groove) {
+fn Model.change(edit self, tab: Size, groove: Platter) {
   @grooves[tab] = groove
   @remembered = groove
 }
 
-fn Model.keep(edit self, take replaced: Groove, replacement: Groove) {
-  if replaced == replacement or replaced == Groove {} { return }
-  if Special.all.any(it => it.groove() == replaced) { return }
+fn Model.keep(edit self, take replaced: Platter, replacement: Platter) {
+  if replaced == replacement or replaced == Platter(Groove {}) { return }
+  if Special.all.any(it => Platter(it.groove()) == replaced) { return }
   @recent = [replaced] + @recent.filter(it => it != replaced)
   @recent.truncate(5)
 }
 
-fn link_to(groove: Groove) -> Text {
-  "/?order={notation.write(groove.moments).join(".")}.five_four_32.sunny&bpm=100"
+const way = Way { meter: Signature.five_four.usual_meter(), recipe: :sunny }
+
+fn link_to(groove: Platter) -> Text {
+  "/?order={link.write(Order(groove, way.meter, way.recipe))}&bpm=100"
 }
 
 test "in three tabs, no groove that's replaced is lost, and the latest change is remembered" {
   set_time_limit(5m)
-  start = Special.rock.groove()
+  start = Platter(Special.rock.groove())
   var rng = random.new(each(1, 2, 3))
   var model = Model { grooves: List.filled(3, start), remembered: start }
   var tabs: List<BrowserTab> = List.filled_by(3, _ => open_tab(link_to(start)))
@@ -45,15 +58,27 @@ test "in three tabs, no groove that's replaced is lost, and the latest change is
     match deed {
       :tap => {
         step = rng.below(16)
-        next.toggle_hit(:bell, step, :medium)
+        var edited = next.groove
+        edited.toggle_hit(:bell, step, :medium)
+        next = Platter(edited)
         tabs[at].click(css("#cell-0-{step}"))
       }
+      :season => {
+        // In this bar, the cook puts no bell on the third beat.
+        step = 8 + rng.below(4)
+        is_there = next.seasoned.get(way)?.stroke(:bell, step) is not none
+        next = next.with_act(
+          way,
+          if is_there { :take_away(:bell, step) } else { :add(:bell, step, :soft) },
+        )
+        for target in ["Add soft", css("#spot-0-{step}")] { tabs[at].click(target) }
+      }
       :clear => {
-        next = Groove {}
+        next = Platter(Groove {})
         if tabs[at].is_enabled("Clear") { tabs[at].click("Clear") }
       }
       :special => {
-        next = Special.funk.groove()
+        next = Platter(Special.funk.groove())
         tabs[at].type("Today's specials", "Greasy Funk")
       }
       :recall => if not model.recent.is_empty() {
@@ -62,7 +87,8 @@ test "in three tabs, no groove that's replaced is lost, and the latest change is
         tabs[at].type("Today's specials", tabs[at].texts(css("optgroup option"))[index])
       }
       :link_here | :link_in_new_tab => {
-        next = random_groove(u16(rng.below(1000)))
+        next =
+          random_platter(u16(rng.below(1000)), [Way { ..way, recipe: :boiled }][..rng.below(2)])
         model.keep(model.remembered, next)
         if deed is :link_here {
           tabs[at].visit(link_to(next))
@@ -82,14 +108,13 @@ test "in three tabs, no groove that's replaced is lost, and the latest change is
     }
 
     if next != model.grooves[at] {
-      if deed is not :tap { model.keep(model.grooves[at], next) }
+      if deed is not :tap | :season { model.keep(model.grooves[at], next) }
       model.change(at, next)
     }
 
     // The model has no letters, so this compares what follows them in the labels.
-    labels = model.recent.map(
-      groove => Text(Entry { letter: :a, platter: Flat(Platter(groove)) }.label()[8..])
-    )
+    labels =
+      model.recent.map(groove => Text(Entry { letter: :a, platter: Flat(groove) }.label()[8..]))
     for index, tab in tabs {
       expect tab.address() == link_to(model.grooves[index])
       expect tab.texts(css("optgroup option")).map(label => Text(label[8..])) == labels
