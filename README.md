@@ -16,6 +16,7 @@ It's written in Stet, whose pages are experimental. It has been tried only in Ch
    - **Sunny side up** keeps the strokes' spacing, and adds or cuts time at the end of each group. If the groove has scrapes, soft ones keep time through what's added.
    - **Scrambled** stretches or squeezes the strokes to fill each group.
    - **Hard-boiled** drops the light strokes, and moves the heavy ones to the counts.
+4. If the new bar is only nearly right, season it by hand.
 
 A hit's weight is its role times its accent. Point at a hit, or open the ticket, to see how it was weighed. While a refit is refused, they give the weights alone, which help in choosing what to unpin. The order and the tempo are kept in the address, so bookmark it or copy the link. A link whose tempo isn't from 50 to 180 opens at 100. The new bar can be downloaded as MIDI, and Help lists the keys.
 
@@ -25,12 +26,12 @@ The recipes needn't differ. In an odd meter, a card whose new bar has the same s
 
 ## Seasoning the new bar
 
-In an odd meter whose refit is served, the new bar can be changed by hand. The recipes' rules bind only the cook.
+In an odd meter whose refit is served, the new bar can be changed by hand. The recipes' rules bind only the cook. Choose a tool under the bar, and tap the bar, or Tab into it and use the arrows and Enter. While a hit is held, the steps where it may go are yellow, and Escape lets go of it. On a phone or a touch screen, the taps go on a close-up that scrolls sideways.
 
 - **Move** takes a step's surviving hits, together, to any step strictly between the survivors before and after it, or out to the bar's end where there's none.
 - **Drop** takes out one unpinned hit. A step with no hits left is no longer a survivor.
 - **Rescue** brings back one dropped hit. It rejoins the survivors from its step. If there are none, you choose its place, within the same bounds as a move.
-- **Soft, Mid and Loud** add a stroke where that voice is silent, or change an added stroke's accent. The same accent again takes it away, and so does Drop. The cook's scrapes are added strokes too. They have a dashed ring and no line or pin, stay on their step, and are in nobody's way. A hit that lands on one in its own voice replaces it for good.
+- **Add soft, mid and loud** add a stroke where that voice is silent, or change an added stroke's accent. The same accent again takes it away, and so does Drop. The cook's scrapes are added strokes too. They have a dashed ring and no line or pin, stay on their step, and are in nobody's way. A hit that lands on one in its own voice replaces it for good.
 - **As the cook made it** takes all the seasoning off this bar.
 
 Anything else is refused, changes nothing, and says why.
@@ -54,12 +55,12 @@ Anything else is refused, changes nothing, and says why.
 
 These hold for every groove, meter and recipe. The files that are named are in site/src.
 
-**The refit** (rules/refit.stet and rules/order.stet)
+**The cook's refit** (rules/refit.stet and rules/platter.stet)
 
 - **A refitted bar has exactly the requested number of steps.**
 - **Pinned hits always survive, or the refit is refused.** It's refused exactly when more steps are pinned than the new bar has, and the refusal carries those two numbers.
 - **Pinning a hit that survives changes no hit's landing in that recipe,** and never gets the refit refused.
-- **A refit never panics or hangs.** What's served is the refit of the very groove, meter and recipe that were ordered.
+- **A refit never panics or hangs.** Unless that bar is seasoned, what's served is the refit of the very groove, meter and recipe that were ordered.
 - **Surviving hits keep their order.** Two steps are never merged, and each hit keeps its voice and accent. The new bar has nothing else but rests and soft scrapes.
 - **Scrapes are added only in Sunny side up, for a groove that has scrapes,** on just the free eighth notes of the time that a group has gained.
 - **In an odd meter, a step with no pins lands only where its recipe allows, and isn't dropped while the recipe has room for it.** A place is free if taking it would keep the survivors in order. A step's even place is where it would fall if its group were stretched evenly. It's heavy if it weighs at least the average of the steps that have hits, or if it's on beat 1, 2, 3 or 4 and has a mid or loud toaster or shell.
@@ -70,36 +71,46 @@ These hold for every groove, meter and recipe. The files that are named are in s
 | Scrambled | within three steps of its even place | within two steps of its even place |
 | Hard-boiled | if it's heavy, on a count that's within a count and a step of its even place | on a count within half a count of its even place, and it's heavy |
 
+**Seasoning** (rules/plating.stet, rules/seasoning.stet and rules/platter.stet)
+
+- **Every bar that's served has exactly the requested steps and every pinned hit, and its survivors keep their order,** with no two steps merged and none split. That's so whether it was cooked, seasoned or opened. Each survivor keeps its voice and accent, and all else in the bar is an added stroke with no pin. 4/4 is never seasoned.
+- **An act is allowed just when the rules above allow it.** If a refusal names a hit, that hit is where it's said to be, and is pinned or in the way. The steps that are listed as open to a held hit are just those between its neighbors.
+- **An act changes nothing but what it names, in that one bar,** apart from an added stroke that a hit lands on. It never changes the groove, and a refused one leaves the order as it was. Afterward the bar is marked as seasoned just when it isn't the cook's.
+- **A seasoned bar outlasts an edit of the groove, unmoved, just when only pins changed and it has every pinned hit.**
+
+Which act a tap asks for, the words of a refusal, and Undo are only tested.
+
 **The trip home** (rules/order.stet, state/counter.stet and app.stet)
 
-- **Returning to 4/4 restores the original bar,** after any series of bar lengths, groupings and recipes. This is proved of the function that the page's controls call.
-- **Playing and choosing leave the groove alone.** The compiler checks that the function that edits a groove is reached only from a tap on the grid, the groove's menu, Pin all, Unpin all and the keys for undo and redo, and that the whole order is replaced only as the page opens. Nothing outside counter.stet can write the order, and each of that file's three functions is proved to change just what it says.
+- **Returning to 4/4 restores the original bar,** after any series of bar lengths, groupings and recipes, however its bars are seasoned. This is proved of the function that the page's controls call.
+- **Playing, choosing and seasoning leave the groove alone.** The compiler checks that the function that edits a groove is reached only from a tap on the grid, the groove's menu, Pin all, Unpin all and the keys for undo and redo, and that the whole order is replaced only as the page opens. Nothing outside counter.stet can write the order, and each of that file's five functions is proved to change just what it says.
 
 **Recent** (rules/recent.stet and state/diner.stet)
 
-- **When Recent is told that a groove of your own was replaced by a different one, that groove is first in it,** with every accent and pin. The others keep their order and their letters, and only the oldest goes, when there's no room. Any other replacement leaves it alone.
-- **Recent never has more than five grooves, or the same groove or letter twice.**
+- **When Recent is told that a groove of your own was replaced by a different one, that groove is first in it,** with every accent and pin, and its seasoning. The others keep their order and their letters, and only the oldest goes, when there's no room. Any other replacement leaves it alone.
+- **Recent never has more than five grooves, or the same groove or letter twice.** With other seasoning, a groove isn't the same.
 - **The function that Clear and the list call tells Recent before it replaces the groove.** That a link does too, and that Recent is stored and read back, is only tested.
 
 **What's seen and heard** (rules/journey.stet, rules/offers.stet and sound/setlist.stet)
 
-- **The hits that are listed for drawing the new bar are just those of the refitted bar,** once each. That the same bar is handed to the drawing, the player and the download is only tested.
-- **Each hit of the groove has exactly one line listed.** It ends where the refitted bar has that hit, or else the hit was dropped. While the refit is refused, each hit is still listed for the caption and the ticket, with no fate and no landing.
+- **The hits that are listed for drawing the new bar are just those of the bar that's served,** once each, and each is listed as a survivor or as added. That the same bar is handed to the drawing, the player and the download is only tested.
+- **Each hit of the groove has exactly one line listed.** It ends where the served bar has that hit, or else the hit was dropped. While the refit is refused, each hit is still listed for the caption and the ticket, with no fate and no landing.
 - **A recipe is found to be the same as another just when an earlier one has the same strokes and accents on the same steps,** and the first such one is named. None is in 4/4, or while the refit is refused.
 - **A bar's steps are picked for playing one by one, from its first to its last,** each with its own strokes and accents. The next bar is the one that was asked for, or the old one while a refit is refused. A bar that's changed while it's playing runs to its new end, or ends at once if that has passed.
 
-Apart from the refit's, the proofs are about calls that finish. They all stop at the lists and the steps above: none covers the markup, the player's loop and clock, or the speaker. Those about the page's state rely on Stet's experimental model of a page.
+Apart from the cook's refit, the proofs are about calls that finish. They all stop at the lists and the steps above: none covers the markup, the player's loop and clock, or the speaker. Those about the page's state rely on Stet's experimental model of a page.
 
 ## What's checked at run time
 
-That a grouping adds up to its signature, that a link's order and tempo are valid, and that so is what's read from the browser's storage.
+That a grouping adds up to its signature, that a link's order, seasoning and tempo are valid, and that so is what's read from the browser's storage. The check of seasoning is proved to pass just the bars that keep the rules.
 
 ## What's only tested
 
 - The figures that the proofs take as given: each signature's steps, which beats each group serves, and the weights of roles and accents. Each is compared with a table written by hand.
 - Which hits win when several want a place, which of its allowed places a hit takes, and where a pinned hit lands. These are tried on generated grooves in all 20 odd meters, as is that Sunny side up and Scrambled lose nothing in 5/4, 7/4 and 9/4, and that Hard-boiled loses nothing of a groove whose steps are all beats with a mid or loud toaster or shell. The search is compared with one that tries everything, ties included. Scores are whole numbers, and between placings that tie, the first step on which they differ is dropped if it can be, and otherwise takes the later place.
 - Whether a survivor is called kept, stretched or squeezed.
-- All that's drawn. Page tests read back the bars, lines, tallies, "Same as", Recent, refusal and ticket, and the caption after generated moves of the mouse, a finger and the focus. For one groove in each meter, they compare the new bar with its lines, its recipe's card, its sound and its MIDI file.
+- All that's drawn. Page tests read back the bars, lines, tallies, "Same as", Recent, refusal and ticket, and the caption after generated moves of the mouse, a finger and the focus. For one groove in each meter, and a seasoned one at each odd length, they compare the new bar with its lines, its recipe's card, its sound and its MIDI file.
+- Seasoning on the page, by mouse, keys and finger, and the notices when it's lost. Random series of acts are compared with a plain model. Seasoning is read back from links and from storage, and the fullest groove, seasoned in all 60 bars, has a link of under 7,000 bytes.
 - The MIDI file. A separate reader reads back generated bars in every signature, every length of silence and every tempo.
 - Editing, undo and links, and that a reload keeps the order and the tempo straight after any generated series of changes.
 - What the browser keeps: the last order and tempo, and storage that's full or damaged. Random sessions in three tabs are compared with a plain model. A page that Back wakes without loading it is only imitated.
@@ -109,10 +120,10 @@ That a grouping adds up to its signature, that a link's order and tempo are vali
 
 | In site/src | |
 |-|-|
-| rules/ | The groove, the meters and the refit, with no vars or views. Begin with refit.stet |
+| rules/ | The groove, the meters, the refit and the seasoning, with no vars or views. Begin with refit.stet, and then platter.stet |
 | rules/proofs/ | The lemmas behind the claims in search.stet, and the claim about pinning a survivor |
 | sound/ | The synthesizer, the order of play, the speaker and MIDI |
-| state/ | The order on the counter, the player, the address, the browser's memory and the keys |
+| state/ | The order on the counter, the seasoning tools, the player, the address, the browser's memory and the keys |
 | views/ | The board, the kitchen and the controls, each with its styles |
 
-It uses Stet's look, icons, tabs, dialog, toasts, shortcuts, list keys, undo and data table. It leaves out tooltips, because one would cover the neighboring steps, so a hit's story goes in a caption. The step grid is a pad of buttons that has to line up with the lines below it, so it isn't a data table. The groupings are too few to need extra/sortable, and each has a button.
+It uses Stet's look, icons, tabs, dialog, toasts, shortcuts, list keys, undo and data table. It leaves out tooltips, because one would cover the neighboring steps, so a hit's story goes in a caption. The step grid is a pad of buttons that has to line up with the lines below it, so it isn't a data table. The groupings are too few to need extra/sortable, and each has a button. Nor does it suit moving a hit, since it reorders a list and pushes rows along. The close-up is a row of buttons that scrolls, and not extra/zoomable, which would enlarge the lanes' height as much as the steps' width.
