@@ -46,3 +46,11 @@ test "unpinning moves nothing in a seasoned bar, though it would in the cook's" 
   expect lane(pinned.with_groove(rock.groove), short, :toaster) == "L-----mm--"
   expect lane(rock, short, :toaster) == "L-----m---"
 }
+
+test "a bar stays seasoned if a pin leads the cook to the same one, so unpinning loses nothing" {
+  short = Way { ..sunny, meter: Signature.five_eight.usual_meter() }
+  by_hand = rock.with_act(short, :rescue(:toaster, 10, 7)).with_act(short, :rescue(:spatula, 10, 7))
+  pinned = by_hand.with_groove(rock.groove.with_pin(:toaster, 10))
+  expect pinned.outcome(short) == from_the_cook(pinned.groove, short) and pinned.is_seasoned()
+  expect pinned.with_groove(rock.groove) == by_hand
+}

@@ -53,6 +53,9 @@ pub fn Recent.note_replacement(edit self, replaced: Platter, replacement: Platte
   }
 
   if replaced == replacement or not is_own(replaced) { return }
+
+  // Equal platters may list their bars in different orders, so the prover is shown that at most one
+  // entry matches.
   prove every one in @entries {
     every other in @entries {
       if one.platter.value == replaced and other.platter.value == replaced {
