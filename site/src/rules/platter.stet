@@ -84,7 +84,7 @@ pub fn Platter.with_act(self, way: Way, act: Act) -> Platter {
   claim if succeeds {
     @outcome(way) is :served(before)
       and result.outcome(way) is :served(after)
-      and seasoning.does_just_what_it_names(act, before.plating, after.plating)
+      and seasoning.does_just_what_it_names(act, @groove, before.plating, after.plating)
       and result.seasoned.has(way) == (from_the_cook(@groove, way).dish()?.plating != after.plating)
   }
 

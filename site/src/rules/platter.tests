@@ -23,6 +23,11 @@ test "a stroke that's added in place of a dropped hit doesn't make the bar the c
   expect lane(swapped, sunny, :shell) == lane(rock, sunny, :shell) and swapped.is_seasoned()
 }
 
+test "steadying the spatula can make the bar the cook's again" {
+  limping = rock.with_act(sunny, :take_away(:spatula, 8)).with_act(sunny, :add(:spatula, 9, :loud))
+  expect limping.with_act(sunny, :steady_spatula) == rock
+}
+
 test "4/4 can't be seasoned, and nor can a refit that's refused" {
   home = Way { ..sunny, meter: Signature.four_four.usual_meter() }
   expect rock.with_act(home, :add(:bell, 1, :soft)) fails Objection.no_odd_bar

@@ -26,6 +26,8 @@ pub fn random_groove(seed: u16) -> Groove {
 
 // A hit is sent near its even place, where it's likeliest to have room, or just outside the bar.
 pub fn random_act(edit rng: random.Rng, steps: Int) -> Act {
+  // This is rare, or it would sweep away most of what the others do to the spatula.
+  if rng.below(20) == 0 { return :steady_spatula }
   (voice, from) = (Voice.all[rng.below(4)], rng.below(groove_steps))
   to = from * steps / groove_steps + rng.below(5) - 2
   match rng.below(5) {

@@ -9,6 +9,7 @@ pub type Act =
   | rescue(voice: Voice, from: Step, to: Int)
   | add(voice: Voice, on: Int, accent: Accent)
   | take_away(voice: Voice, on: Int)
+  | steady_spatula
 
 pub data Survivor { voice: Voice, from: Step, on: Int }
 
@@ -17,6 +18,7 @@ pub type Objection =
   | in_the_way(Survivor)
   | has_to_rejoin(Survivor)
   | keeps_its_accent(Survivor)
+  | steady_already
   | nothing_there
   | outside_the_bar
   | no_odd_bar
@@ -25,7 +27,7 @@ pub fn apply(plating: Plating, groove: Groove, act: Act) -> Plating {
   proved require plating.keeps_the_rules(groove, plating.added.size)
   claim succeeds == is_allowed(plating, groove, act)
   claim if succeeds { result.keeps_the_rules(groove, plating.added.size) }
-  claim if succeeds { does_just_what_it_names(act, plating, result) }
+  claim if succeeds { does_just_what_it_names(act, groove, plating, result) }
   claim if fails objection { is_fair(objection, plating, groove, act) }
 
   var next = plating
@@ -88,9 +90,51 @@ pub fn apply(plating: Plating, groove: Groove, act: Act) -> Plating {
       if plating.stroke(voice, on) is none { fail Objection.nothing_there }
       next.added[on][Int(voice)] = none
     }
+    :steady_spatula => {
+      next = with_steady_spatula(plating, groove)
+      if next == plating {
+        stray = scrapes_between_eighths(plating).first() else fail Objection.steady_already
+        fail Objection.pinned(stray)
+      }
+    }
   }
 
   next
+}
+
+// A step is a sixteenth note in every meter.
+fn is_eighth(step: Int) -> Bool { step % 2 == 0 }
+
+// A pinned hit always survives, so a pinned scrape stays even between the eighth notes.
+fn with_steady_spatula(plating: Plating, groove: Groove) -> Plating {
+  var next = plating
+  for from in 0..groove_steps {
+    on = plating.place(:spatula, from) else continue
+    if not is_eighth(on) and groove.hit(:spatula, from)?.is_pinned != true {
+      next.places[from][Int(Voice.spatula)] = none
+    }
+  }
+
+  for on in 0..plating.steps() {
+    if not is_eighth(on) {
+      next.added[on][Int(Voice.spatula)] = none
+    } else if plating.origin(:spatula, on) is none and plating.stroke(:spatula, on) is none {
+      next.added[on][Int(Voice.spatula)] = Accent.soft
+    }
+  }
+
+  next
+}
+
+// The survivors' scrapes that aren't on an eighth note.
+pub fn scrapes_between_eighths(plating: Plating) -> List<Survivor> {
+  var found = List<Survivor>()
+  for from in 0..groove_steps {
+    on = plating.place(:spatula, from) else continue
+    if not is_eighth(on) { found.push(Survivor { voice: :spatula, from, on }) }
+  }
+
+  found
 }
 
 // A hit that lands on an added stroke replaces it.
@@ -185,7 +229,27 @@ pub spec fn is_allowed(plating: Plating, groove: Groove, act: Act) -> Bool {
     :add(voice, on, _) => 0 <= on < plating.added.size
       and every from in 0..groove_steps { plating.place(voice, from) != on }
     :take_away(voice, on) => plating.stroke(voice, on) is not none
+    :steady_spatula => not is_steady_but_for_pins(plating, groove)
   }
+}
+
+spec fn is_steady_but_for_pins(plating: Plating, groove: Groove) -> Bool {
+  (every from in 0..groove_steps { not is_loose_scrape(plating, groove, from) })
+    and every step in 0..plating.added.size {
+      if step % 2 == 0 { has_scrape(plating, step) } else { plating.stroke(:spatula, step) is none }
+    }
+}
+
+// It survives between the eighth notes, and no pin holds it there.
+spec fn is_loose_scrape(plating: Plating, groove: Groove, from: Step) -> Bool {
+  plating.place(:spatula, from) is some(on)
+    and on % 2 == 1
+    and groove.hit(:spatula, from)?.is_pinned == false
+}
+
+spec fn has_scrape(plating: Plating, step: Int) -> Bool {
+  plating.stroke(:spatula, step) is not none
+    or any from in 0..groove_steps { plating.place(:spatula, from) == step }
 }
 
 // Only survivors are ever in the way.
@@ -202,7 +266,12 @@ spec fn is_in_the_way(other: Int, on: Int, from: Int, to: Int) -> Bool {
 }
 
 // Every other hit and added stroke stays as it was, but for a stroke that a hit lands on.
-pub spec fn does_just_what_it_names(act: Act, before: Plating, after: Plating) -> Bool {
+pub spec fn does_just_what_it_names(
+  act: Act,
+  groove: Groove,
+  before: Plating,
+  after: Plating,
+) -> Bool {
   (every step in 0..groove_steps {
     every lane: Voice {
       was = before.place(lane, step)
@@ -210,6 +279,7 @@ pub spec fn does_just_what_it_names(act: Act, before: Plating, after: Plating) -
         :move(from, to) if step == from and was is not none => some(to)
         :drop(voice, from) if lane == voice and step == from => none
         :rescue(voice, from, to) if lane == voice and step == from => some(to)
+        :steady_spatula if lane == :spatula and is_loose_scrape(before, groove, step) => none
         else => was
       }
     }
@@ -221,6 +291,8 @@ pub spec fn does_just_what_it_names(act: Act, before: Plating, after: Plating) -
           :rescue(voice, _, to) if lane == voice and step == to => none
           :add(voice, on, accent) if lane == voice and step == on => some(accent)
           :take_away(voice, on) if lane == voice and step == on => none
+          :steady_spatula if lane == :spatula and step % 2 == 1 => none
+          :steady_spatula if lane == :spatula and not has_scrape(before, step) => some(Accent.soft)
           else => before.stroke(lane, step)
         }
       }
@@ -231,7 +303,8 @@ pub spec fn does_just_what_it_names(act: Act, before: Plating, after: Plating) -
 spec fn is_fair(objection: Objection, plating: Plating, groove: Groove, act: Act) -> Bool {
   match objection {
     :pinned(hit) => is_there(hit, plating)
-      and act == :drop(hit.voice, hit.from)
+      and (act == :drop(hit.voice, hit.from)
+        or (act == :steady_spatula and hit.voice == :spatula and hit.on % 2 == 1))
       and groove.hit(hit.voice, hit.from)?.is_pinned == true
     :in_the_way(hit) => is_there(hit, plating)
       and act is :move(from, to) | :rescue(_, from, to)
@@ -240,6 +313,8 @@ spec fn is_fair(objection: Objection, plating: Plating, groove: Groove, act: Act
       is_there(hit, plating) and act is :rescue(_, from, to) and hit.from == from and hit.on != to
     :keeps_its_accent(hit) =>
       is_there(hit, plating) and act is :add(voice, on, _) and hit.voice == voice and hit.on == on
+    :steady_already => act == :steady_spatula
+      and every step in 0..plating.added.size { has_scrape(plating, step) == (step % 2 == 0) }
     :nothing_there | :outside_the_bar => true
     :no_odd_bar => false
   }

@@ -148,6 +148,7 @@ fn explain(objection: Objection) -> Text {
     :has_to_rejoin(hit) => "It has to rejoin the {name(hit)}, which came from the same step."
     :keeps_its_accent(hit) =>
       "The {name(hit)} is from your groove, so its accent can't be changed here."
+    :steady_already => "The spatula is steady already."
     :nothing_there => "There's no stroke there."
     :outside_the_bar => "That's outside the bar."
     :no_odd_bar => "Only a bar that's served in an odd meter can be seasoned."
