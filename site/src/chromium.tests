@@ -70,6 +70,20 @@ test "on a phone, a finger can season the far end of a bar of 9/4" {
   expect tab.count(css(".spot")) == 0
 }
 
+test "on a phone, Steady spatula fits a finger, and its answer is in sight below an open close-up" {
+  set_time_limit(120s)
+  tab = open_tab("/")
+  tab.resize(390, 664)
+  for target in ["2+3", css(".recipe-scrambled"), "Drop", "Steady spatula"] { tab.tap(target) }
+  expect new_lane(tab, "spatula") == "m-s-m-s-m-s-s-m-s-s-"
+  button = tab.bounding_box("Steady spatula")
+  expect button.height >= 36.0 and button.x >= 0.0 and button.x + button.width <= 390.0
+  expect not tab.overflows_horizontally("Steady spatula")
+  tab.tap("Steady spatula")
+  answer = tab.bounding_box(css(".objection", text: "The spatula is steady already."))
+  expect 0.0 <= answer.y and answer.y + answer.height <= 664.0
+}
+
 test "with a mouse, a click on the picture picks that hit up, and the buttons lie over their steps" {
   set_time_limit(120s)
   tab = open_tab("/")

@@ -17,21 +17,21 @@ const reset = "As the cook made it"
 // A place in the new bar, such as the spatula's on "5&".
 pub fn spot(voice: Voice, on: Str) -> Text { css("[aria-label^='New bar, {voice.name} on {on}:']") }
 
-fn click_all(tab: BrowserTab, targets: [Text]) {
+pub fn click_all(tab: BrowserTab, targets: [Text]) {
   for target in targets { tab.click(target) }
 }
 
-fn objection(tab: BrowserTab) -> Text { tab.texts(css(".objection")).join("") }
+pub fn objection(tab: BrowserTab) -> Text { tab.texts(css(".objection")).join("") }
 
-fn seasoned_cards(tab: BrowserTab) -> List<Recipe> {
+pub fn seasoned_cards(tab: BrowserTab) -> List<Recipe> {
   Recipe.all.filter(recipe => tab.has_text(css(".recipe-{recipe.name}"), "Seasoned"))
 }
 
-fn showing(tab: BrowserTab) -> Text {
+pub fn showing(tab: BrowserTab) -> Text {
   tab.texts(css(".signature, [aria-selected='true'] .title b")).join(", ")
 }
 
-fn new_bar(tab: BrowserTab) -> List<Text> { Voice.all.map(voice => new_lane(tab, voice.name)) }
+pub fn new_bar(tab: BrowserTab) -> List<Text> { Voice.all.map(voice => new_lane(tab, voice.name)) }
 
 const seasoned_funk: List<Text> = [
   "--------------------", "m-m-m-m-m-m-m-l-m---", "----l--s-s--l--s----", "L--m--m-l-m---------",
@@ -234,18 +234,20 @@ fn press_all(tab: BrowserTab, keys: Str) {
 test "every act can be done by keys alone" {
   tab = open_tab("/")
   tab.focus("Drop")
-  press_all(tab, "enter tab tab tab tab tab down end left enter")
+  press_all(tab, "enter tab tab tab tab tab tab down end left enter")
   expect new_lane(tab, "spatula") == "m-s-m-s-s-s-m-s-m---"
 
   // Rescuing takes the focus to the first open step.
-  press_all(tab, "shift+tab shift+tab shift+tab shift+tab shift+tab enter")
-  press_all(tab, "tab tab tab tab tab tab enter right right enter")
+  press_all(tab, "{"shift+tab ".repeat(6)}enter")
+  press_all(tab, "{"tab ".repeat(7)}enter right right enter")
   expect new_lane(tab, "spatula") == "m-s-m-s-s-s-m-s-m--s"
-  press_all(tab, "shift+tab shift+tab enter tab tab down enter")
+  press_all(tab, "shift+tab shift+tab shift+tab enter tab tab tab down enter")
   expect new_lane(tab, "shell") == "----L-----------l--l"
-  press_all(tab, "{"shift+tab ".repeat(7)}enter {"tab ".repeat(7)}left left left enter right space")
+  press_all(tab, "{"shift+tab ".repeat(8)}enter {"tab ".repeat(8)}left left left enter right space")
   expect new_lane(tab, "shell") == "----L------------l-l"
-  press_all(tab, "shift+tab enter")
+  press_all(tab, "shift+tab shift+tab space")
+  expect new_lane(tab, "spatula") == "m-s-m-s-s-s-m-s-s-s-"
+  press_all(tab, "tab enter")
   expect seasoned_cards(tab) == []
 }
 

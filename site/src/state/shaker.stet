@@ -1,4 +1,5 @@
 // The tools for seasoning the new bar, and what a tap on it does.
+import widgets/toasts
 import ../rules/groove { Accent, Step, Voice }
 import ../rules/journey
 import ../rules/plating { Plating }
@@ -127,6 +128,19 @@ fn add(bar: Plating, voice: Voice, on: Int, accent: Accent) {
   if bar.stroke(voice, on) == accent { return attempt(:take_away(voice, on)) }
   attempt(:add(voice, on, accent))
   if @complaint is none { player.audition(:stroke(voice, accent)) }
+}
+
+pub fn steady_spatula() {
+  let_go()
+  attempt(:steady_spatula)
+  (none, :served(dish)) = (@complaint, diner.outcome) else return
+  places = seasoning.scrapes_between_eighths(dish.plating).map(hit => place_name(hit.on))
+  if places.is_empty() { return }
+  toasts.show(
+    "A pinned scrape is never dropped, so the spatula still plays on {places.join(", ")}.",
+    kind: :warning,
+    duration: 8s,
+  )
 }
 
 // After a refusal, whatever was held still is, so another place can be tried.

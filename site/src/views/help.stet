@@ -40,6 +40,12 @@ pub view Help() {
           <b>"Add soft, mid or loud: "</b>
           "tap a silent place. Added strokes have a dashed ring. Tap one to change its accent, or with its own accent to take it away."
         </li>
+        <li>
+          <b>"Steady spatula "</b>
+          "makes the spatula play every eighth note of this bar, in one press. "
+          "Scrapes on eighth notes stay, and the gaps get soft ones. "
+          "Those in between go unless they're pinned, and your groove's can be rescued."
+        </li>
         <li><b>"As the cook made it "</b>"takes all the seasoning off this bar."</li>
       </ul>
       <p>

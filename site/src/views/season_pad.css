@@ -4,6 +4,8 @@ h3 { position: absolute; right: 100%; width: var(--gutter); margin: 0; font: 700
 .rack .choices > button { gap: 0.25rem; padding-inline: 0.3rem; font-size: 0.8rem }
 .sample { display: flex; width: 20px }
 .sample :global(.glyph) { max-width: 100% }
+.steady { padding-inline: 0.5rem; border: 1.5px solid var(--ink); background: var(--mint); color: var(--ink); font-size: 0.8rem; font-weight: 700 }
+.steady:enabled:hover { background: var(--crust) }
 .reset { font-size: 0.8rem }
 .advice { display: flex; align-items: center; justify-content: space-between; gap: 0.6rem; min-height: 26px; margin: 0.35rem 0 0; padding: 0.15rem 0.5rem; border-radius: 6px; background: var(--crust); font-size: 0.8rem }
 .advice p { margin: 0 }
@@ -20,6 +22,7 @@ h3 { position: absolute; right: 100%; width: var(--gutter); margin: 0; font: 700
   h3 { position: static; flex: 1; width: auto; font-size: 1rem }
   .rack .choices { order: 1; flex-basis: 100%; gap: 0.2rem }
   .rack .choices > button { flex: 1 1 0; flex-direction: column; gap: 0; min-width: 0; height: 48px; padding: 0; font-size: 0.72rem }
+  .steady { height: 40px }
   .sample { height: 22px; align-items: center }
   .advice { min-height: calc(2lh + 0.3rem) }
 }

@@ -22,6 +22,9 @@ pub view SeasonPad(dish: Dish, scale: Scale, is_close_up: Bool, ...div) {
         <ToolButton tool={:add(:medium)}>"Add mid"</ToolButton>
         <ToolButton tool={:add(:loud)}>"Add loud"</ToolButton>
       </div>
+      <button class="steady" disabled={not shaker.can_season} on.click={shaker.steady_spatula()}>
+        "Steady spatula"
+      </button>
       <button
         class="link reset"
         disabled={not counter.order.is_seasoned()}
