@@ -29,6 +29,7 @@ pub fn apply(plating: Plating, groove: Groove, act: Act) -> Plating {
   claim if succeeds { result.keeps_the_rules(groove, plating.added.size) }
   claim if succeeds { does_just_what_it_names(act, groove, plating, result) }
   claim if fails objection { is_fair(objection, plating, groove, act) }
+  claim if succeeds and act == :steady_spatula { is_steady_but_for_pins(result, groove) }
 
   var next = plating
   match act {
@@ -128,6 +129,14 @@ fn with_steady_spatula(plating: Plating, groove: Groove) -> Plating {
 
 // The survivors' scrapes that aren't on an eighth note.
 pub fn scrapes_between_eighths(plating: Plating) -> List<Survivor> {
+  claim every hit: Survivor {
+    result.has(hit) == (hit.voice == :spatula and is_there(hit, plating) and hit.on % 2 != 0)
+  }
+
+  claim result.is_empty() == every from in 0..groove_steps {
+    if plating.place(:spatula, from) is some(on) { on % 2 == 0 }
+  }
+
   var found = List<Survivor>()
   for from in 0..groove_steps {
     on = plating.place(:spatula, from) else continue
