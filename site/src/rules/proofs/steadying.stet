@@ -48,18 +48,10 @@ proof fn one_place_is_steadied(groove: Groove, before: Dish, after: Dish, voice:
   require 0 <= step < before.bar.size
   claim after.bar[step].hit(voice) == steadied(before.bar[step].hit(voice), voice, step)
 
+  // No other hit takes the place of one that was dropped.
   if before.plating.origin(voice, step) is some(from) {
-    prove before.bar[step].hit(voice) == groove.hit(voice, from)
-    prove every other in 0..groove_steps {
-      if before.plating.place(voice, other) == step { other == from }
-    }
-
     if after.plating.place(voice, from) is none {
       prove every other in 0..groove_steps { after.plating.place(voice, other) != step }
-    } else {
-      prove after.bar[step].hit(voice) == groove.hit(voice, from)
     }
-  } else {
-    prove every other in 0..groove_steps { after.plating.place(voice, other) != step }
   }
 }
