@@ -73,14 +73,15 @@ These hold for every groove, meter and recipe. The files that are named are in s
 | Scrambled | within three steps of its even place | within two steps of its even place |
 | Hard-boiled | if it's heavy, on a count that's within a count and a step of its even place | on a count within half a count of its even place, and it's heavy |
 
-**Seasoning** (rules/plating.stet, rules/seasoning.stet and rules/platter.stet)
+**Seasoning** (rules/plating.stet, rules/seasoning.stet, rules/platter.stet and rules/proofs/steadying.stet)
 
 - **Every bar that's served has exactly the requested steps and every pinned hit, and its survivors keep their order,** with no two steps merged and none split. That's so whether it was cooked, seasoned or opened. Each survivor keeps its voice and accent, and all else in the bar is an added stroke with no pin. 4/4 is never seasoned.
 - **An act is allowed just when the rules above allow it.** If a refusal names a hit, that hit is where it's said to be, and is pinned or in the way. The steps that are listed as open to a held hit are just those between its neighbors.
 - **An act changes nothing but what it names, in that one bar,** apart from an added stroke that a hit lands on. It never changes the groove, and a refused one leaves the order as it was. Afterward the bar is marked as seasoned just when it isn't the cook's.
+- **Steady spatula leaves a scrape on every other step from the first, and none between but pinned ones.** Those that stay keep their accents, the new ones are soft, and the other voices are as they were. It's refused just when it would change nothing or there's no odd bar, so **a second press gives the same bar as the first.** The refusal is "steady already" only if the spatula plays just those steps. That they're the eighth notes of each meter is only tested.
 - **A seasoned bar outlasts an edit of the groove, unmoved, just when only pins changed and it has every pinned hit.**
 
-Which act a tap asks for, the words of a refusal, and Undo are only tested.
+Which act a tap or a button asks for, the words of a refusal or a notice, and Undo are only tested.
 
 **The trip home** (rules/order.stet, state/counter.stet and app.stet)
 
@@ -123,7 +124,7 @@ That a grouping adds up to its signature, that a link's order, seasoning and tem
 | In site/src | |
 |-|-|
 | rules/ | The groove, the meters, the refit and the seasoning, with no vars or views. Begin with refit.stet, and then platter.stet |
-| rules/proofs/ | The lemmas behind the claims in search.stet, and the claim about pinning a survivor |
+| rules/proofs/ | The lemmas behind the claims in search.stet, the claim about pinning a survivor, and those about the bar that Steady spatula leaves |
 | sound/ | The synthesizer, the order of play, the speaker and MIDI |
 | state/ | The order on the counter, the seasoning tools, the player, the address, the browser's memory and the keys |
 | views/ | The board, the kitchen and the controls, each with its styles |
