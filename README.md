@@ -61,7 +61,7 @@ These hold for every groove, meter and recipe. The files that are named are in s
 
 - **A refitted bar has exactly the requested number of steps.**
 - **Pinned hits always survive, or the refit is refused.** It's refused exactly when more steps are pinned than the new bar has, and the refusal carries those two numbers.
-- **Pinning a hit that survives changes no hit's landing in that recipe,** and never gets the refit refused.
+- **Pinning a hit that survives in a bar changes no hit's landing in that bar,** and never gets it refused. With another meter, grouping or recipe, the same pin may move hits or get the refit refused.
 - **A refit never panics or hangs.** Unless that bar is seasoned, what's served is the refit of the very groove, meter and recipe that were ordered.
 - **Surviving hits keep their order.** Two steps are never merged, and each hit keeps its voice and accent. The new bar has nothing else but rests and soft scrapes.
 - **Scrapes are added only in Sunny side up, for a groove that has scrapes,** on just the free eighth notes of the time that a group has gained.
@@ -76,23 +76,26 @@ These hold for every groove, meter and recipe. The files that are named are in s
 **Seasoning** (rules/plating.stet, rules/seasoning.stet, rules/platter.stet and rules/proofs/steadying.stet)
 
 - **Every bar that's served has exactly the requested steps and every pinned hit, and its survivors keep their order,** with no two steps merged and none split. That's so whether it was cooked, seasoned or opened. Each survivor keeps its voice and accent, and all else in the bar is an added stroke with no pin. 4/4 is never seasoned.
-- **An act is allowed just when the rules above allow it.** If a refusal names a hit, that hit is where it's said to be, and is pinned or in the way. The steps that are listed as open to a held hit are just those between its neighbors.
-- **An act changes nothing but what it names, in that one bar,** apart from an added stroke that a hit lands on. It never changes the groove, and a refused one leaves the order as it was. Afterward the bar is marked as seasoned just when it isn't the cook's.
-- **Steady spatula leaves a scrape on every other step from the first, and none between but pinned ones.** Those that stay keep their accents, the new ones are soft, and the other voices are as they were. It's refused just when it would change nothing or there's no odd bar, so **a second press gives the same bar as the first.** The refusal is "steady already" only if the spatula plays just those steps. That they're the eighth notes of each meter is only tested.
-- **A seasoned bar outlasts an edit of the groove, unmoved, just when only pins changed and it has every pinned hit.**
+- **An act is allowed just when the rules above allow it.** If it's refused because of a hit, that hit is where it's said to be, and really is the cause. The steps that are listed as open to a held hit are just those between its neighbors.
+- **An act changes nothing but what it names, in that one bar,** apart from an added stroke that a hit lands on. It never changes the groove, and it leaves the bar marked as seasoned just when it isn't the cook's. A refused act changes nothing.
+- **Steady spatula leaves a scrape on the bar's first step, its third and so on, and none between but pinned ones.** That those steps are the eighth notes of each meter is only tested. Scrapes that stay keep their accents, new ones are soft, and the other voices are as they were.
+- **A second press of Steady spatula gives the same bar as the first.** A press is refused just when it would change nothing or there's no odd bar, and it's called "steady already" only if the spatula plays just those steps.
+- **When the groove is edited, a bar keeps its seasoning just when only pins changed and it has every pinned hit.** Nothing in it moves.
 
-Which act a tap or a button asks for, the words of a refusal or a notice, and Undo are only tested.
+These are proved of the acts and edits themselves. The controls are only tested: what a tap or a button asks for, the refusals that a tool makes before it asks, such as "has nowhere to go", the words of every refusal and notice, and Undo.
 
 **The trip home** (rules/order.stet, state/counter.stet and app.stet)
 
 - **Returning to 4/4 restores the original bar,** after any series of bar lengths, groupings and recipes, however its bars are seasoned. This is proved of the function that the page's controls call.
-- **Playing, choosing and seasoning leave the groove alone.** The compiler checks that the function that edits a groove is reached only from a tap on the grid, the groove's menu, Pin all, Unpin all and the keys for undo and redo, and that the whole order is replaced only as the page opens. Nothing outside counter.stet can write the order, and each of that file's five functions is proved to change just what it says.
+- **Playing, choosing and seasoning leave the groove alone.** Once the page has opened, only a tap on the groove's grid, the groove list, Clear, Pin all, Unpin all, Undo and Redo can change it. That each of those makes the right change is only tested.
 
 **Recent** (rules/recent.stet and state/diner.stet)
 
-- **When Recent is told that a groove of your own was replaced by a different one, that groove is first in it,** with every accent and pin, and its seasoning. The others keep their order and their letters, and only the oldest goes, when there's no room. Any other replacement leaves it alone.
+- **When Recent is told that a groove of your own was replaced by a different one, it puts the old one first,** with every accent and pin, and its seasoning. The others keep their order and their letters. If there's no room the oldest goes, even if it's the one being picked. Any other replacement leaves Recent alone.
 - **Recent never has more than five grooves, or the same groove or letter twice.** With other seasoning, a groove isn't the same.
-- **The function that Clear and the list call tells Recent before it replaces the groove.** That a link does too, and that Recent is stored and read back, is only tested.
+- **The function behind Clear and the groove list reports each replacement before it makes it.** That a link does too is only tested. Undo and Redo report nothing.
+
+Each report starts from the Recent that the browser has stored. Reading it, passing the report on and storing it again are only tested, so it isn't proved that a groove stays in Recent. While storage is full, the next one to be added can take its place (see REVIEWS.md).
 
 **What's seen and heard** (rules/journey.stet, rules/offers.stet and sound/setlist.stet)
 
