@@ -1,5 +1,5 @@
 // These need a real browser, for its layout and its Web Audio.
-import test_tabs { becomes_true, css, open_tab }
+import test_tabs { becomes_true, css, open_blank_tab, open_tab }
 import ./reading { new_lane }
 
 with test_tabs
@@ -137,5 +137,29 @@ test "the chant's words stand apart, and their syllables don't" {
       gap = boxes[count].x - boxes[count - 1].x - boxes[count - 1].width
       expect if count is 2 | 4 | 6 { gap >= 12.0 } else { gap.abs() < 0.5 }
     }
+  }
+}
+
+test "Pin all and Unpin all answer a finger on a tablet or a sideways phone, and a mouse as wide" {
+  set_time_limit(120s)
+  (width, height, is_touched) =
+    each((1080, 810, true), (667, 375, true), (683, 800, false), (1093, 800, false))
+  tab = open_blank_tab()
+  if is_touched { tab.add_touch_screen() }
+  tab.resize(width, height)
+  tab.visit("/")
+  for (label, pins) in [("Pin all", 14), ("Unpin all", 0)] {
+    // `click` and `tap` would look for a part of the button that isn't covered.
+    box = tab.bounding_box(label)
+    if is_touched {
+      tab.finger_down(label, box.width / 2.0, box.height / 2.0)
+      tab.finger_up()
+    } else {
+      tab.point_at(label, box.width / 2.0, box.height / 2.0)
+      tab.pointer_down()
+      tab.pointer_up()
+    }
+
+    expect tab.count(css(".old-bar .pin")) == pins
   }
 }
