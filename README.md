@@ -5,7 +5,7 @@ A diner cook refits your four-beat groove into five, seven or nine. He plays the
 It's written in Stet, whose pages are experimental. It has been tried only in Chromium.
 
     stet run --watch    # serves it at http://127.0.0.1:8080, and needs Node 22.15 or later
-    stet test           # a few of the tests need Chromium
+    stet test           # a few of the tests need Chromium, and --scripts needs Python too
     stet prove
 
 ## Using it
@@ -117,6 +117,7 @@ That a grouping adds up to its signature, that a link's order, seasoning and tem
 - Whether a survivor is called kept, stretched or squeezed.
 - All that's drawn. Page tests read back the bars, lines, tallies, "Same as", Recent, refusal and ticket, and the caption after generated moves of the mouse, a finger and the focus. For one groove in each meter, and a seasoned one at each odd length, they compare the new bar with its lines, its recipe's card, its sound and its MIDI file.
 - Seasoning on the page, by mouse, keys and finger, and the notices when it's lost. Random series of acts are compared with a plain model. Seasoning is read back from links and from storage, and the fullest groove, seasoned in all 60 bars, has a link of under 7,000 bytes.
+- That a mouse and a finger can reach each control, served and refused, at widths from 360 to 1,920 and with a browser font of 16, 20 or 24 (site/test/reach.py).
 - The MIDI file. A separate reader reads back generated bars in every signature, every length of silence and every tempo.
 - Editing, undo and links, and that a reload keeps the order and the tempo straight after any generated series of changes.
 - What the browser keeps: the last order and tempo, and storage that's full or damaged. Random sessions in three tabs are compared with a plain model. A page that Back wakes without loading it is only imitated.

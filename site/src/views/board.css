@@ -1,8 +1,12 @@
 .board { --gutter: 4.6rem; --lane: 34px; --lines: 88px }
 header { display: flex; flex-wrap: wrap; align-items: center; gap: 0.4rem 0.6rem }
 h2 small { font: 400 0.8rem var(--font-sans); color: var(--faded-ink) }
-.tool-pad { position: absolute; right: 0; width: calc(20% - 0.8rem) }
-.bars { position: relative; margin: 0.3rem 0 0 var(--gutter) }
+
+/* The tools share a row with the old bar, which grows if they need it to, so nothing lies over them. */
+.bars { display: grid; grid-template-columns: minmax(0, 1fr); align-items: end; margin: 0.3rem 0 0 var(--gutter) }
+.tool-pad, .bars > :global(.old-bar) { grid-area: 1 / 1 }
+.tool-pad { place-self: start end; width: calc(20% - 0.8rem) }
+
 .outcome { display: block; margin: 0; padding: 0 }
 .served { position: relative }
 
@@ -29,7 +33,8 @@ h2 small { font: 400 0.8rem var(--font-sans); color: var(--faded-ink) }
 
 @media (max-width: 640px) {
   .board { --gutter: 0px; --lane: 36px; --lines: 70px }
-  .tool-pad { position: relative; width: auto; margin-bottom: 0.3rem }
+  .bars { display: block }
+  .tool-pad { position: relative; place-self: auto; width: auto; margin-bottom: 0.3rem }
   .served { display: flex; flex-direction: column }
   .signature { position: static; order: 1; width: auto; height: auto; display: flex; gap: 0.6rem; align-items: baseline }
   .signature b { font-size: 1.2rem }

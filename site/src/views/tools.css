@@ -3,7 +3,7 @@ select { width: 12.5rem; text-overflow: ellipsis; background-color: white; font-
 p { margin: 0; color: var(--faded-ink); font-size: 0.75rem; line-height: 22px }
 .choices { display: grid; grid-template-columns: 1fr 1fr }
 .choices > button { flex-direction: column; gap: 0; height: 52px; min-width: 0; padding: 0; font-size: 0.75rem; line-height: 1.2 }
-.all-pins { display: flex; justify-content: space-around; margin-top: 0.3rem }
+.all-pins { display: flex; flex-wrap: wrap; justify-content: space-around; gap: 0.3rem; margin-top: 0.3rem }
 .all-pins button { font-size: 0.78rem }
 
 @media (max-width: 640px) {
