@@ -1,7 +1,9 @@
-// Clear, a pick or a link never loses a groove of one's own.
+// Clear, a pick, a link or an edit that takes seasoning off never loses a groove of one's own.
 import test_tabs { BrowserTab, css, open_blank_tab, open_tab }
 import ./reading { new_lane, old_lane }
 import ./rules/groove { Voice }
+import ./rules/recipe { Recipe }
+import ./seasoning { click_all, seasoned_cards, spot }
 import ./sound/fake_speaker { FakeSpeaker }
 import ./sound/speaker { Speaker }
 
@@ -195,4 +197,28 @@ test "stored seasoning that breaks a rule isn't read" {
   expect stored.contains(good)
   first.store(:local, "last-order", stored.replace(good, bad))
   expect new_lane(open_tab("/"), "toaster") == "L-----------m-m-----"
+}
+
+test "a stray tap sends the seasoned groove to Recent, where it outlasts a reload" {
+  tab = open_tab("/")
+  click_all(tab, ["Add loud", spot(:bell, "3e"), "Bell on 1a: rest"])
+  expect tab.is_visible(
+    "Seasoning was lost from 1 bar. Your seasoned groove went to Recent. Undo brings it back."
+  )
+  tab.click("Bell on 1a: medium")
+  tab.reload()
+  expect recent(tab) == ["Groove A: 1 bell, 8 spatulas, 2 shells, 3 toasters, 2 pins, seasoned"]
+  tab.type(menu, recent(tab)[0])
+  expect new_lane(tab, "bell") == "m--------l----------" and seasoned_cards(tab) == [Recipe.sunny]
+}
+
+test "a pin sends the groove to Recent only if it takes seasoning off, and Undo and Redo never do" {
+  tab = open_tab("/")
+  click_all(tab, ["Drop", spot(:bell, "1"), "Pin", "Shell on 4: loud"])
+  expect seasoned_cards(tab) == [Recipe.sunny] and recent(tab) == []
+  for (button, seasoned) in [("Pin all", 0), ("Undo", 1), ("Redo", 0)] {
+    tab.click(button)
+    expect seasoned_cards(tab).size == seasoned
+    expect recent(tab) == ["Groove A: 1 bell, 8 spatulas, 2 shells, 3 toasters, 3 pins, seasoned"]
+  }
 }
