@@ -34,8 +34,10 @@ claim never uses counter.start_from except [address.restore]
 claim never uses Order.new except [address.restore]
 claim never uses address.restore except [address.follow_the_order]
 
-// A new groove that isn't made by a tap or a pin button comes by way of Recent.
-claim never uses diner.set_groove except [diner.use_tool, diner.set_all_pins, diner.replace_groove]
+// Apart from Undo and Redo, a new groove comes by one of two functions, which each claim what they
+// report to Recent first.
+claim never uses counter.swap_groove except [diner.set_groove, diner.undo_edit, diner.redo_edit]
+claim never uses diner.set_groove except [diner.edit_groove, diner.replace_groove]
 
 view Page() {
   <div class="diner light" on.keydown={keyboard.press(event)}>

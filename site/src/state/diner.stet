@@ -41,6 +41,12 @@ pub fn set_all_pins(is_pinned: Bool) {
 }
 
 fn edit_groove(edited: Groove) {
+  // No bar's seasoning goes unless the groove that had it has been reported to Recent.
+  claim before set_groove(after) {
+    (every way, bar in old counter.order.platter.seasoned { after.seasoned.get(way) == bar })
+      or memory.note_replacement(old counter.order.platter, after) called
+  }
+
   next = counter.order.platter.with_groove(edited)
   lost = counter.order.platter.seasoned.size - next.seasoned.size
   set_groove(next)
