@@ -39,7 +39,7 @@ Anything else is refused, changes nothing, and says why.
 
 - Each meter, grouping and recipe keeps its own seasoning. Its card says "Seasoned" until "As the cook made it" or an act of yours leaves every hit and added stroke where the cook has it. An added stroke that stands in for a dropped hit sounds the same, but isn't the cook's bar.
 - If a pin leads the cook to make the very bar that you had made by hand, its card goes on saying "Seasoned", so that unpinning doesn't undo your work.
-- Changing the groove's strokes or accents takes the seasoning off all its bars. Pinning and unpinning move nothing in a seasoned bar, but one that lacks a newly pinned hit goes back to the cook's. The page says so, even if that bar isn't showing.
+- Changing the groove's strokes or accents takes the seasoning off all its bars. Pinning and unpinning move nothing in a seasoned bar, but one that lacks a newly pinned hit goes back to the cook's. Whenever a tap or Pin all takes the seasoning off any bar, showing or not, the groove as it was goes first in Recent, with all its seasoning. The page says so, and how many bars lost theirs. Other edits send nothing to Recent, and nor do Undo, Redo and "As the cook made it".
 - Undo and Redo take each act of seasoning in turn with the groove's edits, and switch to the bar that the act changed.
 - All of a groove's seasoning is part of that groove, in links, the remembered order and Recent. So Clear and a pick send it to Recent with its groove, and say so. A link whose seasoning breaks a rule can't be read.
 
@@ -49,7 +49,7 @@ Anything else is refused, changes nothing, and says why.
 
 - **The last order and tempo** come back when the page is opened with no order in its address. With several tabs, the latest change is the one remembered, and no tab changes another's order. Opening a link is a change, and a reload isn't.
 - **A link's order wins** over the remembered one, and so does a valid tempo in any address. A link that can't be read gives a warning, and brings back the remembered order if there is one.
-- **Recent,** in the groove list, gets a groove of your own when Clear, a pick or a link replaces it with a different one. A groove is your own if it's seasoned, which its label says, or if it isn't empty and isn't exactly one of the specials, pins included. A link replaces the remembered groove, and also the one that its tab was showing, which goes first.
+- **Recent,** in the groove list, gets a groove of your own when Clear, a pick or a link replaces it with a different one, or an edit takes seasoning off it. A groove is your own if it's seasoned, which its label says, or if it isn't empty and isn't exactly one of the specials, pins included. A link replaces the remembered groove, and also the one that its tab was showing, which goes first.
 - Recent holds five at most, newest first, each once. A groove that's put there again moves to the top. Each has a letter, which it keeps while it's there. Picking one leaves the meter and the recipe alone, and Undo takes it back.
 - If the browser won't store anything, or what's stored can't be read, the page works without it, and says nothing.
 
@@ -93,7 +93,7 @@ These are proved of the acts and edits themselves. The controls are only tested:
 
 - **When Recent is told that a groove of your own was replaced by a different one, it puts the old one first,** with every accent and pin, and its seasoning. The others keep their order and their letters. If there's no room the oldest goes, even if it's the one being picked. Any other replacement leaves Recent alone.
 - **Recent never has more than five grooves, or the same groove or letter twice.** With other seasoning, a groove isn't the same.
-- **The function behind Clear and the groove list reports each replacement before it makes it.** That a link does too is only tested. Undo and Redo report nothing.
+- **The function behind Clear and the groove list reports each replacement before it makes it.** **So does the one behind taps and the pin buttons, whenever a bar would lose its seasoning.** That a link does too, and that other edits don't, is only tested. Undo and Redo report nothing.
 
 Each report starts from the Recent that the browser has stored. Reading it, passing the report on and storing it again are only tested, so it isn't proved that a groove stays in Recent. While storage is full, the next one to be added can take its place (see REVIEWS.md).
 

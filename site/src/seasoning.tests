@@ -251,7 +251,8 @@ test "every act can be done by keys alone" {
   expect seasoned_cards(tab) == []
 }
 
-const lost = "Seasoning was lost from 1 bar. Undo brings it back."
+const lost =
+  "Seasoning was lost from 1 bar. Your seasoned groove went to Recent. Undo brings it back."
 
 test "a pin moves nothing in a seasoned bar, unless the bar lacks its hit" {
   tab = open_tab("/")
@@ -270,7 +271,9 @@ test "Pin all counts the bars that lose their seasoning, though none of them is 
   tab = open_tab("/")
   click_all(tab, ["Drop", spot(:shell, "5"), css(".recipe-boiled"), "Add soft", spot(:bell, "2")])
   click_all(tab, [css(".recipe-scrambled"), spot(:bell, "2"), "Pin all"])
-  expect tab.is_visible("Seasoning was lost from 2 bars. Undo brings it back.")
+  expect tab.is_visible(
+    "Seasoning was lost from 2 bars. Your seasoned groove went to Recent. Undo brings it back."
+  )
   expect seasoned_cards(tab) == [Recipe.scrambled]
 }
 

@@ -108,7 +108,8 @@ test "in three tabs, no groove that's replaced is lost, and the latest change is
     }
 
     if next != model.grooves[at] {
-      if deed is not :tap | :season { model.keep(model.grooves[at], next) }
+      is_kept = if deed is :tap { model.grooves[at].is_seasoned() } else { deed is not :season }
+      if is_kept { model.keep(model.grooves[at], next) }
       model.change(at, next)
     }
 

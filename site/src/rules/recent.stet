@@ -1,4 +1,5 @@
-// The drummer's own grooves that were last replaced by Clear, a pick or a link.
+// The drummer's own grooves that were last replaced by Clear, a pick, a link or an edit that took
+// seasoning off.
 import format { Flat }
 import json { Json }
 import ./groove { Voice }

@@ -48,11 +48,13 @@ fn edit_groove(edited: Groove) {
   }
 
   next = counter.order.platter.with_groove(edited)
-  lost = counter.order.platter.seasoned.size - next.seasoned.size
+  lost = counter.order.platter.seasoned.count((way, _) => not next.seasoned.has(way))
+  if lost > 0 { memory.note_replacement(counter.order.platter, next) }
   set_groove(next)
   if lost > 0 {
     toasts.show(
-      "Seasoning was lost from {lost.with_noun("bar", "bars")}. Undo brings it back.",
+      "Seasoning was lost from {lost.with_noun("bar", "bars")}. "
+        + "Your seasoned groove went to Recent. Undo brings it back.",
       kind: :warning,
       duration: 8s,
     )

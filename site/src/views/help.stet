@@ -54,7 +54,8 @@ pub view Help() {
       </p>
       <p>
         "Each meter, grouping and recipe keeps its own seasoning. Changing your groove's strokes takes it all off, "
-        "and pinning a hit takes it off any bar that lacks that hit. Undo brings it back."
+        "and pinning a hit takes it off any bar that lacks that hit. "
+        "The seasoned groove then goes to Recent, in the groove list, and Undo brings it back too."
       </p>
       <p>
         "Hits never change their order, and a pinned one may move but is never dropped. "
