@@ -222,3 +222,22 @@ test "a pin sends the groove to Recent only if it takes seasoning off, and Undo 
     expect recent(tab) == ["Groove A: 1 bell, 8 spatulas, 2 shells, 3 toasters, 3 pins, seasoned"]
   }
 }
+
+test "picking the oldest of five pushes out the next oldest, so Undo and a tap can't lose it" {
+  tab = open_tab("/")
+  tab.click("Clear")
+  for step in 0..5 {
+    tap_bell(tab, step)
+    tab.click("Clear")
+  }
+
+  expect letters(tab) == "EDCBA"
+  for step in 0..2 { tap_bell(tab, step) }
+  tab.type(menu, "Groove A: 1 bell")
+  expect letters(tab) == "FEDCA" and recent(tab)[0] == "Groove F: 2 bells"
+  expect old_lane(tab, "bell") == "m---------------" and tab.value(menu) == "a"
+  tab.click("Undo")
+  tap_bell(tab, 9)
+  tab.reload()
+  expect letters(tab) == "FEDCA"
+}
