@@ -13,6 +13,9 @@ const special_grooves = Special.all.map(special => special.groove())
 // pushes out.
 pub type Letter = a | b | c | d | e | f
 
+// What put another groove in a groove's place.
+pub type Cause = pick | clear | link | lost_seasoning
+
 pub data Entry { key letter: Letter, platter: Flat<Platter> }
 
 // The newest is first.
@@ -36,7 +39,7 @@ fn is_own(platter: Platter) -> Bool {
   platter.is_seasoned() or not (platter.groove.is_empty() or special_grooves.has(platter.groove))
 }
 
-pub fn Recent.note_replacement(edit self, replaced: Platter, replacement: Platter) {
+pub fn Recent.note_replacement(edit self, replaced: Platter, replacement: Platter, cause: Cause) {
   spec is_homemade = (any moment in replaced.groove.moments { not moment.is_rest() })
     and not special_grooves.has(replaced.groove)
   spec would_be_lost = replaced != replacement and (is_homemade or replaced.seasoned.size > 0)
@@ -51,6 +54,15 @@ pub fn Recent.note_replacement(edit self, replaced: Platter, replacement: Platte
   claim if would_be_lost { @entries[1..] == others[..min(others.size, 4)] }
   claim every entry in old @entries {
     if would_be_lost and entry.platter.value == replaced { @entries.first() == entry }
+  }
+
+  // Whatever the order, a groove stays, with its letter, unless a sixth needs its room. One that's
+  // being picked stays even then.
+  claim every entry in old @entries {
+    @entries.has(entry)
+      or ((old @entries).size == 5
+        and others.size == 5
+        and not (cause is :pick and entry.platter.value == replacement))
   }
 
   if replaced == replacement or not is_own(replaced) { return }

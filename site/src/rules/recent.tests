@@ -32,7 +32,7 @@ test "Recent has the last five of one's own grooves that were replaced, each wit
 ) {
   var recent = Recent(), model = List<Sample>(), current = Sample.empty
   for next in trail {
-    recent.note_replacement(current.platter(), next.platter())
+    recent.note_replacement(current.platter(), next.platter(), :link)
     if current != next and current is :unpinned(_) | :bell(_) | :seasoned(_) {
       model = [current] + model.filter(it => it != current)
     }
@@ -46,7 +46,7 @@ test "Recent has the last five of one's own grooves that were replaced, each wit
 
 test "a groove is stored with every accent and pin, and its seasoning" (seed: u16) {
   var recent = Recent()
-  recent.note_replacement(random_platter(seed, [odd_ways[seed % 60]]), Platter(Groove {}))
+  recent.note_replacement(random_platter(seed, [odd_ways[seed % 60]]), Platter(Groove {}), :clear)
   expect json.try_decode<Recent>(json.encode(recent)) == recent
 }
 

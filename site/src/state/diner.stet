@@ -4,6 +4,7 @@ import widgets/toasts
 import ../rules/groove { Accent, Groove, Step, Voice }
 import ../rules/journey
 import ../rules/platter { Platter, Way }
+import ../rules/recent { Cause }
 import ../rules/seasoning { Act }
 import ./counter
 import ./memory
@@ -44,12 +45,15 @@ fn edit_groove(edited: Groove) {
   // No bar's seasoning goes unless the groove that had it has been reported to Recent.
   claim before set_groove(after) {
     (every way, bar in old counter.order.platter.seasoned { after.seasoned.get(way) == bar })
-      or memory.note_replacement(old counter.order.platter, after) called
+      or memory.note_replacement(old counter.order.platter, after, :lost_seasoning) called
   }
 
   next = counter.order.platter.with_groove(edited)
   lost = counter.order.platter.seasoned.count((way, _) => not next.seasoned.has(way))
-  if lost > 0 { memory.note_replacement(counter.order.platter, next) }
+  if lost > 0 {
+    memory.note_replacement(counter.order.platter, next, :lost_seasoning)
+  }
+
   set_groove(next)
   if lost > 0 {
     toasts.show(
@@ -61,15 +65,17 @@ fn edit_groove(edited: Groove) {
   }
 }
 
-pub fn clear() { replace_groove(Platter(Groove {})) }
+pub fn clear() { replace_groove(Platter(Groove {}), :clear) }
 
-pub fn replace_groove(chosen: Platter) {
+pub fn pick(chosen: Platter) { replace_groove(chosen, :pick) }
+
+fn replace_groove(chosen: Platter, cause: Cause) {
   claim before set_groove(next) {
-    memory.note_replacement(old counter.order.platter, next) called
+    memory.note_replacement(old counter.order.platter, next, cause) called
   }
 
   loses_seasoning = counter.order.platter.is_seasoned() and chosen != counter.order.platter
-  memory.note_replacement(counter.order.platter, chosen)
+  memory.note_replacement(counter.order.platter, chosen, cause)
   set_groove(chosen)
   if loses_seasoning {
     toasts.show("Your seasoning went to Recent with its groove. Undo brings it back.")

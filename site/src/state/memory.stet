@@ -5,7 +5,7 @@ import json { Json }
 import storage
 import ../rules/meter { Meter }
 import ../rules/platter { Platter }
-import ../rules/recent { Recent }
+import ../rules/recent { Cause, Recent }
 import ../rules/recipe { Recipe }
 import ./player { Tempo }
 
@@ -37,14 +37,17 @@ pub fn note_opening(shown: Slip, is_from_address: Bool) {
   before = @in_tab.value
   if is_from_address and before != shown {
     if @last is some(remembered) {
-      note_replacement(remembered.platter.value, shown.platter.value)
+      note_replacement(remembered.platter.value, shown.platter.value, :link)
     }
 
     @in_browser.set(copy shown)
   }
 
   // The groove that this tab had is the one that was seen to go, so it ends up first.
-  if before is some(slip) { note_replacement(slip.platter.value, shown.platter.value) }
+  if before is some(slip) {
+    note_replacement(slip.platter.value, shown.platter.value, :link)
+  }
+
   @in_tab.set(copy shown)
 }
 
@@ -55,10 +58,10 @@ pub fn note_return(shown: Slip) {
   note_opening(shown, is_from_address: true)
 }
 
-pub fn note_replacement(replaced: Platter, replacement: Platter) {
+pub fn note_replacement(replaced: Platter, replacement: Platter, cause: Cause) {
   // This tab may not have heard of another's latest addition, so it starts from what's stored.
   stored = json.try_decode<Recent>(Storage.get(:local, recent_key) else "") else @shelf.value
   var edited = copy stored
-  edited.note_replacement(replaced, replacement)
+  edited.note_replacement(replaced, replacement, cause)
   if edited != stored { @shelf.set(edited) }
 }

@@ -15,9 +15,9 @@ pub view GrooveMenu() {
 
   fn pick(name: Str) {
     if Special.from_name(name) is some(special) {
-      diner.replace_groove(Platter(special.groove()))
+      diner.pick(Platter(special.groove()))
     } else if memory.recents.first_where(it => it.letter.name == name) is some(entry) {
-      diner.replace_groove(entry.platter.value)
+      diner.pick(entry.platter.value)
     }
   }
 
