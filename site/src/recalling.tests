@@ -59,11 +59,11 @@ test "Recent holds five, newest first, and a groove that's put there again moves
   for special in ["Greasy Funk", "Disco Fries"] { tab.type(menu, special) }
   expect letters(tab) == "CFEDB"
 
-  // A special with other pins is one's own. It pushes out the oldest, even as that's being picked.
+  // A special with other pins is one's own. It pushes out the oldest that isn't being picked.
   tab.click("Unpin all")
   tab.type(menu, "Groove B: 1 bell")
-  expect letters(tab) == "ACFED" and old_lane(tab, "bell") == "-m--------------"
-  expect tab.value(menu) == ""
+  expect letters(tab) == "ACFEB" and old_lane(tab, "bell") == "-m--------------"
+  expect tab.value(menu) == "b"
 }
 
 test "a link puts the remembered groove first under Recent, and a reload changes nothing" {

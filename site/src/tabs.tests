@@ -33,11 +33,13 @@ fn Model.change(edit self, tab: Size, groove: Platter) {
   @remembered = groove
 }
 
-fn Model.keep(edit self, take replaced: Platter, replacement: Platter) {
+fn Model.keep(edit self, take replaced: Platter, replacement: Platter, is_pick: Bool = false) {
   if replaced == replacement or replaced == Platter(Groove {}) { return }
   if Special.all.any(it => Platter(it.groove()) == replaced) { return }
   @recent = [replaced] + @recent.filter(it => it != replaced)
-  @recent.truncate(5)
+  if @recent.size > 5 {
+    _ = @recent.remove(if is_pick and @recent[5] == replacement { 4 } else { 5 })
+  }
 }
 
 const way = Way { meter: Signature.five_four.usual_meter(), recipe: :sunny }
@@ -109,7 +111,10 @@ test "in three tabs, no groove that's replaced is lost, and the latest change is
 
     if next != model.grooves[at] {
       is_kept = if deed is :tap { model.grooves[at].is_seasoned() } else { deed is not :season }
-      if is_kept { model.keep(model.grooves[at], next) }
+      if is_kept {
+        model.keep(model.grooves[at], next, is_pick: deed is :special | :recall)
+      }
+
       model.change(at, next)
     }
 

@@ -49,9 +49,15 @@ pub fn Recent.note_replacement(edit self, replaced: Platter, replacement: Platte
     identical(self, old self)
   }
 
-  // The others keep their order and their letters, and only the oldest goes, if there's no room.
+  // The others keep their order and their letters, and if there's no room, the oldest that isn't
+  // being picked goes.
   spec others = (old @entries).filter(entry => entry.platter.value != replaced)
-  claim if would_be_lost { @entries[1..] == others[..min(others.size, 4)] }
+  spec is_oldest_picked = cause is :pick and others.get(4)?.platter.value == replacement
+  claim if would_be_lost {
+    @entries[1..]
+      == if is_oldest_picked { others[..3] + others[4..] } else { others[..min(others.size, 4)] }
+  }
+
   claim every entry in old @entries {
     if would_be_lost and entry.platter.value == replaced { @entries.first() == entry }
   }
@@ -67,24 +73,8 @@ pub fn Recent.note_replacement(edit self, replaced: Platter, replacement: Platte
 
   if replaced == replacement or not is_own(replaced) { return }
 
-  // Equal platters may list their bars in different orders, so the prover is shown that at most one
-  // entry matches.
-  prove every one in @entries {
-    every other in @entries {
-      if one.platter.value == replaced and other.platter.value == replaced {
-        one.platter == other.platter
-      }
-    }
-  }
-
-  prove every one in @entries {
-    every other in @entries {
-      if one.platter.value == replaced and other.platter.value == replaced {
-        one.letter == other.letter
-      }
-    }
-  }
-
+  proof has_once(self, replaced)
+  proof has_once(self, replacement)
   letter =
     @entries.first_where(entry => entry.platter.value == replaced)?.letter else @free_letter()
   @entries.retain(entry => entry.platter.value != replaced)
@@ -96,8 +86,32 @@ pub fn Recent.note_replacement(edit self, replaced: Platter, replacement: Platte
     }
   }
 
+  if @entries.size == capacity {
+    spares_oldest = cause is :pick and @entries[capacity - 1].platter.value == replacement
+    _ = @entries.remove(if spares_oldest { capacity - 2 } else { capacity - 1 })
+  }
+
   @entries.insert(0, Entry { letter, platter: Flat(replaced) })
-  @entries.truncate(capacity)
+}
+
+// Equal platters may list their bars in different orders, so the prover is shown that at most one
+// entry matches.
+proof fn has_once(recent: Recent, platter: Platter) {
+  claim every one in recent.entries {
+    every other in recent.entries {
+      if one.platter.value == platter and other.platter.value == platter {
+        one.letter == other.letter
+      }
+    }
+  }
+
+  prove every one in recent.entries {
+    every other in recent.entries {
+      if one.platter.value == platter and other.platter.value == platter {
+        one.platter == other.platter
+      }
+    }
+  }
 }
 
 fn Recent.free_letter(self) -> Letter {

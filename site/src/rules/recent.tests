@@ -28,18 +28,21 @@ fn label_of(letter: Letter, take platter: Platter) -> Text {
 }
 
 test "Recent has the last five of one's own grooves that were replaced, each with its own label" (
-  trail: List<Sample>,
+  trail: List<(Sample, Cause)>,
 ) {
   var recent = Recent(), model = List<Sample>(), current = Sample.empty
-  for next in trail {
-    recent.note_replacement(current.platter(), next.platter(), :link)
+  for (next, cause) in trail {
+    recent.note_replacement(current.platter(), next.platter(), cause)
     if current != next and current is :unpinned(_) | :bell(_) | :seasoned(_) {
       model = [current] + model.filter(it => it != current)
+      if model.size > 5 {
+        oldest = model.last_where(it => cause != :pick or it != next) else panic("there are six")
+        model = model.filter(it => it != oldest)
+      }
     }
 
     current = next
-    expect recent.entries.map(it => it.platter.value)
-      == model[..min(model.size, 5)].map(it => it.platter())
+    expect recent.entries.map(it => it.platter.value) == model.map(it => it.platter())
     expect Set.of(recent.entries.map(it => it.label())).size == recent.entries.size
   }
 }
