@@ -241,3 +241,27 @@ test "picking the oldest of five pushes out the next oldest, so Undo and a tap c
   tab.reload()
   expect letters(tab) == "FEDCA"
 }
+
+test "the arrows walk out of Recent and back, since a pick moves nothing that's already there" {
+  set_time_limit(120s)
+  tab = open_tab("/")
+  tab.click("Clear")
+  for bells in 1..=2 {
+    for step in 0..bells { tap_bell(tab, step) }
+    tab.click("Clear")
+  }
+
+  tab.type(menu, "Groove A: 1 bell")
+  for (key, values) in [
+    ("up", "b rush bossa disco funk rock"),
+    ("down", "funk disco bossa rush b a"),
+  ] {
+    for value in values.split(' ') {
+      tab.press_in(menu, key)
+      expect tab.value(menu) == value and letters(tab) == "BA"
+    }
+  }
+
+  tab.click("Clear")
+  expect letters(tab) == "AB"
+}
