@@ -71,6 +71,12 @@ pub fn Recent.note_replacement(edit self, replaced: Platter, replacement: Platte
         and not (cause is :pick and entry.platter.value == replacement))
   }
 
+  // No pick shuffles the list under someone who is going through it.
+  claim if cause is :pick {
+    @entries.filter(entry => (old @entries).has(entry))
+      == (old @entries).filter(entry => @entries.has(entry))
+  }
+
   if replaced == replacement or not is_own(replaced) { return }
 
   proof has_once(self, replaced)
