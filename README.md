@@ -50,7 +50,7 @@ Anything else is refused, changes nothing, and says why.
 - **The last order and tempo** come back when the page is opened with no order in its address. With several tabs, the latest change is the one remembered, and no tab changes another's order. Opening a link is a change, and a reload isn't.
 - **A link's order wins** over the remembered one, and so does a valid tempo in any address. A link that can't be read gives a warning, and brings back the remembered order if there is one.
 - **Recent,** in the groove list, gets a groove of your own when Clear, a pick or a link replaces it with a different one, or an edit takes seasoning off it. A groove is your own if it's seasoned, which its label says, or if it isn't empty and isn't exactly one of the specials, pins included. A link replaces the remembered groove, and also the one that its tab was showing, which goes first.
-- Recent holds five at most, newest first, each once. A sixth pushes out the oldest, or the next oldest if the oldest is being picked. A groove that's put there again moves to the top. Each has a letter, which it keeps while it's there. Picking one leaves the meter and the recipe alone, and Undo takes it back.
+- Recent holds five at most, newest first, each once. A sixth pushes out the oldest, or the next oldest if the oldest is being picked. If a pick replaces a groove that's already there, it stays in its place, so the arrows can walk the list. Clear, a link and an edit that takes seasoning off move it to the top. Each has a letter, which it keeps while it's there. Picking one leaves the meter and the recipe alone, and Undo takes it back.
 - If the browser won't store anything, or what's stored can't be read, the page works without it, and says nothing.
 
 ## What's proved
@@ -91,8 +91,8 @@ These are proved of the acts and edits themselves. The controls are only tested:
 
 **Recent** (rules/recent.stet and state/diner.stet)
 
-- **When Recent is told that a groove of your own was replaced by a different one, it puts the old one first,** with every accent and pin, and its seasoning. The others keep their order and their letters. If there's no room the oldest goes, or the next oldest if the oldest is being picked. Any other replacement leaves Recent alone.
-- **A replacement takes a groove out of Recent only to make room for a sixth, and never the one that's being picked.**
+- **When Recent is told that a groove of your own was replaced by a different one, it puts the old one first,** with every accent and pin, and its seasoning, unless it was a pick and the old one is there already. The others keep their order and their letters. If there's no room the oldest goes, or the next oldest if the oldest is being picked. Any other replacement leaves Recent alone.
+- **A replacement takes a groove out of Recent only to make room for a sixth, and never the one that's being picked.** No pick changes the order of those that stay.
 - **Recent never has more than five grooves, or the same groove or letter twice.** With other seasoning, a groove isn't the same.
 - **The function behind Clear and the groove list reports each replacement before it makes it.** **So does the one behind taps and the pin buttons, whenever a bar would lose its seasoning.** That a link does too, and that other edits don't, is only tested. Undo and Redo report nothing.
 

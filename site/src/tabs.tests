@@ -36,6 +36,7 @@ fn Model.change(edit self, tab: Size, groove: Platter) {
 fn Model.keep(edit self, take replaced: Platter, replacement: Platter, is_pick: Bool = false) {
   if replaced == replacement or replaced == Platter(Groove {}) { return }
   if Special.all.any(it => Platter(it.groove()) == replaced) { return }
+  if is_pick and @recent.has(replaced) { return }
   @recent = [replaced] + @recent.filter(it => it != replaced)
   if @recent.size > 5 {
     _ = @recent.remove(if is_pick and @recent[5] == replacement { 4 } else { 5 })

@@ -43,7 +43,9 @@ pub fn Recent.note_replacement(edit self, replaced: Platter, replacement: Platte
   spec is_homemade = (any moment in replaced.groove.moments { not moment.is_rest() })
     and not special_grooves.has(replaced.groove)
   spec would_be_lost = replaced != replacement and (is_homemade or replaced.seasoned.size > 0)
-  claim if would_be_lost {
+  spec is_there = any entry in old @entries { entry.platter.value == replaced }
+  spec goes_first = would_be_lost and not (cause is :pick and is_there)
+  claim if goes_first {
     @entries.first()?.platter.value == replaced
   } else {
     identical(self, old self)
@@ -53,13 +55,13 @@ pub fn Recent.note_replacement(edit self, replaced: Platter, replacement: Platte
   // being picked goes.
   spec others = (old @entries).filter(entry => entry.platter.value != replaced)
   spec is_oldest_picked = cause is :pick and others.get(4)?.platter.value == replacement
-  claim if would_be_lost {
+  claim if goes_first {
     @entries[1..]
       == if is_oldest_picked { others[..3] + others[4..] } else { others[..min(others.size, 4)] }
   }
 
   claim every entry in old @entries {
-    if would_be_lost and entry.platter.value == replaced { @entries.first() == entry }
+    if goes_first and entry.platter.value == replaced { @entries.first() == entry }
   }
 
   // Whatever the order, a groove stays, with its letter, unless a sixth needs its room. One that's
@@ -72,17 +74,22 @@ pub fn Recent.note_replacement(edit self, replaced: Platter, replacement: Platte
   }
 
   // No pick shuffles the list under someone who is going through it.
-  claim if cause is :pick {
-    @entries.filter(entry => (old @entries).has(entry))
-      == (old @entries).filter(entry => @entries.has(entry))
+  claim every was_at, one in old @entries {
+    every other in (old @entries)[was_at..] {
+      every at, entry in @entries {
+        if cause is :pick and entry.letter == one.letter {
+          every earlier in @entries[..at] { earlier.letter != other.letter }
+        }
+      }
+    }
   }
 
   if replaced == replacement or not is_own(replaced) { return }
+  if cause is :pick and @letter_of(replaced) is not none { return }
 
   proof has_once(self, replaced)
   proof has_once(self, replacement)
-  letter =
-    @entries.first_where(entry => entry.platter.value == replaced)?.letter else @free_letter()
+  letter = @letter_of(replaced) else @free_letter()
   @entries.retain(entry => entry.platter.value != replaced)
   prove every entry in @entries { entry.letter != letter }
   prove every entry in @entries { Flat(replaced) != entry.platter }
@@ -118,6 +125,10 @@ proof fn has_once(recent: Recent, platter: Platter) {
       }
     }
   }
+}
+
+fn Recent.letter_of(self, platter: Platter) -> Letter? {
+  @entries.first_where(entry => entry.platter.value == platter)?.letter
 }
 
 fn Recent.free_letter(self) -> Letter {

@@ -33,7 +33,8 @@ test "Recent has the last five of one's own grooves that were replaced, each wit
   var recent = Recent(), model = List<Sample>(), current = Sample.empty
   for (next, cause) in trail {
     recent.note_replacement(current.platter(), next.platter(), cause)
-    if current != next and current is :unpinned(_) | :bell(_) | :seasoned(_) {
+    stays_put = cause is :pick and model.has(current)
+    if current != next and not stays_put and current is :unpinned(_) | :bell(_) | :seasoned(_) {
       model = [current] + model.filter(it => it != current)
       if model.size > 5 {
         oldest = model.last_where(it => cause != :pick or it != next) else panic("there are six")
