@@ -265,3 +265,18 @@ test "the arrows walk out of Recent and back, since a pick moves nothing that's 
   tab.click("Clear")
   expect letters(tab) == "AB"
 }
+
+test "once storage is full, Recent goes on growing in its tab" {
+  set_time_limit(120s)
+  tab = open_tab("/")
+  tab.click("Clear")
+  for bells in 1..=3 {
+    tab.set_storage_full(bells > 1)
+    for step in 0..bells { tap_bell(tab, step) }
+    tab.click("Clear")
+  }
+
+  expect recent(tab) == ["Groove C: 3 bells", "Groove B: 2 bells", "Groove A: 1 bell"]
+  tab.type(menu, "Groove B: 2 bells")
+  expect old_lane(tab, "bell") == "mm--------------"
+}
