@@ -52,6 +52,7 @@ Anything else is refused, changes nothing, and says why.
 - **Recent,** in the groove list, gets a groove of your own when Clear, a pick or a link replaces it with a different one, or an edit takes seasoning off it. A groove is your own if it's seasoned, which its label says, or if it isn't empty and isn't exactly one of the specials, pins included. A link replaces the remembered groove, and also the one that its tab was showing, which goes first.
 - Recent holds five at most, newest first, each once. A sixth pushes out the oldest, or the next oldest if the oldest is being picked. If a pick replaces a groove that's already there, it stays in its place, so the arrows can walk the list. Clear, a link and an edit that takes seasoning off move it to the top. Each has a letter, which it keeps while it's there. Picking one leaves the meter and the recipe alone, and Undo takes it back.
 - If the browser won't store anything, or what's stored can't be read, the page works without it, and says nothing.
+- A groove that can't be stored stays in its tab's Recent until the page is closed or loaded again, and is stored with the next replacement that finds room. Meanwhile, what other tabs add comes in at the top. If two tabs have given one letter to different grooves, each keeps its own, and shows the other's under a free letter.
 
 ## What's proved
 
@@ -93,10 +94,11 @@ These are proved of the acts and edits themselves. The controls are only tested:
 
 - **When Recent is told that a groove of your own was replaced by a different one, it puts the old one first,** with every accent and pin, and its seasoning, unless it was a pick and the old one is there already. The others keep their order and their letters. If there's no room the oldest goes, or the next oldest if the oldest is being picked. Any other replacement leaves Recent alone.
 - **A replacement takes a groove out of Recent only to make room for a sixth, and never the one that's being picked.** No pick changes the order of those that stay.
+- **Taking in what other tabs have stored does so only for room too, and spares the one being picked.** Those that stay keep their letters, and what the others added is left out only if Recent is full.
 - **Recent never has more than five grooves, or the same groove or letter twice.** With other seasoning, a groove isn't the same.
 - **The function behind Clear and the groove list reports each replacement before it makes it.** **So does the one behind taps and the pin buttons, whenever a bar would lose its seasoning.** That a link does too, and that other edits don't, is only tested. Undo and Redo report nothing.
 
-Each report starts from the Recent that the browser has stored. Reading it, passing the report on and storing it again are only tested, so it isn't proved that a groove stays in Recent. While storage is full, the next one to be added can take its place (see REVIEWS.md).
+Reading the stored Recent, passing each report on and storing the result are only tested. So are the order in which two tabs' grooves are listed, and which of them makes room.
 
 **What's seen and heard** (rules/journey.stet, rules/offers.stet and sound/setlist.stet)
 
@@ -121,7 +123,7 @@ That a grouping adds up to its signature, that a link's order, seasoning and tem
 - That a mouse and a finger can reach each control, served and refused, at widths from 360 to 1,920 and with a browser font of 16, 20 or 24 (site/test/reach.py).
 - The MIDI file. A separate reader reads back generated bars in every signature, every length of silence and every tempo.
 - Editing, undo and links, and that a reload keeps the order and the tempo straight after any generated series of changes.
-- What the browser keeps: the last order and tempo, and storage that's full or damaged. Random sessions in three tabs are compared with a plain model. A page that Back wakes without loading it is only imitated.
+- What the browser keeps: the last order and tempo, and storage that's full or damaged. Random sessions in three tabs are compared with a plain model, and others in two tabs fill and empty the storage as they go. A page that Back wakes without loading it is only imitated.
 - When sounds are played, through a fake speaker, at every bar length. The samples are tested for attack, loudness and rough pitch, and the loudest mix that any groove could make at each steady tempo is tested not to clip. But no test can say that they sound like a kitchen.
 
 ## The code
@@ -129,7 +131,7 @@ That a grouping adds up to its signature, that a link's order, seasoning and tem
 | In site/src | |
 |-|-|
 | rules/ | The groove, the meters, the refit and the seasoning, with no vars or views. Begin with refit.stet, and then platter.stet |
-| rules/proofs/ | The lemmas behind the claims in search.stet, the claim about pinning a survivor, and those about the bar that Steady spatula leaves |
+| rules/proofs/ | The lemmas behind the claims in search.stet, the claim about pinning a survivor, those about the bar that Steady spatula leaves, and Recent's |
 | sound/ | The synthesizer, the order of play, the speaker and MIDI |
 | state/ | The order on the counter, the seasoning tools, the player, the address, the browser's memory and the keys |
 | views/ | The board, the kitchen and the controls, each with its styles |

@@ -280,3 +280,32 @@ test "once storage is full, Recent goes on growing in its tab" {
   tab.type(menu, "Groove B: 2 bells")
   expect old_lane(tab, "bell") == "mm--------------"
 }
+
+test "a groove that's being picked stays, even if another tab has just pushed it out" {
+  set_time_limit(120s)
+  tab = open_tab("/")
+  tab.click("Clear")
+  for step in 0..5 {
+    tap_bell(tab, step)
+    tab.click("Clear")
+  }
+
+  elsewhere = open_blank_tab(browser: "phone")
+  elsewhere.store(:local, "recent", tab.stored(:local, "recent"))
+  elsewhere.visit(plain_link)
+  elsewhere.click("Clear")
+  tab.store(:local, "recent", elsewhere.stored(:local, "recent"), is_heard: false)
+  tab.type(menu, "Groove A: 1 bell")
+  expect letters(tab) == "FEDCA" and tab.value(menu) == "a"
+}
+
+test "a tab's Recent outlasts storage that's wiped or damaged, and is stored with the next groove" {
+  tab = open_tab(plain_link)
+  tab.click("Clear")
+  tab.store(:local, "recent", each(none, some("toast")))
+  expect recent(tab) == ["Groove A: 2 shells, 2 toasters"]
+  tap_bell(tab, 0)
+  tab.click("Clear")
+  tab.reload()
+  expect recent(tab) == ["Groove B: 1 bell", "Groove A: 2 shells, 2 toasters"]
+}

@@ -6,6 +6,8 @@ import ./groove { Voice }
 import ./platter { Platter }
 import ./specials { Special }
 
+part proofs/recent
+
 const capacity = 5
 const special_grooves = Special.all.map(special => special.groove())
 
@@ -85,11 +87,11 @@ pub fn Recent.note_replacement(edit self, replaced: Platter, replacement: Platte
   }
 
   if replaced == replacement or not is_own(replaced) { return }
-  if cause is :pick and @letter_of(replaced) is not none { return }
+  if cause is :pick and @has(replaced) { return }
 
   proof has_once(self, replaced)
   proof has_once(self, replacement)
-  letter = @letter_of(replaced) else @free_letter()
+  letter = @letter_of(replaced) else free_letter(none, it => uses(@entries, it))
   @entries.retain(entry => entry.platter.value != replaced)
   prove every entry in @entries { entry.letter != letter }
   prove every entry in @entries { Flat(replaced) != entry.platter }
@@ -107,32 +109,133 @@ pub fn Recent.note_replacement(edit self, replaced: Platter, replacement: Platte
   @entries.insert(0, Entry { letter, platter: Flat(replaced) })
 }
 
-// Equal platters may list their bars in different orders, so the prover is shown that at most one
-// entry matches.
-proof fn has_once(recent: Recent, platter: Platter) {
-  claim every one in recent.entries {
-    every other in recent.entries {
-      if one.platter.value == platter and other.platter.value == platter {
-        one.letter == other.letter
-      }
-    }
+// Takes in what other tabs have added to the stored Recent since it was `seen`. This one may have
+// grooves that couldn't be stored, so it isn't simply replaced.
+pub fn Recent.catch_up(edit self, seen: Recent, stored: Recent, picked: read Platter?) {
+  // A groove stays, with its letter, unless there's no room. One that's being picked stays even
+  // then.
+  claim every entry in old @entries {
+    @entries.has(entry) or (@entries.size == 5 and entry.platter.value != picked)
   }
 
-  prove every one in recent.entries {
-    every other in recent.entries {
-      if one.platter.value == platter and other.platter.value == platter {
-        one.platter == other.platter
+  // Nor is another tab's addition left out while there's room, so storing this doesn't erase it.
+  claim every entry in stored.entries {
+    seen.has(entry.platter.value) or @has(entry.platter.value) or @entries.size == 5
+  }
+
+  var grooves = stored.added_since(seen)
+  for at, entry in @entries {
+    invariant are_distinct(grooves)
+    invariant covers(grooves, seen, stored)
+    invariant every done in @entries[..at] { grooves.has(done.platter.value) }
+
+    if not grooves.has(entry.platter.value) { grooves.push(entry.platter.value) }
+  }
+
+  // What another tab has pushed out goes first, since that tab may have spared the oldest.
+  unstored = @added_since(seen)
+  while grooves.size > capacity {
+    invariant are_distinct(grooves)
+    invariant grooves.size >= 5 or covers(grooves, seen, stored)
+    invariant every entry in @entries {
+      grooves.has(entry.platter.value) or (grooves.size >= 5 and entry.platter.value != picked)
+    }
+
+    pushed_out =
+      grooves.find_last_where(it => it != picked and not stored.has(it) and not unstored.has(it))
+    leaving = pushed_out
+      else grooves.find_last_where(it => it != picked)
+      else panic("only one groove is being picked")
+    prove grooves[leaving] != picked
+    prove every entry in @entries {
+      entry.platter.value != grooves[leaving] or entry.platter.value != picked
+    } by {
+      if picked is some(one) { equals_agree(entry.platter.value, grooves[leaving], one) }
+    }
+
+    _ = grooves.remove(leaving)
+  }
+
+  self = @lettered(grooves, stored)
+}
+
+// Grooves are added at the top, so these are all that's above the part that has kept its order.
+fn Recent.added_since(self, earlier: Recent) -> List<Platter> {
+  claim are_distinct(result)
+  claim covers(result, earlier, self)
+
+  var count = @entries.size
+  for entry in reverse earlier.entries {
+    invariant 0 <= count <= @entries.size
+    invariant every below in @entries[count..] { earlier.has(below.platter.value) }
+
+    if count > 0 and @entries[count - 1].platter == entry.platter { count -= 1 }
+  }
+
+  @entries[..count].map(entry => entry.platter.value)
+}
+
+// A groove that's here keeps its letter. A newcomer has its stored one, unless that's taken.
+fn Recent.lettered(self, grooves: [Platter], stored: Recent) -> Recent {
+  proved require grooves.size <= capacity and are_distinct(grooves)
+  claim result.entries.size == grooves.size
+  claim every entry in stored.entries {
+    if grooves.has(entry.platter.value) { result.has(entry.platter.value) }
+  }
+
+  claim every entry in @entries {
+    if grooves.has(entry.platter.value) { result.entries.has(entry) }
+  }
+
+  staying = grooves.filter_map(groove => @letter_of(groove))
+  var entries = List<Entry>()
+  for index, groove in grooves {
+    invariant entries.size == index
+    invariant every at, entry in entries {
+      identical(entry.platter.value, grooves[at]) and match @letter_of(grooves[at]) {
+        some(letter) => entry.letter == letter
+        none => not staying.has(entry.letter)
       }
     }
+
+    invariant every later, entry in entries {
+      every earlier in 0..later { entries[earlier].letter != entry.letter }
+    }
+
+    prove every other in grooves[..index] {
+      @letter_of(groove) is none or @letter_of(other) != @letter_of(groove)
+    } by {
+      letters_differ(self, other, groove)
+    }
+
+    letter = @letter_of(groove)
+      else free_letter(stored.letter_of(groove), it => staying.has(it) or uses(entries, it))
+    entries.push(Entry { letter, platter: Flat(groove) })
   }
+
+  prove every entry in @entries {
+    every at, groove in grooves {
+      if groove == entry.platter.value { entries[at] == entry }
+    }
+  } by {
+    has_once(self, entry.platter.value)
+    prove if groove == entry.platter.value { @letter_of(groove) == entry.letter }
+  }
+
+  Recent { entries }
 }
+
+fn uses(entries: [Entry], letter: Letter) -> Bool { entries.any(entry => entry.letter == letter) }
+
+fn Recent.has(self, platter: Platter) -> Bool { @letter_of(platter) is not none }
 
 fn Recent.letter_of(self, platter: Platter) -> Letter? {
   @entries.first_where(entry => entry.platter.value == platter)?.letter
 }
 
-fn Recent.free_letter(self) -> Letter {
-  Letter.all.first_where(letter => @entries.all(entry => entry.letter != letter))
+fn free_letter(preferred: Letter?, is_taken: fn(Letter) -> Bool) -> Letter {
+  if preferred is some(letter) and not is_taken(letter) { return letter }
+  Letter.all.first_where(letter => not is_taken(letter))
     else panic("there are more letters than entries")
 }
 

@@ -48,6 +48,54 @@ test "Recent has the last five of one's own grooves that were replaced, each wit
   }
 }
 
+fn grooves(recent: Recent) -> List<Platter> { recent.entries.map(it => it.platter.value) }
+
+type Clearer = this_tab(is_stored: Bool) | other_tab
+
+test "a tab that can't always store has the five newest grooves that it or another has cleared" (
+  trail: List<(Beat, Clearer)>,
+) {
+  var recent = Recent(), stored = Recent(), model = List<Platter>()
+  for (step, clearer) in trail {
+    (cleared, seen) = (Platter(bell_on(step)), copy stored)
+    if clearer is :this_tab(is_stored) {
+      recent.note_replacement(cleared, Platter(Groove {}), :clear)
+      if is_stored { stored = copy recent }
+    } else {
+      stored.note_replacement(cleared, Platter(Groove {}), :clear)
+      if stored == seen { continue }  // It was first already, so there's nothing to hear of.
+      recent.catch_up(seen, stored, none)
+    }
+
+    model = [cleared] + model.filter(it => it != cleared)
+    expect grooves(recent) == model.first_items(5)
+  }
+}
+
+test "a tab with nothing unstored catches up to just what's stored, however much it has missed" (
+  before: List<Beat>,
+  missed: List<(Beat, Beat, Cause)>,
+) {
+  var stored = Recent()
+  for step in before {
+    stored.note_replacement(Platter(bell_on(step)), Platter(Groove {}), :clear)
+  }
+
+  seen = copy stored
+  for (from, to, cause) in missed {
+    stored.note_replacement(Platter(bell_on(from)), Platter(bell_on(to)), cause)
+  }
+
+  var recent = copy seen
+  recent.catch_up(seen, stored, none)
+  expect grooves(recent) == grooves(stored)
+
+  // The letters differ only if a groove left and came back with another.
+  if seen.entries.all(entry => stored.entries.has(entry) or not stored.has(entry.platter.value)) {
+    expect recent == stored
+  }
+}
+
 test "a groove is stored with every accent and pin, and its seasoning" (seed: u16) {
   var recent = Recent()
   recent.note_replacement(random_platter(seed, [odd_ways[seed % 60]]), Platter(Groove {}), :clear)

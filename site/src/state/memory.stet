@@ -21,11 +21,17 @@ live in_tab = storage.slot<Slip?>("tab-order", none, area: :session, shows_notic
 
 const recent_key = "recent"
 
+// Recent is only saved through this, since a slot stops hearing other tabs once a save has failed.
 live shelf = storage.slot(recent_key, Recent(), shows_notice: false)
+live other_tabs = storage.watch(recent_key, on.outside_change: catch_up())
+
+// Recent as this tab shows it, and as it was in storage when this tab last looked.
+var recent = stored_recent()
+var seen = copy @recent
 
 // The latest change that was made in any tab.
 pub live last = @in_browser.value
-pub live recents = @shelf.value.entries
+pub live recents = @recent.entries
 
 pub fn note_change(shown: Slip) {
   @in_browser.set(copy shown)
@@ -55,13 +61,25 @@ pub fn note_opening(shown: Slip, is_from_address: Bool) {
 pub fn note_return(shown: Slip) {
   @in_browser.read_again()
   @in_tab.read_again()
+  catch_up()
   note_opening(shown, is_from_address: true)
 }
 
 pub fn note_replacement(replaced: Platter, replacement: Platter, cause: Cause) {
-  // This tab may not have heard of another's latest addition, so it starts from what's stored.
-  stored = json.try_decode<Recent>(Storage.get(:local, recent_key) else "") else @shelf.value
-  var edited = copy stored
-  edited.note_replacement(replaced, replacement, cause)
-  if edited != stored { @shelf.set(edited) }
+  // This tab may not have heard of another's latest addition.
+  catch_up(picked: if cause is :pick { replacement } else { none })
+  @recent.note_replacement(replaced, replacement, cause)
+  if @recent == @seen { return }
+  @shelf.set(copy @recent)
+  @seen = stored_recent()
+}
+
+fn catch_up(picked: read Platter? = none) {
+  stored = stored_recent()
+  @recent.catch_up(@seen, stored, picked)
+  @seen = stored
+}
+
+fn stored_recent() -> Recent {
+  json.try_decode<Recent>(Storage.get(:local, recent_key) else "") else Recent()
 }
