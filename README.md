@@ -32,7 +32,7 @@ In an odd meter whose refit is served, the new bar can be changed by hand. The r
 - **Drop** takes out one unpinned hit. A step with no hits left is no longer a survivor.
 - **Rescue** brings back one dropped hit. It rejoins the survivors from its step. If there are none, you choose its place, within the same bounds as a move.
 - **Add soft, mid and loud** add a stroke where that voice is silent, or change an added stroke's accent. The same accent again takes it away, and so does Drop. The cook's scrapes are added strokes too. They have a dashed ring and no line or pin, stay on their step, and are in nobody's way. A hit that lands on one in its own voice replaces it for good.
-- **Steady spatula** makes the spatula play every eighth note of this bar and nothing in between, in one act. The eighth notes are the counts and their &s in 5/4, 7/4 and 9/4, and the counts in 5/8, 7/8 and 9/8. A scrape that's on one stays, with its accent, and a silent one gets a soft added scrape, even if the groove has no scrapes. Between them, added scrapes are taken away, and survivors' scrapes are dropped and can be rescued. A pinned one stays where it is, and the page says so. If the spatula is steady already, or only a pin keeps it from being, the page says which, and there's nothing to undo.
+- **Steady spatula** makes the spatula play every eighth note of this bar and nothing in between, in one act. The eighth notes are the counts and their &s in 5/4, 7/4 and 9/4, and the counts in 5/8, 7/8 and 9/8. A scrape that's on one stays, with its accent, and a silent one gets a soft added scrape, even if the groove has no scrapes. Between them, added scrapes are taken away, and survivors' scrapes are dropped and can be rescued. A pinned one stays where it is, the rest of the bar is steadied, and the page says so. If the spatula is steady already, or only a pin keeps it from being, the page says which, and there's nothing to undo.
 - **As the cook made it** takes all the seasoning off this bar.
 
 Anything else is refused, changes nothing, and says why.
@@ -42,8 +42,6 @@ Anything else is refused, changes nothing, and says why.
 - Changing the groove's strokes or accents takes the seasoning off all its bars. Pinning and unpinning move nothing in a seasoned bar, but one that lacks a newly pinned hit goes back to the cook's. Whenever a tap or Pin all takes the seasoning off any bar, showing or not, the groove as it was goes first in Recent, with all its seasoning. The page says so, and how many bars lost theirs. Other edits send nothing to Recent, and nor do Undo, Redo and "As the cook made it".
 - Undo and Redo take each act of seasoning in turn with the groove's edits, and switch to the bar that the act changed.
 - All of a groove's seasoning is part of that groove, in links, the remembered order and Recent. So Clear and a pick send it to Recent with its groove, and say so. A link whose seasoning breaks a rule can't be read.
-
-**A question for the owner:** Steady spatula should leave nothing between the eighth notes, but pinned hits always survive. For now a pinned scrape there stays, and the rest of the bar is steadied. Should the whole press be refused instead?
 
 ## What the browser keeps
 
