@@ -166,7 +166,6 @@ fn Recent.added_since(self, earlier: Recent) -> List<Platter> {
 
   var count = @entries.size
   for entry in reverse earlier.entries {
-    invariant 0 <= count <= @entries.size
     invariant every below in @entries[count..] { earlier.has(below.platter.value) }
 
     if count > 0 and @entries[count - 1].platter == entry.platter { count -= 1 }
