@@ -79,6 +79,22 @@ class Tab:
                   width=width, height=4000, deviceScaleFactor=1, mobile=False)
         self.ask("new Promise(done => requestAnimationFrame(() => done()))")
 
+    def answers(self, button, is_touched):
+        """Presses the middle of a button that should then be disabled."""
+        found = f'document.querySelector("{button}")'
+        point = self.ask(f"""(box => ({{ x: box.x + box.width / 2, y: box.y + box.height / 2 }}))
+          ({found}.getBoundingClientRect())""")
+        if is_touched:
+            self.call("Input.dispatchTouchEvent", type="touchStart", touchPoints=[point])
+            self.call("Input.dispatchTouchEvent", type="touchEnd", touchPoints=[])
+        else:
+            for kind in ["mousePressed", "mouseReleased"]:
+                self.call("Input.dispatchMouseEvent", type=kind, button="left", clickCount=1, **point)
+        return self.ask(f"""new Promise(done => {{
+          setInterval(() => {found}.disabled && done(true), 20)
+          setTimeout(done, 10000, false)
+        }})""")
+
     def close(self):
         self.session = {}
         self.call("Browser.close")
@@ -97,9 +113,15 @@ def find_faults(tab, site):
             tab.resize(width)
             for control in tab.ask(FIND_COVERED):
                 covered.setdefault(control, []).append(width)
+        setting = f"font {font}, {'finger' if is_touched else 'mouse'}, {outcome}"
         for control, widths in covered.items():
-            pointer = "finger" if is_touched else "mouse"
-            yield f"font {font}, {pointer}, {outcome}: {control} is covered at {widths}"
+            yield f"{setting}: {control} is covered at {widths}"
+
+        # The pin buttons are closest together here, and one is pressed straight after the other.
+        tab.resize(641)
+        for button in [".all-pins :first-child", ".all-pins :last-child"]:
+            if not tab.answers(button, is_touched):
+                yield f"{setting}: {button} doesn't answer"
 
 
 def main():
