@@ -48,7 +48,7 @@ Anything else is refused, changes nothing, and says why.
 - **The last order and tempo** come back when the page is opened with no order in its address. With several tabs, the latest change is the one remembered, and no tab changes another's order. Opening a link is a change, and a reload isn't.
 - **A link's order wins** over the remembered one, and so does a valid tempo in any address. A link that can't be read gives a warning, and brings back the remembered order if there is one.
 - **Recent,** in the groove list, gets a groove of your own when Clear, a pick or a link replaces it with a different one, or an edit takes seasoning off it. A groove is your own if it's seasoned, which its label says, or if it isn't empty and isn't exactly one of the specials, pins included. A link replaces the remembered groove, and also the one that its tab was showing, which goes first.
-- Recent holds five at most, newest first, each once. A sixth pushes out the oldest, or the next oldest if the oldest is being picked. If a pick replaces a groove that's already there, it stays in its place, so the arrows can walk the list. Clear, a link and an edit that takes seasoning off move it to the top. Each has a letter, which it keeps while it's there. Picking one leaves the meter and the recipe alone, and Undo takes it back.
+- Recent holds five at most, newest first, each once. A sixth pushes out the oldest, or the next oldest if the oldest is being picked. If a pick replaces a groove that's already there, it stays in its place, so the arrows can walk the list. Clear, a link and an edit that takes seasoning off move it to the top. Each has a letter, which it keeps while it's there. Picking one leaves the meter and the recipe alone, and Undo takes the pick back.
 - If the browser won't store anything, or what's stored can't be read, the page works without it, and says nothing.
 - A groove that can't be stored stays in its tab's Recent until the page is closed or loaded again, and is stored with the next replacement that finds room. Meanwhile, what other tabs add comes in at the top. If two tabs have given one letter to different grooves, each keeps its own, and shows the other's under a free letter.
 
@@ -92,9 +92,9 @@ These are proved of the acts and edits themselves. The controls are only tested:
 
 - **When Recent is told that a groove of your own was replaced by a different one, it puts the old one first,** with every accent and pin, and its seasoning, unless it was a pick and the old one is there already. The others keep their order and their letters. If there's no room the oldest goes, or the next oldest if the oldest is being picked. Any other replacement leaves Recent alone.
 - **A replacement takes a groove out of Recent only to make room for a sixth, and never the one that's being picked.** No pick changes the order of those that stay.
-- **Taking in what other tabs have stored does so only for room too, and spares the one being picked.** Those that stay keep their letters, and what the others added is left out only if Recent is full.
+- **When a tab takes in what other tabs have stored, a groove leaves only if Recent ends up full, and never the one that's being picked.** Those that stay keep their letters, and what the others added is left out only if Recent is full.
 - **Recent never has more than five grooves, or the same groove or letter twice.** With other seasoning, a groove isn't the same.
-- **The function behind Clear and the groove list reports each replacement before it makes it.** **So does the one behind taps and the pin buttons, whenever a bar would lose its seasoning.** That a link does too, and that other edits don't, is only tested. Undo and Redo report nothing.
+- **The function behind Clear and the groove list reports each replacement before it makes it, and so does the one behind taps and the pin buttons, whenever a bar would lose its seasoning.** That a link does too, that other edits don't, and that the list's report is marked as a pick are only tested. Undo and Redo report nothing.
 
 Reading the stored Recent, passing each report on and storing the result are only tested. So are the order in which two tabs' grooves are listed, and which of them makes room.
 
