@@ -52,6 +52,14 @@ Anything else is refused, changes nothing, and says why.
 - If the browser won't store anything, or what's stored can't be read, the page works without it, and says nothing.
 - A groove that can't be stored stays in its tab's Recent until the page is closed or loaded again, and is stored with the next replacement that finds room. Meanwhile, what other tabs add comes in at the top. If two tabs have given one letter to different grooves, each keeps its own, and shows the other's under a free letter.
 
+## Known limits
+
+- With two tabs, a closed tab's groove is lost once the other makes a change.
+- P, 1, 2 and 3 do nothing while the groove list has the focus.
+- The page scrolls sideways on a touch screen under 351 wide, and at some widths with a browser font of 20 or 24.
+- On a slow device, a change while it plays can hold up the beat.
+- A tab that's left open across an update can stop storing, and doesn't say so.
+
 ## What's proved
 
 These hold for every groove, meter and recipe. The files that are named are in site/src.
