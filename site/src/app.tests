@@ -126,3 +126,14 @@ test "while the refit is refused, the caption and the ticket give weights, but n
   tab.click("Make it 9/8")
   expect tab.texts(css(".ticket tbody tr", showing: "("))[2] == "{rows[2]} kept 1"
 }
+
+test "the caption speaks of 4/4, an empty groove and a refusal" {
+  tab = open_tab("/")
+  tab.click("Back to 4/4")
+  expect tab.texts(css(".caption")) == ["Back in four, with every hit just where you left it."]
+  tab.click("Clear")
+  expect tab.texts(css(".caption"))[0].starts_with("The griddle is bare.")
+  tab.type("Today's specials", "Lunch Rush")
+  for label in ["Pin all", "5/8"] { tab.click(label) }
+  expect tab.texts(css(".caption"))[0].starts_with("Choose Pin and tap a pinned hit to unpin it.")
+}

@@ -309,3 +309,46 @@ test "a tab's Recent outlasts storage that's wiped or damaged, and is stored wit
   tab.reload()
   expect recent(tab) == ["Groove B: 1 bell", "Groove A: 2 shells, 2 toasters"]
 }
+
+test "As the cook made it sends nothing to Recent, and Undo brings the seasoning back" {
+  tab = open_tab("/")
+  click_all(tab, ["Add loud", spot(:bell, "3e"), "As the cook made it"])
+  expect recent(tab) == [] and tab.texts(css(".toasts")).join("") == ""
+  expect tab.value(menu) == "rock"
+  tab.click("Undo")
+  expect seasoned_cards(tab) == [Recipe.sunny] and recent(tab) == []
+  expect tab.texts(css(".caption"))[0].starts_with("You've seasoned this bar.")
+}
+
+test "a pick leaves a seasoned groove in its place, and a tap that unseasons it moves it to the top" {
+  tab = open_tab("/")
+  click_all(tab, ["Add loud", spot(:bell, "3e"), "Clear", "Bell on 1: rest", "Clear"])
+  seasoned = "Groove A: 1 bell, 8 spatulas, 2 shells, 3 toasters, 2 pins, seasoned"
+  expect recent(tab) == ["Groove B: 1 bell", seasoned]
+  tab.type(menu, seasoned)
+  expect recent(tab) == ["Groove B: 1 bell", seasoned]
+  tab.click("Bell on 1a: rest")
+  expect recent(tab) == [seasoned, "Groove B: 1 bell"]
+}
+
+test "Unpin all keeps the seasoning, and a new accent sends two bars of it to Recent as one groove" {
+  tab = open_tab("/")
+  click_all(tab, ["Add loud", spot(:bell, "3e"), "7/8", spot(:bell, "5&"), "Unpin all"])
+  expect seasoned_cards(tab) == [Recipe.sunny] and recent(tab) == []
+  click_all(tab, ["Loud", "Bell on 1: medium"])
+  expect tab.has_text(css(".toasts"), "Seasoning was lost from 2 bars.")
+  expect recent(tab) == ["Groove A: 1 bell, 8 spatulas, 2 shells, 3 toasters, seasoned"]
+}
+
+test "if two tabs give one letter to different grooves, each keeps its own until it's reloaded" {
+  (first, second) = (open_tab("/"), open_tab("/"))
+  for tab in [first, second] { tab.click("Clear") }
+  first.set_storage_full(true)
+  click_all(first, ["Bell on 1: rest", "Clear"])
+  first.set_storage_full(false)
+  click_all(second, ["Bell on 1: rest", "Bell on 2: rest", "Clear"])
+  expect recent(first) == ["Groove B: 2 bells", "Groove A: 1 bell"]
+  expect recent(second) == ["Groove A: 2 bells"]
+  first.reload()
+  expect recent(first) == ["Groove A: 2 bells"]
+}

@@ -6,6 +6,7 @@ import ./sound/speaker { Speaker }
 
 with test_tabs, Speaker = FakeSpeaker {}
 
+const rock = "m---------------.m-s-m-s-m-s-m-s-.----L-------l---.L-------m-m-----"
 const bell_link = "/?order=-l--------------.----------------.----------------.----------------.nine_eight_333.boiled"
 const the_usual = "m--------------- | 5/4 3+2 20 steps | Sunny side up | 100 bpm"
 
@@ -97,4 +98,18 @@ test "if what's stored can't be read, the page opens as on a first visit" {
   expect shown(tab) == the_usual
   tab.click("7/4")
   expect shown(open_tab("/")) == shown(tab)
+}
+
+test "a link's tempo is taken from 50 to 180, and with any other it opens at 100" {
+  (bpm, opens_at) = each((50, 50), (180, 180), (49, 100), (181, 100))
+  tab = open_tab("/")
+  tab.type("Tempo", "132")
+  tab.visit("/?order={rock}.seven_eight_223.sunny&bpm={bpm}")
+  expect shown(tab) == "m--------------- | 7/8 2+2+3 14 steps | Sunny side up | {opens_at} bpm"
+}
+
+test "a valid tempo is taken even from a link whose order can't be read" {
+  tab = open_tab("/?order=toast&bpm=77")
+  expect tab.is_visible("The cook couldn't read the order in that link, so here's the usual.")
+  expect shown(tab) == the_usual.replace("100", "77") and tab.value("Today's specials") == "rock"
 }

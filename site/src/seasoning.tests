@@ -326,3 +326,12 @@ test "the caption and the ticket follow each hit of a seasoned bar" {
     "4 Shell crack backbeat (5) loud (×3) 15 squeezed 4a",
   ]
 }
+
+test "with nothing dropped, Rescue says so, and a tap on the bar changes nothing" {
+  tab = open_tab("/")
+  tab.click("Rescue")
+  expect tab.texts(css(".advice")) == ["No hit has been dropped."]
+  tab.click(spot(:bell, "1"))
+  expect tab.texts(css(".advice")) == ["First choose a dropped hit to rescue."]
+  expect tab.is_disabled("Undo")
+}
