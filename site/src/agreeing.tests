@@ -1,7 +1,8 @@
 // What's seen is what's heard. These compare the page's outputs with each other, and never ask the
 // rules what they should be.
 import clock { FakeClock }
-import test_tabs { BrowserTab, css, open_tab, wait }
+import test_tabs { BrowserTab, css, open_tab }
+import ./driving { click_all, listen_for }
 import ./reading { heard_lane, lines, new_lane, preview_lane }
 import ./rules/groove { Voice }
 import ./rules/link
@@ -51,8 +52,8 @@ test "at every odd length, they all agree about a seasoned bar" {
 fn expect_outputs_to_agree(order: Order) {
   steps = order.meter.steps()
   tab = open_tab("/?order={link.write(order)}&bpm=150")
-  for label in ["MIDI to go", "New bar", "Play"] { tab.click(label) }
-  for _ in 0..2 * steps { wait(50ms) }
+  click_all(tab, ["MIDI to go", "New bar", "Play"])
+  listen_for(100ms * steps)
   tab.click("Stop")
 
   song = read_song(tab.downloads()[0].body)

@@ -1,4 +1,5 @@
 import test_tabs { css, open_tab }
+import ./driving { click_all, menu }
 import ./reading { left_edge, lines, new_lane, old_lane }
 
 with test_tabs
@@ -113,8 +114,8 @@ test "the ticket has each hit's weight and fate" {
 
 test "while the refit is refused, the caption and the ticket give weights, but no fates" {
   tab = open_tab("/")
-  tab.type("Today's specials", "Lunch Rush")
-  for label in ["Pin all", "5/8", "The ticket: how each hit was weighed"] { tab.click(label) }
+  tab.type(menu, "Lunch Rush")
+  click_all(tab, ["Pin all", "5/8", "The ticket: how each hit was weighed"])
   tab.hover("Toaster on 1: loud, pinned")
   expect tab.texts(css(".caption")) == ["Toaster pop on 1: a loud anchor, weight 18."]
   expect tab.has_text(css(".refusal"), "16 different steps, and a bar of 5/8 has only 10.")
@@ -133,7 +134,7 @@ test "the caption speaks of 4/4, an empty groove and a refusal" {
   expect tab.texts(css(".caption")) == ["Back in four, with every hit just where you left it."]
   tab.click("Clear")
   expect tab.texts(css(".caption"))[0].starts_with("The griddle is bare.")
-  tab.type("Today's specials", "Lunch Rush")
-  for label in ["Pin all", "5/8"] { tab.click(label) }
+  tab.type(menu, "Lunch Rush")
+  click_all(tab, ["Pin all", "5/8"])
   expect tab.texts(css(".caption"))[0].starts_with("Choose Pin and tap a pinned hit to unpin it.")
 }

@@ -1,5 +1,6 @@
 // These need a real browser, for its layout and its Web Audio.
-import test_tabs { becomes_true, css, open_blank_tab, open_tab }
+import test_tabs { css, open_blank_tab, open_tab }
+import ./driving { click_all, menu, tap_all }
 import ./reading { new_lane }
 
 with test_tabs
@@ -7,7 +8,7 @@ with test_tabs
 test "the longest bar and the longest label fit a phone, a tablet and a laptop" {
   set_time_limit(120s)
   tab = open_tab("/?order={"LLLLLLLLLLLLLLLL.".repeat(4)}five_four_32.sunny")
-  tab.type("Today's specials", "Blue Plate Rock")
+  tab.type(menu, "Blue Plate Rock")
   tab.click("9/4")
   for width in [340, 390, 660, 800, 1080, 1280] {
     tab.resize(width, 800)
@@ -20,7 +21,7 @@ test "the longest bar and the longest label fit a phone, a tablet and a laptop" 
 test "the real speaker starts, stops and starts again" {
   set_time_limit(120s)
   tab = open_tab("/")
-  for label in ["Shell on 4a: rest", "Play", "Stop", "Play"] { tab.click(label) }
+  click_all(tab, ["Shell on 4a: rest", "Play", "Stop", "Play"])
   expect tab.is_visible("Stop")
 }
 
@@ -57,10 +58,8 @@ test "on a phone, a finger can season the far end of a bar of 9/4" {
   expect tab.is_focused(css("#spot-3-33")) and tab.is_disabled("Undo")
   expect target.width >= 36.0 and target.height >= 36.0 and target.x + target.width <= 390.0
 
-  for label in ["Add loud", css("#spot-3-35"), "Drop", css("#spot-1-26"), "Move"] { tab.tap(label) }
-  for label in [css("#spot-2-24"), css("#spot-2-25"), "Rescue", "Rescue the spatula from 4&"] {
-    tab.tap(label)
-  }
+  tap_all(tab, ["Add loud", css("#spot-3-35"), "Drop", css("#spot-1-26"), "Move"])
+  tap_all(tab, [css("#spot-2-24"), css("#spot-2-25"), "Rescue", "Rescue the spatula from 4&"])
 
   tab.tap(css("#spot-1-31"))
   expect ["spatula", "shell", "toaster"].map(voice => Text(new_lane(tab, voice)[24..]))
@@ -74,7 +73,7 @@ test "on a phone, Steady spatula fits a finger, and its answer is in sight below
   set_time_limit(120s)
   tab = open_tab("/")
   tab.resize(390, 664)
-  for target in ["2+3", css(".recipe-scrambled"), "Drop", "Steady spatula"] { tab.tap(target) }
+  tap_all(tab, ["2+3", css(".recipe-scrambled"), "Drop", "Steady spatula"])
   expect new_lane(tab, "spatula") == "m-s-m-s-m-s-s-m-s-s-"
   button = tab.bounding_box("Steady spatula")
   expect button.height >= 36.0 and button.x >= 0.0 and button.x + button.width <= 390.0
@@ -115,7 +114,7 @@ test "on a phone, Play and Stop are in sight from the top of the bars to the end
 test "in 9/4, the first and last hits of a group stay on their plate" {
   set_time_limit(120s)
   tab = open_tab("/?order={"LLLLLLLLLLLLLLLL.".repeat(4)}nine_four_2223.scrambled")
-  for target in ["Add loud", css("#spot-0-7"), css("#spot-3-35")] { tab.click(target) }
+  click_all(tab, ["Add loud", css("#spot-0-7"), css("#spot-3-35")])
   for width in [340, 390, 800, 1280] {
     tab.resize(width, 800)
     plates = tab.bounding_boxes(css(".plate"))

@@ -1,4 +1,5 @@
 import test_tabs { css, open_tab, role }
+import ./driving { click_all, menu, press_all }
 import ./reading { new_lane, old_lane }
 import ./sound/fake_speaker { FakeSpeaker }
 import ./sound/speaker { Speaker }
@@ -36,7 +37,7 @@ test "pinning a rest does nothing, and leaves nothing to undo" {
 
 test "too many pins are refused with a reason and a way out" {
   tab = open_tab("/")
-  tab.type("Today's specials", "Greasy Funk")
+  tab.type(menu, "Greasy Funk")
   tab.click("Pin all")
   tab.click("5/8")
   expect tab.texts(css(".refusal p")) == [
@@ -53,8 +54,8 @@ test "too many pins are refused with a reason and a way out" {
 
 test "the way out of a refusal may be a bar that only just holds the pins" {
   tab = open_tab("/")
-  tab.type("Today's specials", "Lunch Rush")
-  for label in ["Pin all", "5/8", "Pin", "Spatula on 1e: soft, pinned"] { tab.click(label) }
+  tab.type(menu, "Lunch Rush")
+  click_all(tab, ["Pin all", "5/8", "Pin", "Spatula on 1e: soft, pinned"])
   expect tab.is_visible("Make it 9/8") and tab.is_disabled("MIDI to go")
   tab.click("Spatula on 1a: soft, pinned")
   tab.click("Make it 7/8")
@@ -64,21 +65,21 @@ test "the way out of a refusal may be a bar that only just holds the pins" {
 test "clearing and choosing a special can be undone and redone" {
   tab = open_tab("/")
   tab.click("Bell on 3: rest")
-  expect tab.value("Today's specials") == ""
-  tab.type("Today's specials", "Disco Fries")
+  expect tab.value(menu) == ""
+  tab.type(menu, "Disco Fries")
   tab.click("Clear")
   expect tab.count(role(:tab), showing: "Nothing to cook") == 3
   tab.click("Undo")
   tab.click("Undo")
   expect old_lane(tab, "bell") == "m-------m-------"
   tab.click("Redo")
-  expect tab.value("Today's specials") == "disco"
+  expect tab.value(menu) == "disco"
 }
 
 test "the arrows move round the grid and stop at its edges" {
   tab = open_tab("/")
   tab.focus("Bell on 1: medium")
-  for key in ["up", "left", "down", "right", "enter"] { tab.press(key) }
+  press_all(tab, "up left down right enter")
   expect old_lane(tab, "spatula") == "mms-m-s-m-s-m-s-"
 }
 

@@ -2,6 +2,8 @@
 import json
 import random
 import test_tabs { BrowserTab, css, open_tab }
+import ./driving { cell, menu }
+import ./rules/groove { Voice }
 import ./rules/recent { Recent }
 import ./sound/fake_speaker { FakeSpeaker }
 import ./sound/speaker { Speaker }
@@ -41,12 +43,12 @@ test "whatever can be stored, a groove keeps its letter, and leaves a tab only t
     (at, is_full) = (rng.below(2), rng.below(2) == 0)
     for tab in tabs { tab.set_storage_full(is_full) }
     (before, was_stored) = (tabs.map(shown), stored(tabs[at]))
-    tabs[at].click(css("#cell-{at}-{hits[at]}"))
+    tabs[at].click(cell(Voice.all[at], hits[at]))
     hits[at] += 1
     added = hits[at].with_noun(["bell", "spatula"][at], ["bells", "spatulas"][at])
     if before[at].entry_list().get(before[at].size - 1 - rng.below(8))
         is some(MapEntry { key: picked, value: letter }) {
-      tabs[at].type("Today's specials", "Groove {letter}: {picked}")
+      tabs[at].type(menu, "Groove {letter}: {picked}")
       expect shown(tabs[at]).has(picked)
     } else {
       tabs[at].click("Clear")

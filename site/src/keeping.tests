@@ -1,5 +1,6 @@
 // Whatever someone does, and whenever they reload, their order is still there.
 import test_tabs { BrowserTab, css, open_tab, wait }
+import ./driving { cell, menu }
 import ./rules/groove { Step, Voice }
 import ./rules/meter { Signature }
 import ./rules/recipe { Recipe }
@@ -36,13 +37,13 @@ type Deeds = List<Deed> where it.size <= 8
 
 fn carry_out(tab: BrowserTab, deed: Deed) {
   match deed {
-    :tap(voice, step) => tab.click(css("#cell-{Int(voice)}-{step}"))
+    :tap(voice, step) => tab.click(cell(voice, step))
     :season(voice, step) => if tab.count(css(".rack .choices :enabled")) > 0 {
       tab.click("Add loud")
       tab.click(css("#spot-{Int(voice)}-{step % 10}"))
     }
     :press(button) => if tab.is_enabled(button.label) { tab.click(button.label) }
-    :special(special) => tab.type("Today's specials", special.label)
+    :special(special) => tab.type(menu, special.label)
     :meter(signature, grouping) => {
       tab.click(css(".signatures :nth-child({Int(signature) + 1})"))
       tab.click(css(".groupings :nth-child({grouping % signature.meters().size + 1})"))

@@ -1,17 +1,13 @@
 import clock { FakeClock }
 import test_tabs { css, open_tab, wait }
-import ./reading { new_lane, old_lane }
+import ./driving { click_all, listen_for, menu }
+import ./reading { new_bar, old_bar }
 import ./sound/fake_speaker { FakeSpeaker }
 import ./sound/speaker { Speaker }
 import ./sound/synth { Sound }
 
 with Clock = FakeClock()
 with test_tabs, Speaker = FakeSpeaker {}
-
-// The fake speaker's clock moves only at the end of a wait, so time has to pass in small pieces.
-fn listen_for(time: Duration) {
-  for _ in 0..time.ms() / 25 { wait(25ms) }
-}
 
 // The steps on which a sound was played, counted from the first sound of all. At 100 beats a minute
 // a step lasts 0.15 seconds.
@@ -137,7 +133,7 @@ test "the kitchen moves with the strokes, and lights the slip of the bar being p
 test "the cook chants the grouping, a syllable to each count" {
   tab = open_tab("/")
   expect tab.texts(css(".word")) == ["BUTtermilk", "PANcake"]
-  for label in ["7/8", "New bar", "Play"] { tab.click(label) }
+  click_all(tab, ["7/8", "New bar", "Play"])
   expect tab.texts(css(".word")) == ["BAcon", "PANcake", "HAMburger"]
   listen_for(150ms + 150ms * 10 + 75ms)
   expect tab.texts(css(".spoken")) == ["bur"]
@@ -156,8 +152,8 @@ test "a bar that's shortened while it's playing ends at once" {
 
 test "while a refit is refused, the cook plays the old bar" {
   tab = open_tab("/")
-  tab.type("Today's specials", "Lunch Rush")
-  for label in ["Pin all", "7/8", "New bar", "Play"] { tab.click(label) }
+  tab.type(menu, "Lunch Rush")
+  click_all(tab, ["Pin all", "7/8", "New bar", "Play"])
   listen_for(6s)
   expect heard(:stroke(:toaster, :loud)) == [0, 16, 32]
 }
@@ -206,8 +202,6 @@ test "a groove comes home unchanged from being played in every meter, grouping a
   }
 
   tab.click("Back to 4/4")
-  voices = ["bell", "spatula", "shell", "toaster"]
-  expect voices.map(voice => old_lane(tab, voice)) == lanes
-  expect voices.map(voice => new_lane(tab, voice)) == lanes
+  expect old_bar(tab) == lanes and new_bar(tab) == lanes
   expect tab.is_visible("Stop") and tab.is_disabled("Undo")
 }

@@ -1,7 +1,8 @@
-// Helpers that read the drawings back, by where things are drawn and not by any label, and the
-// sound too.
+// Helpers that read the page back. They go by where things are drawn, and by what the speaker was
+// given, and never ask the rules.
 import test_tabs { BrowserTab, css }
 import ./rules/groove { Voice }
+import ./rules/recipe { Recipe }
 import ./sound/speaker { Speaker }
 
 const lane_names: List<Text> = ["bell", "spatula", "shell", "toaster"]
@@ -42,6 +43,10 @@ pub fn new_lane(tab: BrowserTab, voice: Str, only: Str = "") -> Text {
 
   lane.join("")
 }
+
+pub fn old_bar(tab: BrowserTab) -> List<Text> { lane_names.map(voice => old_lane(tab, voice)) }
+
+pub fn new_bar(tab: BrowserTab) -> List<Text> { lane_names.map(voice => new_lane(tab, voice)) }
 
 // A lane of the picture on a recipe's card, which is 240 wide and shows no pins.
 pub fn preview_lane(tab: BrowserTab, recipe: Str, voice: Str, steps: Size) -> Text {
@@ -91,4 +96,15 @@ pub fn heard_lane(voice: Voice, steps: Size, skipping: Size = 0) -> Text {
   }
 
   lane.join("")
+}
+
+// Why the last thing that was tried on the new bar was refused, or else nothing.
+pub fn objection(tab: BrowserTab) -> Text { tab.texts(css(".objection")).join("") }
+
+pub fn seasoned_cards(tab: BrowserTab) -> List<Recipe> {
+  Recipe.all.filter(recipe => tab.has_text(css(".recipe-{recipe.name}"), "Seasoned"))
+}
+
+pub fn showing(tab: BrowserTab) -> Text {
+  tab.texts(css(".signature, [aria-selected='true'] .title b")).join(", ")
 }

@@ -1,15 +1,12 @@
 // Clear, a pick, a link or an edit that takes seasoning off never loses a groove of one's own.
 import test_tabs { BrowserTab, css, open_blank_tab, open_tab }
-import ./reading { new_lane, old_lane }
-import ./rules/groove { Voice }
+import ./driving { cell, click_all, menu, spot }
+import ./reading { new_lane, old_bar, old_lane, seasoned_cards }
 import ./rules/recipe { Recipe }
-import ./seasoning { click_all, seasoned_cards, spot }
 import ./sound/fake_speaker { FakeSpeaker }
 import ./sound/speaker { Speaker }
 
 with test_tabs, Speaker = FakeSpeaker {}
-
-const menu = "Today's specials"
 
 const plain_link =
   "/?order=----------------.----------------.----m-------m---.l-------l-------.five_four_32.boiled"
@@ -18,29 +15,27 @@ fn recent(tab: BrowserTab) -> List<Text> { tab.texts(css("optgroup[label='Recent
 
 fn letters(tab: BrowserTab) -> Text { recent(tab).map(label => Text(label[7..8])).join("") }
 
-fn grid(tab: BrowserTab) -> List<Text> { Voice.all.map(voice => old_lane(tab, voice.name)) }
-
-fn tap_bell(tab: BrowserTab, step: Int) { tab.click(css("#cell-0-{step}")) }
+fn tap_bell(tab: BrowserTab, step: Int) { tab.click(cell(:bell, step)) }
 
 test "a groove that's cleared can be picked after a reload, with its accents and pins" {
   first = open_tab("/")
   expect first.count(css("optgroup")) == 0
-  for target in ["Loud", "Bell on 3: rest", "7/8", css(".recipe-scrambled")] { first.click(target) }
+  click_all(first, ["Loud", "Bell on 3: rest", "7/8", css(".recipe-scrambled")])
   first.close()
 
   tab = open_tab("/")
   tab.click("Clear")
   tab.reload()
   empty: List<Text> = List.filled(4, "----------------")
-  expect grid(tab) == empty
+  expect old_bar(tab) == empty
   expect recent(tab) == ["Groove A: 2 bells, 8 spatulas, 2 shells, 3 toasters, 2 pins"]
   tab.type(menu, recent(tab)[0])
-  expect grid(tab)
+  expect old_bar(tab)
     == ["m-------l-------", "m-s-m-s-m-s-m-s-", "----L-------l---", "L-------m-m-----"]
   expect tab.texts(css(".signature, [aria-selected='true'] .title b"))
     == ["7/8 2+2+3 14 steps", "Scrambled"]
   tab.click("Undo")
-  expect grid(tab) == empty and tab.value(menu) == ""
+  expect old_bar(tab) == empty and tab.value(menu) == ""
 }
 
 test "Recent holds five, newest first, and a groove that's put there again moves to the top" {
@@ -118,7 +113,7 @@ test "if Recent can't be read or stored, Clear and Undo still work, with no comp
   for tab in [broken, sound] {
     tab.visit(plain_link)
     expect recent(tab) == []
-    for label in ["Clear", "Undo"] { tab.click(label) }
+    click_all(tab, ["Clear", "Undo"])
     expect old_lane(tab, "shell") == "----m-------m---"
   }
 

@@ -1,5 +1,6 @@
 // Particular orders, opened by their links.
 import test_tabs { BrowserTab, css, open_tab }
+import ./driving { click_all, menu }
 import ./reading { lines, new_lane }
 import ./rules/groove { Voice }
 import ./rules/recipe { Recipe }
@@ -22,7 +23,7 @@ test "hard-boiled keeps mid backbeats that are below the average, but not soft o
   )
   expect new_lane(tab, "spatula") == "m---m---m---m-"
   expect new_lane(tab, "shell") == "----m-------m-"
-  for label in ["Soft", "Shell on 2: medium", "Shell on 4: medium"] { tab.click(label) }
+  click_all(tab, ["Soft", "Shell on 2: medium", "Shell on 4: medium"])
   expect new_lane(tab, "spatula") == "m-------m-----"
   expect new_lane(tab, "shell") == "--------------"
   expect new_lane(tab, "toaster") == "l-------m-----"
@@ -33,7 +34,7 @@ test "pinning a shell that survives doesn't drop a bell" {
     "/?order=--m----mmm----s-.ss----l------l--.---l-ms------M-s.--M----------m-s.five_eight_23.scrambled"
   )
   before = Voice.all.map(voice => lines(tab, voice.name))
-  for label in ["Pin", "Shell on 4a: soft"] { tab.click(label) }
+  click_all(tab, ["Pin", "Shell on 4a: soft"])
   expect tab.is_visible("Shell on 4a: soft, pinned")
   expect Voice.all.map(voice => lines(tab, voice.name)) == before
 }
@@ -50,7 +51,7 @@ test "in an odd meter, a card names the first card that has the same bar" {
   expect likenesses(tab) == ["", "", "Same as Sunny side up"]
   tab.click(css(".recipe-boiled"))
   expect tab.texts(css("[aria-selected='true'] .recipe-boiled .same")) == ["Same as Sunny side up"]
-  for label in ["9/4", "2+2+2+3"] { tab.click(label) }
+  click_all(tab, ["9/4", "2+2+2+3"])
   expect likenesses(tab) == ["", "Same as Sunny side up", "Same as Sunny side up"]
   tab.click("Back to 4/4")
   expect likenesses(tab) == ["", "", ""]
@@ -65,7 +66,7 @@ test "a card can be the same as Scrambled's" {
 
 test "no card is the same as another while the refit is refused" {
   tab = open_tab("/")
-  tab.type("Today's specials", "Lunch Rush")
-  for label in ["Pin all", "5/8"] { tab.click(label) }
+  tab.type(menu, "Lunch Rush")
+  click_all(tab, ["Pin all", "5/8"])
   expect tab.is_visible("Can't do it, hon.") and likenesses(tab) == ["", "", ""]
 }

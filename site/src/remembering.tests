@@ -1,5 +1,6 @@
 // The last order and tempo outlast their tab.
 import test_tabs { BrowserTab, css, open_blank_tab, open_tab, wait }
+import ./driving { click_all, menu }
 import ./reading { old_lane }
 import ./sound/fake_speaker { FakeSpeaker }
 import ./sound/speaker { Speaker }
@@ -20,9 +21,7 @@ fn shown(tab: BrowserTab) -> Text {
 test "a bare address brings back the last order and tempo, in this browser alone" {
   tab = open_tab("/")
   expect shown(tab) == the_usual and tab.address() == "/"
-  for target in ["Loud", "Bell on 3: rest", "7/8", "2+2+3", css(".recipe-scrambled")] {
-    tab.click(target)
-  }
+  click_all(tab, ["Loud", "Bell on 3: rest", "7/8", "2+2+3", css(".recipe-scrambled")])
 
   tab.type("Tempo", "132")
   tab.close()
@@ -111,5 +110,5 @@ test "a link's tempo is taken from 50 to 180, and with any other it opens at 100
 test "a valid tempo is taken even from a link whose order can't be read" {
   tab = open_tab("/?order=toast&bpm=77")
   expect tab.is_visible("The cook couldn't read the order in that link, so here's the usual.")
-  expect shown(tab) == the_usual.replace("100", "77") and tab.value("Today's specials") == "rock"
+  expect shown(tab) == the_usual.replace("100", "77") and tab.value(menu) == "rock"
 }

@@ -1,7 +1,10 @@
 // Seasoning the new bar by hand.
 import clock { FakeClock }
-import test_tabs { BrowserTab, css, open_tab, wait }
-import ./reading { heard_lane, lines, new_lane, old_lane, preview_lane }
+import test_tabs { BrowserTab, css, open_tab }
+import ./driving { click_all, copy_link, listen_for, menu, press_all, spot }
+import ./reading {
+  heard_lane, lines, new_bar, new_lane, objection, old_lane, preview_lane, seasoned_cards, showing,
+}
 import ./rules/groove { Voice }
 import ./rules/recipe { Recipe }
 import ./sound/fake_speaker { FakeSpeaker }
@@ -11,33 +14,13 @@ import ./sound/speaker { Speaker }
 with Clock = FakeClock()
 with test_tabs, Speaker = FakeSpeaker {}
 
-const menu = "Today's specials"
 const reset = "As the cook made it"
-
-// A place in the new bar, such as the spatula's on "5&".
-pub fn spot(voice: Voice, on: Str) -> Text { css("[aria-label^='New bar, {voice.name} on {on}:']") }
-
-pub fn click_all(tab: BrowserTab, targets: [Text]) {
-  for target in targets { tab.click(target) }
-}
-
-pub fn objection(tab: BrowserTab) -> Text { tab.texts(css(".objection")).join("") }
-
-pub fn seasoned_cards(tab: BrowserTab) -> List<Recipe> {
-  Recipe.all.filter(recipe => tab.has_text(css(".recipe-{recipe.name}"), "Seasoned"))
-}
-
-pub fn showing(tab: BrowserTab) -> Text {
-  tab.texts(css(".signature, [aria-selected='true'] .title b")).join(", ")
-}
-
-pub fn new_bar(tab: BrowserTab) -> List<Text> { Voice.all.map(voice => new_lane(tab, voice.name)) }
 
 const seasoned_funk: List<Text> = [
   "--------------------", "m-m-m-m-m-m-m-l-m---", "----l--s-s--l--s----", "L--m--m-l-m---------",
 ]
 
-// The ticket's first case, from which several others go on.
+// Makes `seasoned_funk` from Greasy Funk in 5/4 2+3, Sunny side up.
 fn season_the_funk() -> BrowserTab {
   tab = open_tab("/")
   tab.type(menu, "Greasy Funk")
@@ -63,9 +46,9 @@ test "seasoning is heard, even if it's done while that bar is playing" {
   tab.type("Tempo", "150")
   auditions = Speaker.play.calls.size
   click_all(tab, ["New bar", "Play"])
-  for _ in 0..8 { wait(50ms) }
+  listen_for(400ms)
   click_all(tab, ["Add soft", spot(:bell, "5a")])
-  for _ in 0..32 { wait(50ms) }
+  listen_for(1.6s)
   expect heard_lane(:bell, 20, skipping: auditions) == "-------------------s"
   expect Voice.all[1..].map(voice => heard_lane(voice, 20, skipping: auditions))
     == seasoned_funk[1..].map(it => it.lower_ascii())
@@ -86,8 +69,8 @@ test "seasoning waits in its own bar, Undo goes back to it, and a link carries i
   expect new_lane(tab, "spatula") == "m-m-m-m-m-m-m-l-m-s-"
   click_all(tab, ["9/8", "Redo"])
   expect new_bar(tab) == seasoned_funk
-  click_all(tab, ["7/8", "Copy link"])
-  link = "/?{(tab.copied() else "").cut('?').1 else ""}"
+  tab.click("7/8")
+  link = copy_link(tab)
   tab.reload()
   for other in [tab, open_tab("/"), open_tab(link, browser: "phone")] {
     expect showing(other) == "7/8 2+2+3 14 steps, Sunny side up"
@@ -225,10 +208,6 @@ test "a held hit is let go by Cancel, Escape, its own step or another bar" {
   expect open_steps(tab) == []
   tab.click(spot(:shell, "5e"))
   expect objection(tab) == "No hit of your groove is on 5e." and tab.is_disabled("Undo")
-}
-
-fn press_all(tab: BrowserTab, keys: Str) {
-  for key in keys.split(' ') { tab.press(key) }
 }
 
 test "every act can be done by keys alone" {

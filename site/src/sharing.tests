@@ -1,4 +1,5 @@
 import test_tabs { css, open_tab, wait }
+import ./driving { click_all, copy_link, menu }
 import ./reading { new_lane, old_lane }
 import ./sound/fake_speaker { FakeSpeaker }
 import ./sound/midi_reader { read_song }
@@ -8,14 +9,10 @@ with test_tabs, Speaker = FakeSpeaker {}
 
 test "a copied link opens the same order in another browser" {
   tab = open_tab("/")
-  tab.type("Today's specials", "Greasy Funk")
-  for target in ["7/8", "3+2+2", css(".recipe-scrambled"), "Pin all"] { tab.click(target) }
+  tab.type(menu, "Greasy Funk")
+  click_all(tab, ["7/8", "3+2+2", css(".recipe-scrambled"), "Pin all"])
   tab.type("Tempo", "132")
-  tab.click("Copy link")
-  copied = tab.copied() else ""
-  expect copied.starts_with("http")
-
-  friend = open_tab("/?{copied.cut('?').1 else ""}", browser: "phone")
+  friend = open_tab(copy_link(tab), browser: "phone")
   expect old_lane(friend, "shell") == "----L--S-S--L--S"
   expect new_lane(friend, "shell") == new_lane(tab, "shell")
   expect friend.texts(css(".signature")) == ["7/8 3+2+2 14 steps"]

@@ -1,9 +1,11 @@
 // The button that makes the spatula play steady eighth notes.
 import clock { FakeClock }
-import test_tabs { BrowserTab, css, open_tab, wait }
-import ./reading { heard_lane, lines, new_lane, old_lane }
+import test_tabs { BrowserTab, css, open_tab }
+import ./driving { click_all, copy_link, listen_for, menu, spot }
+import ./reading {
+  heard_lane, lines, new_bar, new_lane, objection, old_lane, seasoned_cards, showing,
+}
 import ./rules/recipe { Recipe }
-import ./seasoning { click_all, new_bar, objection, seasoned_cards, showing, spot }
 import ./sound/fake_speaker { FakeSpeaker }
 import ./sound/midi_reader { read_song }
 import ./sound/speaker { Speaker }
@@ -19,7 +21,7 @@ const steadied_rock: List<Text> = [
   "m-------------------", "m-s-m-s-m-s-s-m-s-s-", "----L---------l-----", "L-------m--m--------",
 ]
 
-// The ticket's first case, from which the next two go on.
+// Makes `steadied_rock` from Blue Plate Rock in 5/4 2+3, Scrambled, whose spatula limps.
 fn steady_the_rock() -> BrowserTab {
   tab = open_tab("/")
   click_all(tab, ["2+3", css(".recipe-scrambled")])
@@ -36,7 +38,7 @@ test "one press steadies the spatula of one bar, on the page, in the sound and i
   expect objection(tab) == "" and not tab.has_text(css("body"), "still plays")
   tab.type("Tempo", "150")
   click_all(tab, ["MIDI to go", "New bar", "Play"])
-  for _ in 0..40 { wait(50ms) }
+  listen_for(2s)
   expect heard_lane(:spatula, 20) == steadied_rock[1]
   expect read_song(tab.downloads()[0].body).lanes() == steadied_rock.map(it => it.lower_ascii())
 }
@@ -73,7 +75,7 @@ test "a steady bar is left alone, and added scrapes stay only on eighth notes, w
 
 test "in 5/8, the eighth notes are the counts" {
   tab = open_tab("/")
-  tab.type("Today's specials", "Lunch Rush")
+  tab.type(menu, "Lunch Rush")
   click_all(tab, ["5/8", "2+3"])
   expect new_lane(tab, "spatula") == "lsl-lsmsls"
   tab.click(steady)
@@ -86,8 +88,7 @@ test "a groove with no scrapes gets soft ones, which a reload and a link keep, a
   )
   tab.click(steady)
   expect new_lane(tab, "spatula") == "s-s-s-s-s-s-s-"
-  tab.click("Copy link")
-  link = "/?{(tab.copied() else "").cut('?').1 else ""}"
+  link = copy_link(tab)
   tab.reload()
   for other in [tab, open_tab(link, browser: "phone")] {
     expect new_lane(other, "spatula") == "s-s-s-s-s-s-s-"
@@ -131,7 +132,7 @@ test "the button lets go of a held hit, and is gone with the other tools while a
   expect tab.count(css(".held")) == 2
   tab.click(steady)
   expect tab.count(css(".held")) == 0
-  tab.type("Today's specials", "Lunch Rush")
+  tab.type(menu, "Lunch Rush")
   click_all(tab, ["Pin all", "5/8"])
   expect not tab.is_visible(steady) and not tab.is_visible("Move")
 }

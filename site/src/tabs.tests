@@ -2,6 +2,7 @@
 import format { Flat }
 import random
 import test_tabs { BrowserTab, css, open_tab }
+import ./driving { cell, click_all, menu }
 import ./rules/groove { Groove }
 import ./rules/link
 import ./rules/meter { Signature }
@@ -64,7 +65,7 @@ test "in three tabs, no groove that's replaced is lost, and the latest change is
         var edited = next.groove
         edited.toggle_hit(:bell, step, :medium)
         next = Platter(edited)
-        tabs[at].click(css("#cell-0-{step}"))
+        tabs[at].click(cell(:bell, step))
       }
       :season => {
         // In this bar, the cook puts no bell on the third beat.
@@ -74,7 +75,7 @@ test "in three tabs, no groove that's replaced is lost, and the latest change is
           way,
           if is_there { :take_away(:bell, step) } else { :add(:bell, step, :soft) },
         )
-        for target in ["Add soft", css("#spot-0-{step}")] { tabs[at].click(target) }
+        click_all(tabs[at], ["Add soft", css("#spot-0-{step}")])
       }
       :clear => {
         next = Platter(Groove {})
@@ -82,12 +83,12 @@ test "in three tabs, no groove that's replaced is lost, and the latest change is
       }
       :special => {
         next = Platter(Special.funk.groove())
-        tabs[at].type("Today's specials", "Greasy Funk")
+        tabs[at].type(menu, "Greasy Funk")
       }
       :recall => if not model.recent.is_empty() {
         index = rng.below(model.recent.size)
         next = copy model.recent[index]
-        tabs[at].type("Today's specials", tabs[at].texts(css("optgroup option"))[index])
+        tabs[at].type(menu, tabs[at].texts(css("optgroup option"))[index])
       }
       :link_here | :link_in_new_tab => {
         next =
