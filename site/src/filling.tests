@@ -1,8 +1,9 @@
 // Two tabs add to Recent and pick from it, while the browser's storage fills up and empties.
 import json
 import random
-import test_tabs { BrowserTab, css, open_tab }
+import test_tabs { BrowserTab, open_tab }
 import ./driving { cell, menu }
+import ./reading { parse_label, recent_labels }
 import ./rules/groove { Voice }
 import ./rules/recent { Recent }
 import ./sound/fake_speaker { FakeSpeaker }
@@ -14,13 +15,13 @@ with test_tabs, Speaker = FakeSpeaker {}
 type Listing = Map<Text, Text>
 
 fn listing(labels: [Text]) -> Listing {
-  grooves = Map.of(labels, label => (Text(label[10..]), Text(label[7..8])))
+  grooves = Map.of(labels.map(parse_label), label => (label.contents, label.letter))
   expect grooves.size == labels.size and Set.of(grooves.values()).size == labels.size
   expect labels.size <= 5
   grooves
 }
 
-fn shown(tab: BrowserTab) -> Listing { listing(tab.texts(css("optgroup option"))) }
+fn listed(tab: BrowserTab) -> Listing { listing(recent_labels(tab)) }
 
 fn stored(tab: BrowserTab) -> Listing {
   kept = json.try_decode<Recent>(tab.stored(:local, "recent") else "") else Recent()
@@ -42,21 +43,21 @@ test "whatever can be stored, a groove keeps its letter, and leaves a tab only t
   for _ in 0..14 {
     (at, is_full) = (rng.below(2), rng.below(2) == 0)
     for tab in tabs { tab.set_storage_full(is_full) }
-    (before, was_stored) = (tabs.map(shown), stored(tabs[at]))
+    (before, was_stored) = (tabs.map(listed), stored(tabs[at]))
     tabs[at].click(cell(Voice.all[at], hits[at]))
     hits[at] += 1
     added = hits[at].with_noun(["bell", "spatula"][at], ["bells", "spatulas"][at])
     if before[at].entry_list().get(before[at].size - 1 - rng.below(8))
         is some(MapEntry { key: picked, value: letter }) {
       tabs[at].type(menu, "Groove {letter}: {picked}")
-      expect shown(tabs[at]).has(picked)
+      expect listed(tabs[at]).has(picked)
     } else {
       tabs[at].click("Clear")
     }
 
     tabs[at].click("Undo")
     for index, tab in tabs {
-      after = shown(tab)
+      after = listed(tab)
       if is_full and index != at {
         expect after.entry_list() == before[index].entry_list()
         continue
@@ -72,6 +73,6 @@ test "whatever can be stored, a groove keeps its letter, and leaves a tab only t
     }
 
     expect loses_only_for_room(was_stored, stored(tabs[at]))
-    if not is_full { expect stored(tabs[at]).keys() == shown(tabs[at]).keys() }
+    if not is_full { expect stored(tabs[at]).keys() == listed(tabs[at]).keys() }
   }
 }

@@ -1,6 +1,7 @@
 // Whatever someone does, and whenever they reload, their order is still there.
 import test_tabs { BrowserTab, css, open_tab, wait }
 import ./driving { cell, menu }
+import ./reading { order_shown }
 import ./rules/groove { Step, Voice }
 import ./rules/meter { Signature }
 import ./rules/recipe { Recipe }
@@ -55,15 +56,6 @@ fn carry_out(tab: BrowserTab, deed: Deed) {
   }
 }
 
-// This goes by the controls, and not by the address.
-fn order_shown(tab: BrowserTab) -> List<Text> {
-  screen = tab.screen()
-  lanes = screen.lines().filter(line => Voice.all.any(it => line.contains("[{it.label} on 1: ")))
-  lanes.map(lane => Text(lane))
-    + tab.texts(css(".signatures [aria-pressed='true'], .groupings [aria-pressed='true']"))
-    + tab.texts(css("[aria-selected='true'] .title, .tempo, .tally"))
-}
-
 test "a reload brings back the order and the tempo that were showing" (deeds: Deeds) {
   set_time_limit(120s)
   tab = open_tab("/")
@@ -72,8 +64,10 @@ test "a reload brings back the order and the tempo that were showing" (deeds: De
   for index in 0..deeds.count(deed => deed is :back) { tab.visit("/#{index}") }
   for deed in deeds { carry_out(tab, deed) }
 
-  before = order_shown(tab)
-  expect before.size == 11
+  // The buttons give the meter even while the refit is refused, and the tallies tell of seasoning.
+  controls = css(".signatures [aria-pressed='true'], .groupings [aria-pressed='true'], .tally")
+  (order, texts) = (order_shown(tab), tab.texts(controls))
+  expect texts.size == 5
   tab.reload()
-  expect order_shown(tab) == before
+  expect order_shown(tab) == order and tab.texts(controls) == texts
 }

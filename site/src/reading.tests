@@ -1,5 +1,5 @@
-// Helpers that read the page back. They go by where things are drawn, and by what the speaker was
-// given, and never ask the rules.
+// Helpers that read the page back, and never ask the rules. The drawings are read by where things
+// are drawn, and the sound by what the speaker was given.
 import test_tabs { BrowserTab, css }
 import ./rules/groove { Voice }
 import ./rules/recipe { Recipe }
@@ -105,6 +105,47 @@ pub fn seasoned_cards(tab: BrowserTab) -> List<Recipe> {
   Recipe.all.filter(recipe => tab.has_text(css(".recipe-{recipe.name}"), "Seasoned"))
 }
 
-pub fn showing(tab: BrowserTab) -> Text {
+// As in "5/4 3+2 20 steps, Sunny side up". While the refit is refused, it's just the recipe.
+pub fn way_shown(tab: BrowserTab) -> Text {
   tab.texts(css(".signature, [aria-selected='true'] .title b")).join(", ")
+}
+
+// The groove's lanes between dots, then the way that it's cooked, and then the tempo.
+pub fn order_shown(tab: BrowserTab) -> Text {
+  [tempo] = tab.texts(css(".tempo")) else panic("there should be one tempo")
+  screen = tab.screen()
+  lanes = Voice.all.map(voice => lane_by_labels(screen, voice))
+  "{lanes.join(".")} | {way_shown(tab)} | {tempo}"
+}
+
+// This goes by labels such as "[Shell on 2: loud, pinned]", since asking about each cell, as
+// `old_lane` does, is too slow for a generated test.
+fn lane_by_labels(screen: Str, voice: Voice) -> Text {
+  cells = screen.split_text("[{voice.label} on ").list()[1..]
+  expect cells.size == 16
+  cells.map(cell => {
+    hit = cell.cut(']').0.cut_text(": ").1 else panic("a label has no colon")
+    if hit == "rest" { return "-" }
+    if hit.ends_with(", pinned") { hit[..1].upper_ascii() } else { Text(hit[..1]) }
+  }).join("")
+}
+
+// The labels under Recent in the groove list, from the top.
+pub fn recent_labels(tab: BrowserTab) -> List<Text> {
+  tab.texts(css("optgroup[label='Recent'] option"))
+}
+
+// The parts of a label such as "Groove B: 2 bells, seasoned".
+pub data Label { letter: Text, contents: Text }
+
+pub fn parse_label(label: Str) -> Label {
+  (name, some(contents)) = label.cut_text(": ") else panic("a label has no colon")
+  letter = name.strip_prefix("Groove ") else panic("a label doesn't name a groove")
+  expect letter.size == 1
+  Label { letter, contents }
+}
+
+// As in "CBA".
+pub fn recent_letters(tab: BrowserTab) -> Text {
+  recent_labels(tab).map(label => parse_label(label).letter).join("")
 }

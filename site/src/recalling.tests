@@ -1,7 +1,9 @@
 // Clear, a pick, a link or an edit that takes seasoning off never loses a groove of one's own.
 import test_tabs { BrowserTab, css, open_blank_tab, open_tab }
 import ./driving { cell, click_all, menu, spot }
-import ./reading { new_lane, old_bar, old_lane, seasoned_cards }
+import ./reading {
+  new_lane, old_bar, old_lane, recent_labels, recent_letters, seasoned_cards, way_shown,
+}
 import ./rules/recipe { Recipe }
 import ./sound/fake_speaker { FakeSpeaker }
 import ./sound/speaker { Speaker }
@@ -10,10 +12,6 @@ with test_tabs, Speaker = FakeSpeaker {}
 
 const plain_link =
   "/?order=----------------.----------------.----m-------m---.l-------l-------.five_four_32.boiled"
-
-fn recent(tab: BrowserTab) -> List<Text> { tab.texts(css("optgroup[label='Recent'] option")) }
-
-fn letters(tab: BrowserTab) -> Text { recent(tab).map(label => Text(label[7..8])).join("") }
 
 fn tap_bell(tab: BrowserTab, step: Int) { tab.click(cell(:bell, step)) }
 
@@ -28,12 +26,11 @@ test "a groove that's cleared can be picked after a reload, with its accents and
   tab.reload()
   empty: List<Text> = List.filled(4, "----------------")
   expect old_bar(tab) == empty
-  expect recent(tab) == ["Groove A: 2 bells, 8 spatulas, 2 shells, 3 toasters, 2 pins"]
-  tab.type(menu, recent(tab)[0])
+  expect recent_labels(tab) == ["Groove A: 2 bells, 8 spatulas, 2 shells, 3 toasters, 2 pins"]
+  tab.type(menu, recent_labels(tab)[0])
   expect old_bar(tab)
     == ["m-------l-------", "m-s-m-s-m-s-m-s-", "----L-------l---", "L-------m-m-----"]
-  expect tab.texts(css(".signature, [aria-selected='true'] .title b"))
-    == ["7/8 2+2+3 14 steps", "Scrambled"]
+  expect way_shown(tab) == "7/8 2+2+3 14 steps, Scrambled"
   tab.click("Undo")
   expect old_bar(tab) == empty and tab.value(menu) == ""
 }
@@ -46,18 +43,18 @@ test "Recent holds five, newest first, and a groove that's put there again moves
     tab.click("Clear")
   }
 
-  expect letters(tab) == "FEDCB"
+  expect recent_letters(tab) == "FEDCB"
   tab.type(menu, "Groove C: 1 bell")
   expect old_lane(tab, "bell") == "--m-------------" and tab.value(menu) == "c"
   tab.click("Clear")
-  expect letters(tab) == "CFEDB"
+  expect recent_letters(tab) == "CFEDB"
   for special in ["Greasy Funk", "Disco Fries"] { tab.type(menu, special) }
-  expect letters(tab) == "CFEDB"
+  expect recent_letters(tab) == "CFEDB"
 
   // A special with other pins is one's own. It pushes out the oldest that isn't being picked.
   tab.click("Unpin all")
   tab.type(menu, "Groove B: 1 bell")
-  expect letters(tab) == "ACFEB" and old_lane(tab, "bell") == "-m--------------"
+  expect recent_letters(tab) == "ACFEB" and old_lane(tab, "bell") == "-m--------------"
   expect tab.value(menu) == "b"
 }
 
@@ -68,17 +65,17 @@ test "a link puts the remembered groove first under Recent, and a reload changes
   first.close()
 
   tab = open_tab(plain_link)
-  expect old_lane(tab, "shell") == "----m-------m---" and recent(tab) == ["Groove A: 1 bell"]
+  expect old_lane(tab, "shell") == "----m-------m---" and recent_labels(tab) == ["Groove A: 1 bell"]
   tab.reload()
-  expect recent(tab) == ["Groove A: 1 bell"]
+  expect recent_labels(tab) == ["Groove A: 1 bell"]
   tab.type(menu, "Groove A: 1 bell")
   expect old_lane(tab, "bell") == "-----m----------" and tab.value(menu) == "a"
-  expect recent(tab) == ["Groove B: 2 shells, 2 toasters", "Groove A: 1 bell"]
+  expect recent_labels(tab) == ["Groove B: 2 shells, 2 toasters", "Groove A: 1 bell"]
 }
 
 test "a link to the same groove in another meter replaces nothing" {
   open_tab(plain_link).close()
-  expect recent(open_tab(plain_link.replace("five_four", "five_eight"))) == []
+  expect recent_labels(open_tab(plain_link.replace("five_four", "five_eight"))) == []
 }
 
 test "a link keeps its own tab's groove, and the later one of a tab that has closed" {
@@ -91,9 +88,9 @@ test "a link keeps its own tab's groove, and the later one of a tab that has clo
   tap_bell(other, 1)
   other.close()
   tab.reload()
-  expect recent(tab) == []
+  expect recent_labels(tab) == []
   tab.visit(plain_link)
-  expect recent(tab) == ["Groove B: 1 bell", "Groove A: 2 bells"]
+  expect recent_labels(tab) == ["Groove B: 1 bell", "Groove A: 2 bells"]
 }
 
 test "a tab that missed another's addition to Recent doesn't erase it" {
@@ -103,7 +100,7 @@ test "a tab that missed another's addition to Recent doesn't erase it" {
   elsewhere.click("Clear")
   tab.store(:local, "recent", elsewhere.stored(:local, "recent"), is_heard: false)
   tab.click("Clear")
-  expect recent(tab) == ["Groove B: 2 shells, 2 toasters", "Groove A: 1 bell"]
+  expect recent_labels(tab) == ["Groove B: 2 shells, 2 toasters", "Groove A: 1 bell"]
 }
 
 test "if Recent can't be read or stored, Clear and Undo still work, with no complaint" {
@@ -112,7 +109,7 @@ test "if Recent can't be read or stored, Clear and Undo still work, with no comp
   broken.set_storage_full(each(false, true))
   for tab in [broken, sound] {
     tab.visit(plain_link)
-    expect recent(tab) == []
+    expect recent_labels(tab) == []
     click_all(tab, ["Clear", "Undo"])
     expect old_lane(tab, "shell") == "----m-------m---"
   }
@@ -126,7 +123,7 @@ test "Back from a link keeps the link's groove, and the one that comes back is r
   tap_bell(tab, 5)
   tab.visit(plain_link)
   tab.back()
-  expect recent(tab) == ["Groove B: 2 shells, 2 toasters", "Groove A: 1 bell"]
+  expect recent_labels(tab) == ["Groove B: 2 shells, 2 toasters", "Groove A: 1 bell"]
   expect old_lane(open_tab("/"), "bell") == "-----m----------"
 }
 
@@ -137,7 +134,7 @@ test "Back from a link does the same if it wakes the page, and doesn't load it" 
   tab.store(:local, "last-order", linked.stored(:local, "last-order"), is_heard: false)
   tab.store(:session, "tab-order", linked.stored(:session, "tab-order"), is_heard: false)
   tab.fire_event(css("body"), "pageshow")
-  expect recent(tab) == ["Groove A: 2 shells, 2 toasters"]
+  expect recent_labels(tab) == ["Groove A: 2 shells, 2 toasters"]
   expect open_tab("/").texts(css(".signature b")) == ["7/4"]
 }
 
@@ -157,8 +154,9 @@ test "a seasoned special is one's own, so a link to the plain one or a pick of i
   }
 
   expect new_lane(tab, "toaster") == "L-----m---" and tab.value(menu) == "rock"
-  expect recent(tab) == ["Groove A: 1 bell, 8 spatulas, 2 shells, 3 toasters, 2 pins, seasoned"]
-  tab.type(menu, recent(tab)[0])
+  expect recent_labels(tab)
+    == ["Groove A: 1 bell, 8 spatulas, 2 shells, 3 toasters, 2 pins, seasoned"]
+  tab.type(menu, recent_labels(tab)[0])
   expect new_lane(tab, "bell") == "ml--------" and tab.value(menu) == "a"
 }
 
@@ -176,7 +174,7 @@ test "what was stored before there was seasoning still opens" {
   tab.store(:local, "recent", `{"entries":[{"letter":"c","groove":` + groove + "}]}")
   tab.visit("/")
   expect new_lane(tab, "bell") == "L-------------" and tab.value("Tempo") == "77"
-  expect recent(tab) == ["Groove C: 1 bell, 1 pin"]
+  expect recent_labels(tab) == ["Groove C: 1 bell, 1 pin"]
 }
 
 test "stored seasoning that breaks a rule isn't read" {
@@ -202,19 +200,21 @@ test "a stray tap sends the seasoned groove to Recent, where it outlasts a reloa
   )
   tab.click("Bell on 1a: medium")
   tab.reload()
-  expect recent(tab) == ["Groove A: 1 bell, 8 spatulas, 2 shells, 3 toasters, 2 pins, seasoned"]
-  tab.type(menu, recent(tab)[0])
+  expect recent_labels(tab)
+    == ["Groove A: 1 bell, 8 spatulas, 2 shells, 3 toasters, 2 pins, seasoned"]
+  tab.type(menu, recent_labels(tab)[0])
   expect new_lane(tab, "bell") == "m--------l----------" and seasoned_cards(tab) == [Recipe.sunny]
 }
 
 test "a pin sends the groove to Recent only if it takes seasoning off, and Undo and Redo never do" {
   tab = open_tab("/")
   click_all(tab, ["Drop", spot(:bell, "1"), "Pin", "Shell on 4: loud"])
-  expect seasoned_cards(tab) == [Recipe.sunny] and recent(tab) == []
+  expect seasoned_cards(tab) == [Recipe.sunny] and recent_labels(tab) == []
   for (button, seasoned) in [("Pin all", 0), ("Undo", 1), ("Redo", 0)] {
     tab.click(button)
     expect seasoned_cards(tab).size == seasoned
-    expect recent(tab) == ["Groove A: 1 bell, 8 spatulas, 2 shells, 3 toasters, 3 pins, seasoned"]
+    expect recent_labels(tab)
+      == ["Groove A: 1 bell, 8 spatulas, 2 shells, 3 toasters, 3 pins, seasoned"]
   }
 }
 
@@ -226,15 +226,15 @@ test "picking the oldest of five pushes out the next oldest, so Undo and a tap c
     tab.click("Clear")
   }
 
-  expect letters(tab) == "EDCBA"
+  expect recent_letters(tab) == "EDCBA"
   for step in 0..2 { tap_bell(tab, step) }
   tab.type(menu, "Groove A: 1 bell")
-  expect letters(tab) == "FEDCA" and recent(tab)[0] == "Groove F: 2 bells"
+  expect recent_letters(tab) == "FEDCA" and recent_labels(tab)[0] == "Groove F: 2 bells"
   expect old_lane(tab, "bell") == "m---------------" and tab.value(menu) == "a"
   tab.click("Undo")
   tap_bell(tab, 9)
   tab.reload()
-  expect letters(tab) == "FEDCA"
+  expect recent_letters(tab) == "FEDCA"
 }
 
 test "the arrows walk out of Recent and back, since a pick moves nothing that's already there" {
@@ -253,12 +253,12 @@ test "the arrows walk out of Recent and back, since a pick moves nothing that's 
   ] {
     for value in values.split(' ') {
       tab.press_in(menu, key)
-      expect tab.value(menu) == value and letters(tab) == "BA"
+      expect tab.value(menu) == value and recent_letters(tab) == "BA"
     }
   }
 
   tab.click("Clear")
-  expect letters(tab) == "AB"
+  expect recent_letters(tab) == "AB"
 }
 
 test "once storage is full, Recent goes on growing in its tab" {
@@ -271,7 +271,7 @@ test "once storage is full, Recent goes on growing in its tab" {
     tab.click("Clear")
   }
 
-  expect recent(tab) == ["Groove C: 3 bells", "Groove B: 2 bells", "Groove A: 1 bell"]
+  expect recent_labels(tab) == ["Groove C: 3 bells", "Groove B: 2 bells", "Groove A: 1 bell"]
   tab.type(menu, "Groove B: 2 bells")
   expect old_lane(tab, "bell") == "mm--------------"
 }
@@ -291,27 +291,27 @@ test "a groove that's being picked stays, even if another tab has just pushed it
   elsewhere.click("Clear")
   tab.store(:local, "recent", elsewhere.stored(:local, "recent"), is_heard: false)
   tab.type(menu, "Groove A: 1 bell")
-  expect letters(tab) == "FEDCA" and tab.value(menu) == "a"
+  expect recent_letters(tab) == "FEDCA" and tab.value(menu) == "a"
 }
 
 test "a tab's Recent outlasts storage that's wiped or damaged, and is stored with the next groove" {
   tab = open_tab(plain_link)
   tab.click("Clear")
   tab.store(:local, "recent", each(none, some("toast")))
-  expect recent(tab) == ["Groove A: 2 shells, 2 toasters"]
+  expect recent_labels(tab) == ["Groove A: 2 shells, 2 toasters"]
   tap_bell(tab, 0)
   tab.click("Clear")
   tab.reload()
-  expect recent(tab) == ["Groove B: 1 bell", "Groove A: 2 shells, 2 toasters"]
+  expect recent_labels(tab) == ["Groove B: 1 bell", "Groove A: 2 shells, 2 toasters"]
 }
 
 test "As the cook made it sends nothing to Recent, and Undo brings the seasoning back" {
   tab = open_tab("/")
   click_all(tab, ["Add loud", spot(:bell, "3e"), "As the cook made it"])
-  expect recent(tab) == [] and tab.texts(css(".toasts")).join("") == ""
+  expect recent_labels(tab) == [] and tab.texts(css(".toasts")).join("") == ""
   expect tab.value(menu) == "rock"
   tab.click("Undo")
-  expect seasoned_cards(tab) == [Recipe.sunny] and recent(tab) == []
+  expect seasoned_cards(tab) == [Recipe.sunny] and recent_labels(tab) == []
   expect tab.texts(css(".caption"))[0].starts_with("You've seasoned this bar.")
 }
 
@@ -319,20 +319,20 @@ test "a pick leaves a seasoned groove in its place, and a tap that unseasons it 
   tab = open_tab("/")
   click_all(tab, ["Add loud", spot(:bell, "3e"), "Clear", "Bell on 1: rest", "Clear"])
   seasoned = "Groove A: 1 bell, 8 spatulas, 2 shells, 3 toasters, 2 pins, seasoned"
-  expect recent(tab) == ["Groove B: 1 bell", seasoned]
+  expect recent_labels(tab) == ["Groove B: 1 bell", seasoned]
   tab.type(menu, seasoned)
-  expect recent(tab) == ["Groove B: 1 bell", seasoned]
+  expect recent_labels(tab) == ["Groove B: 1 bell", seasoned]
   tab.click("Bell on 1a: rest")
-  expect recent(tab) == [seasoned, "Groove B: 1 bell"]
+  expect recent_labels(tab) == [seasoned, "Groove B: 1 bell"]
 }
 
 test "Unpin all keeps the seasoning, and a new accent sends two bars of it to Recent as one groove" {
   tab = open_tab("/")
   click_all(tab, ["Add loud", spot(:bell, "3e"), "7/8", spot(:bell, "5&"), "Unpin all"])
-  expect seasoned_cards(tab) == [Recipe.sunny] and recent(tab) == []
+  expect seasoned_cards(tab) == [Recipe.sunny] and recent_labels(tab) == []
   click_all(tab, ["Loud", "Bell on 1: medium"])
   expect tab.has_text(css(".toasts"), "Seasoning was lost from 2 bars.")
-  expect recent(tab) == ["Groove A: 1 bell, 8 spatulas, 2 shells, 3 toasters, seasoned"]
+  expect recent_labels(tab) == ["Groove A: 1 bell, 8 spatulas, 2 shells, 3 toasters, seasoned"]
 }
 
 test "if two tabs give one letter to different grooves, each keeps its own until it's reloaded" {
@@ -342,8 +342,8 @@ test "if two tabs give one letter to different grooves, each keeps its own until
   click_all(first, ["Bell on 1: rest", "Clear"])
   first.set_storage_full(false)
   click_all(second, ["Bell on 1: rest", "Bell on 2: rest", "Clear"])
-  expect recent(first) == ["Groove B: 2 bells", "Groove A: 1 bell"]
-  expect recent(second) == ["Groove A: 2 bells"]
+  expect recent_labels(first) == ["Groove B: 2 bells", "Groove A: 1 bell"]
+  expect recent_labels(second) == ["Groove A: 2 bells"]
   first.reload()
-  expect recent(first) == ["Groove A: 2 bells"]
+  expect recent_labels(first) == ["Groove A: 2 bells"]
 }

@@ -3,7 +3,8 @@ import clock { FakeClock }
 import test_tabs { BrowserTab, css, open_tab }
 import ./driving { click_all, copy_link, listen_for, menu, press_all, spot }
 import ./reading {
-  heard_lane, lines, new_bar, new_lane, objection, old_lane, preview_lane, seasoned_cards, showing,
+  heard_lane, lines, new_bar, new_lane, objection, old_lane, preview_lane, recent_labels,
+  seasoned_cards, way_shown,
 }
 import ./rules/groove { Voice }
 import ./rules/recipe { Recipe }
@@ -65,7 +66,7 @@ test "seasoning waits in its own bar, Undo goes back to it, and a link carries i
   expect tab.is_disabled("Drop") and tab.count(css(".spot")) == 0
   expect tab.has_text(css(".advice"), "can't be seasoned")
   tab.click("Undo")
-  expect showing(tab) == "5/4 2+3 20 steps, Sunny side up"
+  expect way_shown(tab) == "5/4 2+3 20 steps, Sunny side up"
   expect new_lane(tab, "spatula") == "m-m-m-m-m-m-m-l-m-s-"
   click_all(tab, ["9/8", "Redo"])
   expect new_bar(tab) == seasoned_funk
@@ -73,7 +74,7 @@ test "seasoning waits in its own bar, Undo goes back to it, and a link carries i
   link = copy_link(tab)
   tab.reload()
   for other in [tab, open_tab("/"), open_tab(link, browser: "phone")] {
-    expect showing(other) == "7/8 2+2+3 14 steps, Sunny side up"
+    expect way_shown(other) == "7/8 2+2+3 14 steps, Sunny side up"
     click_all(other, ["5/4", "2+3"])
     expect new_bar(other) == seasoned_funk
   }
@@ -96,7 +97,7 @@ test "Undo takes edits and acts in turn, and switches bars only for an act" {
     ("Redo", seven, 0),
   ] {
     click_all(tab, [css(".signatures button", text: "9/4"), button])
-    expect showing(tab) == expected and seasoned_cards(tab).size == cards
+    expect way_shown(tab) == expected and seasoned_cards(tab).size == cards
   }
 
   expect tab.is_disabled("Redo") and tab.is_disabled(reset)
@@ -266,7 +267,7 @@ test "a new stroke in the groove loses the seasoning, and a pick sends it to Rec
   expect tab.has_text(css(".toasts"), "Your seasoning went to Recent with its groove.")
   tab.reload()
   label = "Groove A: 8 spatulas, 5 shells, 4 toasters, 1 pin, seasoned"
-  expect tab.texts(css("optgroup option")) == [label]
+  expect recent_labels(tab) == [label]
   tab.type(menu, label)
   expect new_bar(tab) == seasoned_funk
   tab.click(reset)
@@ -279,7 +280,7 @@ test "undoing a pick stays in its bar, even if the pick only took the seasoning 
   tab.click("7/8")
   tab.type(menu, "Greasy Funk")
   tab.click("Undo")
-  expect showing(tab) == "7/8 2+2+3 14 steps, Sunny side up" and tab.value(menu) == "a"
+  expect way_shown(tab) == "7/8 2+2+3 14 steps, Sunny side up" and tab.value(menu) == "a"
 }
 
 test "an empty groove can be seasoned, and then cleared into Recent" {
@@ -287,7 +288,7 @@ test "an empty groove can be seasoned, and then cleared into Recent" {
   click_all(tab, ["Clear", "Add loud", spot(:bell, "5a")])
   expect tab.texts(css(".tally")) == ["1 added", "Nothing to cook", "Nothing to cook"]
   tab.click("Clear")
-  expect seasoned_cards(tab) == [] and tab.texts(css("optgroup option")) == ["Groove A: seasoned"]
+  expect seasoned_cards(tab) == [] and recent_labels(tab) == ["Groove A: seasoned"]
 }
 
 test "the caption and the ticket follow each hit of a seasoned bar" {

@@ -3,7 +3,7 @@ import clock { FakeClock }
 import test_tabs { BrowserTab, css, open_tab }
 import ./driving { click_all, copy_link, listen_for, menu, spot }
 import ./reading {
-  heard_lane, lines, new_bar, new_lane, objection, old_lane, seasoned_cards, showing,
+  heard_lane, lines, new_bar, new_lane, objection, old_lane, seasoned_cards, way_shown,
 }
 import ./rules/recipe { Recipe }
 import ./sound/fake_speaker { FakeSpeaker }
@@ -51,7 +51,7 @@ test "a second press says that it's steady already, and one Undo takes all of th
   expect new_lane(tab, "spatula") == limping and seasoned_cards(tab) == []
   expect tab.is_disabled("Undo") and objection(tab) == ""
   click_all(tab, ["7/8", "Redo"])
-  expect showing(tab) == "5/4 2+3 20 steps, Scrambled" and new_bar(tab) == steadied_rock
+  expect way_shown(tab) == "5/4 2+3 20 steps, Scrambled" and new_bar(tab) == steadied_rock
 }
 
 test "a scrape that the button dropped can be rescued, and the button drops it again" {

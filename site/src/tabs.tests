@@ -3,6 +3,7 @@ import format { Flat }
 import random
 import test_tabs { BrowserTab, css, open_tab }
 import ./driving { cell, click_all, menu }
+import ./reading { parse_label, recent_labels }
 import ./rules/groove { Groove }
 import ./rules/link
 import ./rules/meter { Signature }
@@ -88,7 +89,7 @@ test "in three tabs, no groove that's replaced is lost, and the latest change is
       :recall => if not model.recent.is_empty() {
         index = rng.below(model.recent.size)
         next = copy model.recent[index]
-        tabs[at].type(menu, tabs[at].texts(css("optgroup option"))[index])
+        tabs[at].type(menu, recent_labels(tabs[at])[index])
       }
       :link_here | :link_in_new_tab => {
         next =
@@ -121,11 +122,11 @@ test "in three tabs, no groove that's replaced is lost, and the latest change is
     }
 
     // The model has no letters, so this compares what follows them in the labels.
-    labels =
-      model.recent.map(groove => Text(Entry { letter: :a, platter: Flat(groove) }.label()[8..]))
+    labels = model.recent.map(groove => Entry { letter: :a, platter: Flat(groove) }.label())
+    contents = labels.map(label => parse_label(label).contents)
     for index, tab in tabs {
       expect tab.address() == link_to(model.grooves[index])
-      expect tab.texts(css("optgroup option")).map(label => Text(label[8..])) == labels
+      expect recent_labels(tab).map(it => parse_label(it).contents) == contents
     }
   }
 }
