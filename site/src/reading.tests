@@ -123,11 +123,13 @@ pub fn order_shown(tab: BrowserTab) -> Text {
 fn lane_by_labels(screen: Str, voice: Voice) -> Text {
   cells = screen.split_text("[{voice.label} on ").list()[1..]
   expect cells.size == 16
-  cells.map(cell => {
-    hit = cell.cut(']').0.cut_text(": ").1 else panic("a label has no colon")
-    if hit == "rest" { return "-" }
-    if hit.ends_with(", pinned") { hit[..1].upper_ascii() } else { Text(hit[..1]) }
-  }).join("")
+  cells
+    .map(cell => {
+      hit = cell.cut(']').0.cut_text(": ").1 else panic("a label has no colon")
+      if hit == "rest" { return "-" }
+      if hit.ends_with(", pinned") { hit[..1].upper_ascii() } else { Text(hit[..1]) }
+    })
+    .join("")
 }
 
 // The labels under Recent in the groove list, from the top.

@@ -15,9 +15,6 @@ const special_grooves = Special.all.map(special => special.groove())
 // pushes out.
 pub type Letter = a | b | c | d | e | f
 
-// What put another groove in a groove's place.
-pub type Cause = pick | clear | link | lost_seasoning
-
 pub data Entry { key letter: Letter, platter: Flat<Platter> }
 
 // The newest is first.
@@ -25,28 +22,38 @@ pub type Recent { pub readonly entries: List<Entry> }
   claim @entries.size <= 5
 
   // allow(slow-guard): there are five entries at most.
-  claim every later, entry in @entries {
-    every earlier in 0..later {
-      @entries[earlier].platter != entry.platter and @entries[earlier].letter != entry.letter
-    }
-  }
+  claim no_two(@entries, share_a_groove) and no_two(@entries, share_a_letter)
 
 Letter is Json
 Entry is Json
 pub Recent is Json
 
-pub fn Recent.new() -> Recent { Recent { entries: [] } }
-
-fn is_own(platter: Platter) -> Bool {
-  platter.is_seasoned() or not (platter.groove.is_empty() or special_grooves.has(platter.groove))
+fn no_two(entries: [Entry], are_alike: fn(Entry, Entry) -> Bool) -> Bool {
+  every later, entry in entries {
+    every earlier in 0..later { not are_alike(entries[earlier], entry) }
+  }
 }
 
-pub fn Recent.note_replacement(edit self, replaced: Platter, replacement: Platter, cause: Cause) {
+fn share_a_groove(one: Entry, other: Entry) -> Bool { one.platter.value == other.platter.value }
+
+fn share_a_letter(one: Entry, other: Entry) -> Bool { one.letter == other.letter }
+
+pub fn Recent.new() -> Recent { Recent { entries: [] } }
+
+// One groove takes another's place. All that Recent asks is whether it was picked from the list.
+pub data Replacement { outgoing: read Platter, incoming: read Platter, is_pick: Bool = false }
+
+pub fn Replacement.picked(self) -> read Platter? {
+  if @is_pick { @incoming } else { none }
+}
+
+pub fn Recent.note_replacement(edit self, change: Replacement) {
+  spec replaced = change.outgoing
   spec is_homemade = (any moment in replaced.groove.moments { not moment.is_rest() })
     and not special_grooves.has(replaced.groove)
-  spec would_be_lost = replaced != replacement and (is_homemade or replaced.seasoned.size > 0)
+  spec would_be_lost = replaced != change.incoming and (is_homemade or replaced.seasoned.size > 0)
   spec is_there = any entry in old @entries { entry.platter.value == replaced }
-  spec goes_first = would_be_lost and not (cause is :pick and is_there)
+  spec goes_first = would_be_lost and not (change.is_pick and is_there)
   claim if goes_first {
     @entries.first()?.platter.value == replaced
   } else {
@@ -56,7 +63,7 @@ pub fn Recent.note_replacement(edit self, replaced: Platter, replacement: Platte
   // The others keep their order and their letters, and if there's no room, the oldest that isn't
   // being picked goes.
   spec others = (old @entries).filter(entry => entry.platter.value != replaced)
-  spec is_oldest_picked = cause is :pick and others.get(4)?.platter.value == replacement
+  spec is_oldest_picked = change.is_pick and others.get(4)?.platter.value == change.incoming
   claim if goes_first {
     @entries[1..]
       == if is_oldest_picked { others[..3] + others[4..] } else { others[..min(others.size, 4)] }
@@ -72,41 +79,59 @@ pub fn Recent.note_replacement(edit self, replaced: Platter, replacement: Platte
     @entries.has(entry)
       or ((old @entries).size == 5
         and others.size == 5
-        and not (cause is :pick and entry.platter.value == replacement))
+        and not (change.is_pick and entry.platter.value == change.incoming))
   }
 
   // No pick shuffles the list under someone who is going through it.
-  claim every was_at, one in old @entries {
-    every other in (old @entries)[was_at..] {
-      every at, entry in @entries {
-        if cause is :pick and entry.letter == one.letter {
-          every earlier in @entries[..at] { earlier.letter != other.letter }
-        }
-      }
-    }
-  }
+  claim if change.is_pick { keep_their_order(old @entries, @entries) }
 
-  if replaced == replacement or not is_own(replaced) { return }
-  if cause is :pick and @has(replaced) { return }
+  (groove, picked) = (change.outgoing, change.picked())
+  if groove == change.incoming or not is_own(groove) { return }
+  if picked is not none and holds(@entries, groove) { return }
 
-  proof has_once(self, replaced)
-  proof has_once(self, replacement)
-  letter = @letter_of(replaced) else free_letter(none, it => uses(@entries, it))
-  @entries.retain(entry => entry.platter.value != replaced)
-  prove every entry in @entries { entry.letter != letter }
-  prove every entry in @entries { Flat(replaced) != entry.platter }
-  prove every later, entry in @entries {
-    every earlier in 0..later {
-      @entries[earlier].platter != entry.platter and @entries[earlier].letter != entry.letter
-    }
-  }
-
+  proof has_once(@entries, groove)
+  proof has_once(@entries, change.incoming)
+  letter = letter_of(@entries, groove) else free_letter(none, it => uses(@entries, it))
+  @entries.retain(entry => entry.platter.value != groove)
   if @entries.size == capacity {
-    spares_oldest = cause is :pick and @entries[capacity - 1].platter.value == replacement
-    _ = @entries.remove(if spares_oldest { capacity - 2 } else { capacity - 1 })
+    _ = @entries.remove(next_to_leave(@entries, picked, _ => false))
   }
 
-  @entries.insert(0, Entry { letter, platter: Flat(replaced) })
+  proof a_new_groove_can_go_first(@entries, groove, letter)
+  @entries.insert(0, Entry { letter, platter: Flat(groove) })
+  proof if change.is_pick { a_newcomer_shuffles_nothing(old @entries, @entries) }
+}
+
+fn is_own(platter: Platter) -> Bool {
+  platter.is_seasoned() or not (platter.groove.is_empty() or special_grooves.has(platter.groove))
+}
+
+// This alone decides who leaves a full list. It's the oldest groove that isn't being picked, and an
+// unwanted one if there is any.
+fn next_to_leave(
+  entries: [Entry],
+  picked: read Platter?,
+  is_unwanted: fn(Platter) -> Bool,
+) -> Size {
+  proved require no_two(entries, share_a_groove)
+  claim result < entries.size and entries[result].platter.value != picked
+  claim if every entry in entries { not is_unwanted(entry.platter.value) } {
+    result == entries.size - (if entries[entries.size - 1].platter.value == picked { 2 } else { 1 })
+  }
+
+  proof the_two_oldest_differ(entries, picked)
+  oldest(entries, it => it != picked and is_unwanted(it))
+    else oldest(entries, it => it != picked)
+    else panic("only one groove is being picked")
+}
+
+fn oldest(entries: [Entry], may_leave: fn(Platter) -> Bool) -> Size? {
+  claim if result is some(at) { at < entries.size and may_leave(entries[at].platter.value) }
+  claim every at in 0..entries.size {
+    if may_leave(entries[at].platter.value) { result is some(found) and at <= found }
+  }
+
+  entries.find_last_where(entry => may_leave(entry.platter.value))
 }
 
 // Takes in what other tabs have added to the stored Recent since it was `seen`. This one may have
@@ -120,119 +145,96 @@ pub fn Recent.catch_up(edit self, seen: Recent, stored: Recent, picked: read Pla
 
   // Nor is another tab's addition left out while there's room, so storing this doesn't erase it.
   claim every entry in stored.entries {
-    seen.has(entry.platter.value) or @has(entry.platter.value) or @entries.size == 5
+    holds(seen.entries, entry.platter.value)
+      or holds(@entries, entry.platter.value)
+      or @entries.size == 5
   }
 
-  var grooves = stored.added_since(seen)
-  for at, entry in @entries {
-    invariant are_distinct(grooves)
-    invariant covers(grooves, seen, stored)
-    invariant every done in @entries[..at] { grooves.has(done.platter.value) }
-
-    if not grooves.has(entry.platter.value) { grooves.push(entry.platter.value) }
-  }
+  var entries = @below(stored.added_since(seen))
 
   // What another tab has pushed out goes first, since that tab may have spared the oldest.
   unstored = @added_since(seen)
-  while grooves.size > capacity {
-    invariant are_distinct(grooves)
-    invariant grooves.size >= 5 or covers(grooves, seen, stored)
-    invariant every entry in @entries {
-      grooves.has(entry.platter.value) or (grooves.size >= 5 and entry.platter.value != picked)
-    }
-
-    pushed_out =
-      grooves.find_last_where(it => it != picked and not stored.has(it) and not unstored.has(it))
-    leaving = pushed_out
-      else grooves.find_last_where(it => it != picked)
-      else panic("only one groove is being picked")
-    prove grooves[leaving] != picked
-    prove every entry in @entries {
-      entry.platter.value != grooves[leaving] or entry.platter.value != picked
-    } by {
-      if picked is some(one) { equals_agree(entry.platter.value, grooves[leaving], one) }
-    }
-
-    _ = grooves.remove(leaving)
-  }
-
-  self = @lettered(grooves, stored)
+  trim(edit entries, picked, it => not holds(stored.entries, it) and not holds(unstored, it))
+  self = @lettered(entries)
 }
 
 // Grooves are added at the top, so these are all that's above the part that has kept its order.
-fn Recent.added_since(self, earlier: Recent) -> List<Platter> {
-  claim are_distinct(result)
-  claim covers(result, earlier, self)
+fn Recent.added_since(self, earlier: Recent) -> [Entry] {
+  claim no_two(result, share_a_groove)
+  claim every entry in @entries {
+    holds(earlier.entries, entry.platter.value) or result.has(entry)
+  }
 
   var count = @entries.size
   for entry in reverse earlier.entries {
-    invariant every below in @entries[count..] { earlier.has(below.platter.value) }
+    invariant every below in @entries[count..] { holds(earlier.entries, below.platter.value) }
 
-    if count > 0 and @entries[count - 1].platter == entry.platter { count -= 1 }
+    if count > 0 and share_a_groove(@entries[count - 1], entry) { count -= 1 }
   }
 
-  @entries[..count].map(entry => entry.platter.value)
+  @entries[..count]
+}
+
+// Lists the newcomers, and then the other grooves that are here. Two may share a letter.
+fn Recent.below(self, newcomers: [Entry]) -> List<Entry> {
+  proved require no_two(newcomers, share_a_groove)
+  claim no_two(result, share_a_groove)
+  claim every entry in newcomers { result.has(entry) }
+  claim every entry in @entries { holds(result, entry.platter.value) }
+
+  newcomers + @entries.filter(entry => not holds(newcomers, entry.platter.value))
+}
+
+fn trim(edit entries: List<Entry>, picked: read Platter?, is_unwanted: fn(Platter) -> Bool) {
+  proved require no_two(entries, share_a_groove)
+  claim entries.size <= 5 and no_two(entries, share_a_groove)
+  claim loses_only_for_room(old entries, entries, picked)
+
+  while entries.size > capacity {
+    invariant no_two(entries, share_a_groove) and loses_only_for_room(old entries, entries, picked)
+
+    leaving = next_to_leave(entries, picked, is_unwanted)
+    proof no_copy_is_picked(entries[leaving].platter.value, picked)
+    _ = entries.remove(leaving)
+  }
 }
 
 // A groove that's here keeps its letter. A newcomer has its stored one, unless that's taken.
-fn Recent.lettered(self, grooves: [Platter], stored: Recent) -> Recent {
-  proved require grooves.size <= capacity and are_distinct(grooves)
-  claim result.entries.size == grooves.size
-  claim every entry in stored.entries {
-    if grooves.has(entry.platter.value) { result.has(entry.platter.value) }
-  }
-
+fn Recent.lettered(self, merged: [Entry]) -> Recent {
+  proved require merged.size <= capacity and no_two(merged, share_a_groove)
+  claim result.entries.size == merged.size
+  claim every groove: Platter { holds(result.entries, groove) == holds(merged, groove) }
   claim every entry in @entries {
-    if grooves.has(entry.platter.value) { result.entries.has(entry) }
+    if holds(merged, entry.platter.value) { result.entries.has(entry) }
   }
 
-  staying = grooves.filter_map(groove => @letter_of(groove))
+  staying = merged.filter_map(entry => letter_of(@entries, entry.platter.value))
   var entries = List<Entry>()
-  for index, groove in grooves {
-    invariant entries.size == index
-    invariant every at, entry in entries {
-      identical(entry.platter.value, grooves[at]) and match @letter_of(grooves[at]) {
-        some(letter) => entry.letter == letter
-        none => not staying.has(entry.letter)
-      }
-    }
+  for index, entry in merged {
+    invariant entries.size == index and no_two(entries, share_a_letter)
+    invariant are_lettered(entries, merged, @entries, staying)
 
-    invariant every later, entry in entries {
-      every earlier in 0..later { entries[earlier].letter != entry.letter }
-    }
-
-    prove every other in grooves[..index] {
-      @letter_of(groove) is none or @letter_of(other) != @letter_of(groove)
-    } by {
-      letters_differ(self, other, groove)
-    }
-
-    letter = @letter_of(groove)
-      else free_letter(stored.letter_of(groove), it => staying.has(it) or uses(entries, it))
-    entries.push(Entry { letter, platter: Flat(groove) })
+    proof no_earlier_groove_had_its_letter(self, merged, index)
+    letter = letter_of(@entries, entry.platter.value)
+      else free_letter(entry.letter, it => staying.has(it) or uses(entries, it))
+    entries.push(Entry { ..entry, letter })
   }
 
-  prove every entry in @entries {
-    every at, groove in grooves {
-      if groove == entry.platter.value { entries[at] == entry }
-    }
-  } by {
-    has_once(self, entry.platter.value)
-    prove if groove == entry.platter.value { @letter_of(groove) == entry.letter }
-  }
-
+  proof grooves_keep_their_letters(entries, merged, self, staying)
   Recent { entries }
 }
 
 fn uses(entries: [Entry], letter: Letter) -> Bool { entries.any(entry => entry.letter == letter) }
 
-fn Recent.has(self, platter: Platter) -> Bool { @letter_of(platter) is not none }
+fn holds(entries: [Entry], groove: Platter) -> Bool { letter_of(entries, groove) is not none }
 
-fn Recent.letter_of(self, platter: Platter) -> Letter? {
-  @entries.first_where(entry => entry.platter.value == platter)?.letter
+fn letter_of(entries: [Entry], groove: Platter) -> Letter? {
+  entries.first_where(entry => entry.platter.value == groove)?.letter
 }
 
 fn free_letter(preferred: Letter?, is_taken: fn(Letter) -> Bool) -> Letter {
+  claim not is_taken(result)
+
   if preferred is some(letter) and not is_taken(letter) { return letter }
   Letter.all.first_where(letter => not is_taken(letter))
     else panic("there are more letters than entries")

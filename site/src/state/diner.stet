@@ -4,7 +4,7 @@ import widgets/toasts
 import ../rules/groove { Accent, Groove, Step, Voice }
 import ../rules/journey
 import ../rules/platter { Platter, Way }
-import ../rules/recent { Cause }
+import ../rules/recent { Replacement }
 import ../rules/seasoning { Act }
 import ./counter
 import ./memory
@@ -45,13 +45,16 @@ fn edit_groove(edited: Groove) {
   // No bar's seasoning goes unless the groove that had it has been reported to Recent.
   claim before set_groove(after) {
     (every way, bar in old counter.order.platter.seasoned { after.seasoned.get(way) == bar })
-      or memory.note_replacement(old counter.order.platter, after, :lost_seasoning) called
+      or memory.note_replacement(Replacement {
+        outgoing: old counter.order.platter,
+        incoming: after,
+      }) called
   }
 
   next = counter.order.platter.with_groove(edited)
   lost = counter.order.platter.seasoned.count((way, _) => not next.seasoned.has(way))
   if lost > 0 {
-    memory.note_replacement(counter.order.platter, next, :lost_seasoning)
+    memory.note_replacement(Replacement { outgoing: counter.order.platter, incoming: next })
   }
 
   set_groove(next)
@@ -65,17 +68,26 @@ fn edit_groove(edited: Groove) {
   }
 }
 
-pub fn clear() { replace_groove(Platter(Groove {}), :clear) }
+pub fn clear() { replace_groove(Platter(Groove {}), is_pick: false) }
 
-pub fn pick(chosen: Platter) { replace_groove(chosen, :pick) }
+pub fn pick(chosen: Platter) { replace_groove(chosen, is_pick: true) }
 
-fn replace_groove(chosen: Platter, cause: Cause) {
+fn replace_groove(chosen: Platter, is_pick: Bool) {
   claim before set_groove(next) {
-    memory.note_replacement(old counter.order.platter, next, cause) called
+    memory.note_replacement(Replacement {
+      outgoing: old counter.order.platter,
+      incoming: next,
+      is_pick,
+    }) called
   }
 
   loses_seasoning = counter.order.platter.is_seasoned() and chosen != counter.order.platter
-  memory.note_replacement(counter.order.platter, chosen, cause)
+  memory.note_replacement(Replacement {
+    outgoing: counter.order.platter,
+    incoming: chosen,
+    is_pick,
+  })
+
   set_groove(chosen)
   if loses_seasoning {
     toasts.show("Your seasoning went to Recent with its groove. Undo brings it back.")

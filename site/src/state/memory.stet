@@ -5,7 +5,7 @@ import json { Json }
 import storage
 import ../rules/meter { Meter }
 import ../rules/platter { Platter }
-import ../rules/recent { Cause, Recent }
+import ../rules/recent { Recent, Replacement }
 import ../rules/recipe { Recipe }
 import ./player { Tempo }
 
@@ -43,7 +43,10 @@ pub fn note_opening(shown: Slip, is_from_address: Bool) {
   before = @in_tab.value
   if is_from_address and before != shown {
     if @last is some(remembered) {
-      note_replacement(remembered.platter.value, shown.platter.value, :link)
+      note_replacement(Replacement {
+        outgoing: remembered.platter.value,
+        incoming: shown.platter.value,
+      })
     }
 
     @in_browser.set(copy shown)
@@ -51,7 +54,7 @@ pub fn note_opening(shown: Slip, is_from_address: Bool) {
 
   // The groove that this tab had is the one that was seen to go, so it ends up first.
   if before is some(slip) {
-    note_replacement(slip.platter.value, shown.platter.value, :link)
+    note_replacement(Replacement { outgoing: slip.platter.value, incoming: shown.platter.value })
   }
 
   @in_tab.set(copy shown)
@@ -65,10 +68,10 @@ pub fn note_return(shown: Slip) {
   note_opening(shown, is_from_address: true)
 }
 
-pub fn note_replacement(replaced: Platter, replacement: Platter, cause: Cause) {
+pub fn note_replacement(change: Replacement) {
   // This tab may not have heard of another's latest addition.
-  catch_up(picked: if cause is :pick { replacement } else { none })
-  @recent.note_replacement(replaced, replacement, cause)
+  catch_up(picked: change.picked())
+  @recent.note_replacement(change)
   if @recent == @seen { return }
   @shelf.set(copy @recent)
   @seen = stored_recent()
