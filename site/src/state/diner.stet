@@ -7,7 +7,7 @@ import ../rules/platter { Platter, Way }
 import ../rules/recent { Replacement }
 import ../rules/seasoning { Act }
 import ./counter
-import ./memory
+import ./recents
 
 // What a tap on the old bar does.
 pub type Tool = strike(Accent) | pin
@@ -45,7 +45,7 @@ fn edit_groove(edited: Groove) {
   // No bar's seasoning goes unless the groove that had it has been reported to Recent.
   claim before set_groove(after) {
     (every way, bar in old counter.order.platter.seasoned { after.seasoned.get(way) == bar })
-      or memory.note_replacement(Replacement {
+      or recents.note_replacement(Replacement {
         outgoing: old counter.order.platter,
         incoming: after,
       }) called
@@ -54,7 +54,7 @@ fn edit_groove(edited: Groove) {
   next = counter.order.platter.with_groove(edited)
   lost = counter.order.platter.seasoned.count((way, _) => not next.seasoned.has(way))
   if lost > 0 {
-    memory.note_replacement(Replacement { outgoing: counter.order.platter, incoming: next })
+    recents.note_replacement(Replacement { outgoing: counter.order.platter, incoming: next })
   }
 
   set_groove(next)
@@ -74,7 +74,7 @@ pub fn pick(chosen: Platter) { replace_groove(chosen, is_pick: true) }
 
 fn replace_groove(chosen: Platter, is_pick: Bool) {
   claim before set_groove(next) {
-    memory.note_replacement(Replacement {
+    recents.note_replacement(Replacement {
       outgoing: old counter.order.platter,
       incoming: next,
       is_pick,
@@ -82,7 +82,7 @@ fn replace_groove(chosen: Platter, is_pick: Bool) {
   }
 
   loses_seasoning = counter.order.platter.is_seasoned() and chosen != counter.order.platter
-  memory.note_replacement(Replacement {
+  recents.note_replacement(Replacement {
     outgoing: counter.order.platter,
     incoming: chosen,
     is_pick,

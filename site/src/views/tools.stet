@@ -5,18 +5,18 @@ import ../rules/platter { Platter }
 import ../rules/specials { Special }
 import ../state/counter
 import ../state/diner { Tool }
-import ../state/memory
+import ../state/recents
 import ./glyph { Glyph }
 
 pub view GrooveMenu() {
   live platter = counter.order.platter
   live current = Special.all.first_where(special => Platter(special.groove()) == @platter)
-  live current_recent = memory.recents.first_where(entry => entry.platter.value == @platter)
+  live current_recent = recents.entries.first_where(entry => entry.platter.value == @platter)
 
   fn pick(name: Str) {
     if Special.from_name(name) is some(special) {
       diner.pick(Platter(special.groove()))
-    } else if memory.recents.first_where(it => it.letter.name == name) is some(entry) {
+    } else if recents.entries.first_where(it => it.letter.name == name) is some(entry) {
       diner.pick(entry.platter.value)
     }
   }
@@ -31,9 +31,9 @@ pub view GrooveMenu() {
         if @platter.is_seasoned() { "Your own, seasoned" } else { "Your own groove" }
       </option>
       for special in Special.all { <option value={special.name}>{special.label}</option> }
-      if not memory.recents.is_empty() {
+      if not recents.entries.is_empty() {
         <optgroup label="Recent">
-          for entry in memory.recents {
+          for entry in recents.entries {
             <option value={entry.letter.name}>{entry.label()}</option>
           }
         </optgroup>
