@@ -3,7 +3,8 @@ import ./rules/order { Order }
 import ./sound/speaker { Speaker, WebAudio }
 import ./state/address
 import ./state/counter
-import ./state/diner
+import ./state/editor
+import ./state/history
 import ./state/keyboard
 import ./views/board { Board }
 import ./views/help { Help }
@@ -34,10 +35,15 @@ claim never uses counter.start_from except [address.restore]
 claim never uses Order.new except [address.restore]
 claim never uses address.restore except [address.follow_the_order]
 
-// Apart from Undo and Redo, a new groove comes by one of two functions, which each claim what they
-// report to Recent first.
-claim never uses counter.swap_groove except [diner.set_groove, diner.undo_edit, diner.redo_edit]
-claim never uses diner.set_groove except [diner.edit_groove, diner.replace_groove]
+// Apart from Undo and Redo, a new groove comes by one of two functions, which each claim what's
+// reported to Recent first.
+claim never uses counter.swap_groove except [
+  history.set_groove,
+  history.undo_change,
+  history.redo_change,
+]
+
+claim never uses history.set_groove except [editor.edit_groove, editor.replace_groove]
 
 view Page() {
   <div class="diner light" on.keydown={keyboard.press(event)}>

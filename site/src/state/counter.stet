@@ -1,5 +1,7 @@
-// The order that's on the counter. Only this file can change it, so each function here claims just
-// what it does, and app.stet says who may call the two that change the groove.
+// The order that's on the counter, and what's served for it. Only this file can change the order,
+// so each function here claims just what it does, and app.stet says who may call the two that
+// change the groove.
+import ../rules/journey
 import ../rules/meter { Signature }
 import ../rules/order { Choice, Order }
 import ../rules/platter { Platter }
@@ -9,6 +11,9 @@ import ../rules/specials { Special }
 const the_usual = Order(Platter(Special.rock.groove()), Signature.five_four.usual_meter(), :sunny)
 
 pub var order = the_usual
+
+pub live outcome = @order.outcome()
+pub live journeys = journey.trace_all(@order.groove(), @order.meter, @outcome.dish())
 
 pub fn choose(choice: Choice) {
   claim @order == (old @order).after(choice)

@@ -1,7 +1,7 @@
 import widgets/shortcuts { Command }
 import ../rules/recipe { Recipe }
 import ./counter
-import ./diner
+import ./history
 import ./player
 import ./shaker
 
@@ -32,5 +32,5 @@ pub fn press(event: KeyEvent) {
 fn undo_or_redo(shortcut: Shortcut) {
   proved require shortcut is :undo | :redo
 
-  if shortcut is :undo { diner.undo_edit() } else { diner.redo_edit() }
+  if shortcut is :undo { history.undo_change() } else { history.redo_change() }
 }

@@ -6,7 +6,6 @@ import ../sound/setlist { Cue, Position, Routine, Side }
 import ../sound/speaker { Speaker }
 import ../sound/synth { Sound }
 import ./counter
-import ./diner
 
 // In quarter notes a minute.
 pub type Tempo = Int where 50 <= it <= 180
@@ -58,7 +57,7 @@ action perform() {
     now = Speaker.time()
     due = max(due, now)
     while due <= now + seconds_ahead {
-      next = setlist.next_cue(last, @routine, counter.order, diner.outcome)
+      next = setlist.next_cue(last, @routine, counter.order, counter.outcome)
       for sound in next.sounds(@taps_the_count) { Speaker.play(sound, due) }
       last = next.position
       waiting.push((due, next))

@@ -5,7 +5,7 @@ import ../rules/journey
 import ../rules/plating { Plating }
 import ../rules/seasoning { Act, Objection, Survivor }
 import ./counter
-import ./diner
+import ./history
 import ./player
 
 pub type Tool = move | drop | rescue | add(Accent)
@@ -21,9 +21,9 @@ pub var held: Held? = none
 // Why the last thing that was tried was refused.
 pub var complaint: Text? = none
 
-pub live can_season = diner.outcome is :served(_) and not counter.order.meter.is_original()
+pub live can_season = counter.outcome is :served(_) and not counter.order.meter.is_original()
 
-pub live openings: List<Int> = if (@held, diner.outcome) is (some(hit), :served(dish)) {
+pub live openings: List<Int> = if (@held, counter.outcome) is (some(hit), :served(dish)) {
   seasoning.openings(dish.plating, hit.from())
 } else {
   []
@@ -61,7 +61,7 @@ pub fn let_go() {
 }
 
 pub fn tap(voice: Voice, on: Int) {
-  (some(chosen), :served(dish)) = (@tool, diner.outcome) else return
+  (some(chosen), :served(dish)) = (@tool, counter.outcome) else return
   if @held is some(hit) { return put_down(hit, on) }
   match chosen {
     :move => pick_up(dish.plating, voice, on)
@@ -88,7 +88,7 @@ fn pick_up(bar: Plating, tapped: Voice, on: Int) {
 
 // Gives the step that the hit has rejoined, or else the first that it may be put on.
 pub fn rescue(voice: Voice, from: Step) -> Int? {
-  :served(dish) = diner.outcome else return none
+  :served(dish) = counter.outcome else return none
   if seasoning.survivor_from(dish.plating, from) is some(mate) {
     attempt(:rescue(voice, from, mate.on))
     return mate.on
@@ -133,7 +133,7 @@ fn add(bar: Plating, voice: Voice, on: Int, accent: Accent) {
 pub fn steady_spatula() {
   let_go()
   attempt(:steady_spatula)
-  (none, :served(dish)) = (@complaint, diner.outcome) else return
+  (none, :served(dish)) = (@complaint, counter.outcome) else return
   places = seasoning.scrapes_between_eighths(dish.plating).map(hit => place_name(hit.on))
   if places.is_empty() { return }
   toasts.show(
@@ -145,7 +145,7 @@ pub fn steady_spatula() {
 
 // After a refusal, whatever was held still is, so another place can be tried.
 fn attempt(act: Act) {
-  diner.season(act) catch objection {
+  history.season(act) catch objection {
     @complaint = explain(objection)
     return
   }

@@ -3,7 +3,6 @@ import widgets/tabs
 import ../rules/groove { Voice }
 import ../rules/plating { Dish }
 import ../state/counter
-import ../state/diner
 import ../state/shaker
 import ./caption { Caption }
 import ./lines { Lines }
@@ -45,7 +44,7 @@ pub view Board() {
       <ToolPad class="tool-pad"/>
       <OldBar scale={@fitted}/>
       <tabs.Panel id="recipes" class="outcome">
-        match diner.outcome {
+        match counter.outcome {
           :served(dish) => <Served dish={dish} fitted={@fitted}/>
           :refused(reason) => <Refusal reason={reason}/>
         }

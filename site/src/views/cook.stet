@@ -1,5 +1,5 @@
 // The cook, in the kitchen's coordinates. His body is behind the counter and his arms are over it.
-import ../state/diner
+import ../state/counter
 import ../state/player
 
 pub view Body() {
@@ -16,7 +16,7 @@ pub view Body() {
 }
 
 view Head() {
-  live is_refusing = diner.outcome is :refused(_)
+  live is_refusing = counter.outcome is :refused(_)
   live is_in_the_groove = player.cue?.position.side == :new_bar
 
   <circle class="skin" cx="162" cy="116" r="8"/>

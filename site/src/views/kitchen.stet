@@ -2,7 +2,6 @@
 import ../rules/meter { Meter, Signature }
 import ../sound/setlist { Side }
 import ../state/counter
-import ../state/diner
 import ../state/player
 import ./cook
 
@@ -41,7 +40,7 @@ view OrderSlip(side: Side, meter: Meter, x: Int) {
       </text>
       <text class="meter" y="56">{meter.signature.label()}</text>
       <text class="grouping" y="76">{meter.grouping_label()}</text>
-      if side == :new_bar and diner.outcome is :refused(_) {
+      if side == :new_bar and counter.outcome is :refused(_) {
         <path class="struck-out" d="M-30 30l60 36M30 30l-60 36"/>
       }
     </g>

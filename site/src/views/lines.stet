@@ -2,7 +2,6 @@
 import ../rules/journey { Journey }
 import ../rules/meter { Group }
 import ../state/counter
-import ../state/diner
 import ../state/player
 import ../state/pointing
 import ./scale { Scale }
@@ -16,7 +15,7 @@ pub view Lines(scale: Scale) {
       for index, group in counter.order.meter.groups() key index {
         <path class="ribbon" d={ribbon(group, scale)}/>
       }
-      for trip in diner.journeys key trip.id() {
+      for trip in counter.journeys key trip.id() {
         fate = trip.fate else continue
         <path
           class="line voice-{trip.voice.name} {fate.name}"
@@ -27,7 +26,7 @@ pub view Lines(scale: Scale) {
       }
     </svg>
     // The drawing is stretched to fit, which would bend these out of shape if they were in it.
-    for trip in diner.journeys if trip.to is none key trip.id() {
+    for trip in counter.journeys if trip.to is none key trip.id() {
       <span
         class="cross voice-{trip.voice.name}"
         aria-hidden="true"

@@ -3,7 +3,6 @@ import ../rules/groove { Voice }
 import ../rules/journey { Portion }
 import ../rules/meter { Group, Meter }
 import ../rules/plating { Dish }
-import ../state/diner
 import ../state/player
 import ./counts { Counts }
 import ./glyph { Glyph }

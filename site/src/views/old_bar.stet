@@ -2,7 +2,7 @@
 import ../rules/groove { Hit, Step, Voice, groove_steps, steps_per_beat }
 import ../rules/journey
 import ../state/counter
-import ../state/diner
+import ../state/editor
 import ../state/player
 import ../state/pointing
 import ./counts { Counts }
@@ -54,7 +54,7 @@ view Cell(voice: Voice, step: Step) {
 }
 
 fn tap(voice: Voice, step: Step) {
-  diner.use_tool(voice, step)
+  editor.use_tool(voice, step)
   if counter.order.groove().hit(voice, step) is some(hit) {
     player.audition(:stroke(voice, hit.accent))
   }

@@ -4,7 +4,7 @@ import ../rules/groove { Hit }
 import ../rules/journey { Journey }
 import ../rules/plating { Dish }
 import ../state/counter
-import ../state/diner
+import ../state/history
 import ../state/shaker { Tool }
 import ./glyph { Glyph }
 import ./scale { Scale }
@@ -28,7 +28,7 @@ pub view SeasonPad(dish: Dish, scale: Scale, is_close_up: Bool, ...div) {
       <button
         class="link reset"
         disabled={not counter.order.is_seasoned()}
-        on.click={diner.unseason()}
+        on.click={history.unseason()}
       >
         "As the cook made it"
       </button>
@@ -71,7 +71,7 @@ view DroppedHits() {
   }
 
   <div class="choices scraps" role="group" aria-label="Dropped hits">
-    for trip in diner.journeys if trip.fate == :dropped key trip.id() {
+    for trip in counter.journeys if trip.fate == :dropped key trip.id() {
       <button
         aria-label="Rescue the {trip.voice.name} from {journey.count_name(trip.from)}"
         aria-pressed={shaker.held == :dropped(trip.voice, trip.from)}
@@ -99,7 +99,8 @@ fn advice() -> Text {
   match shaker.tool {
     none => "Nearly right? Choose a tool, and change the new bar by hand."
     some(:move) => "Tap a hit in the new bar, and then its new step. Hits on one step go together."
-    some(:rescue) if diner.journeys.all(trip => trip.fate != :dropped) => "No hit has been dropped."
+    some(:rescue) if counter.journeys.all(trip => trip.fate != :dropped) =>
+      "No hit has been dropped."
     some(:rescue) => "Choose a dropped hit to bring back."
     some(:drop) => "Tap a hit to drop it, or an added stroke to take it away."
     some(:add(_)) =>

@@ -5,7 +5,6 @@ import ../rules/journey { Journey }
 import ../rules/meter { Meter }
 import ../rules/weight
 import ../state/counter
-import ../state/diner
 
 pub data Row {
   from: Int,
@@ -56,7 +55,7 @@ view HitTable() {
     data_table.column("fate", "Fate", width: 92),
     data_table.column("to", "Now on", width: 92),
   ]
-  live rows = diner.journeys.map(row_of)
+  live rows = counter.journeys.map(row_of)
   live table = data_table.table(
     @rows,
     row => "{row.from} {row.stroke}",

@@ -4,18 +4,17 @@ import icons { Icon }
 import ../sound/midi
 import ../state/address
 import ../state/counter
-import ../state/diner
 import ../state/player
 
 pub view ToGo() {
   <button on.click={address.copy_link()}><Icon name={icons.link}/>"Copy link"</button>
-  <button disabled={diner.outcome is :refused(_)} on.click={download_midi()}>
+  <button disabled={counter.outcome is :refused(_)} on.click={download_midi()}>
     <Icon name={icons.download}/>"MIDI to go"
   </button>
 }
 
 fn download_midi() {
-  :served(dish) = diner.outcome else return
+  :served(dish) = counter.outcome else return
   signature = counter.order.meter.signature
   name = "eggs-in-{signature.name.replace("_", "-")}-{counter.order.recipe.name}.mid"
   Files.download(File([midi.file(dish.bar, signature, player.tempo)], name))

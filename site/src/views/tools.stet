@@ -4,7 +4,8 @@ import ../rules/groove { Hit }
 import ../rules/platter { Platter }
 import ../rules/specials { Special }
 import ../state/counter
-import ../state/diner { Tool }
+import ../state/editor { Tool }
+import ../state/history
 import ../state/recents
 import ./glyph { Glyph }
 
@@ -15,9 +16,9 @@ pub view GrooveMenu() {
 
   fn pick(name: Str) {
     if Special.from_name(name) is some(special) {
-      diner.pick(Platter(special.groove()))
+      editor.pick(Platter(special.groove()))
     } else if recents.entries.first_where(it => it.letter.name == name) is some(entry) {
-      diner.pick(entry.platter.value)
+      editor.pick(entry.platter.value)
     }
   }
 
@@ -42,23 +43,23 @@ pub view GrooveMenu() {
     <button
       class="ghost icon"
       aria-label="Undo"
-      disabled={not diner.can_undo}
-      on.click={diner.undo_edit()}
+      disabled={not history.can_undo}
+      on.click={history.undo_change()}
     >
       <Icon name={icons.undo_2}/>
     </button>
     <button
       class="ghost icon"
       aria-label="Redo"
-      disabled={not diner.can_redo}
-      on.click={diner.redo_edit()}
+      disabled={not history.can_redo}
+      on.click={history.redo_change()}
     >
       <Icon name={icons.redo_2}/>
     </button>
     <button
       class="ghost"
       disabled={@platter.groove.is_empty() and not @platter.is_seasoned()}
-      on.click={diner.clear()}
+      on.click={editor.clear()}
     >
       "Clear"
     </button>
@@ -85,14 +86,14 @@ view PinButtons() {
     <button
       class="link"
       disabled={@groove.with_all_pins(true) == @groove}
-      on.click={diner.set_all_pins(true)}
+      on.click={editor.set_all_pins(true)}
     >
       "Pin all"
     </button>
     <button
       class="link"
       disabled={@groove.pinned_steps() == 0}
-      on.click={diner.set_all_pins(false)}
+      on.click={editor.set_all_pins(false)}
     >
       "Unpin all"
     </button>
@@ -100,7 +101,7 @@ view PinButtons() {
 }
 
 view ToolButton(tool: Tool, label: Str, sample: Hit) {
-  <button aria-pressed={diner.tool == tool} on.click={diner.choose_tool(tool)}>
+  <button aria-pressed={editor.tool == tool} on.click={editor.choose_tool(tool)}>
     <span class="sample"><Glyph voice={:shell} hit={sample}/></span>{label}
   </button>
 }
