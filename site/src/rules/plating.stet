@@ -35,6 +35,11 @@ pub fn Plating.origin(self, voice: Voice, step: Int) -> Step? {
   none
 }
 
+// A hit that's `from` a step of the groove, and is `on` a step of the new bar.
+pub data Survivor { voice: Voice, from: Step, on: Int }
+
+pub spec fn Plating.has(self, hit: Survivor) -> Bool { @place(hit.voice, hit.from) == hit.on }
+
 pub fn Plating.has_every_pin(self, groove: Groove) -> Bool {
   claim result == every from in 0..groove_steps {
     every voice: Voice {

@@ -5,7 +5,7 @@ import ./meter { Meter }
 import ./plating { Dish, Plating }
 import ./recipe { Recipe }
 import ./refit { TooManyPins }
-import ./seasoning { Act, Objection }
+import ./seasoning { Act }
 
 // Each way of cooking a groove gives a bar, which has its own seasoning.
 pub data Way { meter: Meter, recipe: Recipe }
@@ -74,7 +74,11 @@ pub fn from_the_cook(groove: Groove, way: Way) -> Outcome {
   :served(plating.as_cooked(groove, fresh))
 }
 
-// Gives what the act would make of one bar, which is kept only if it isn't the cook's.
+// There's no bar to season, since the meter is 4/4 or the refit is refused.
+pub data NoOddBar {}
+
+// Gives what the act would make of one bar, which is kept only if it isn't the cook's. It fails
+// with NoOddBar, or with the act's own Objection.
 pub fn Platter.with_act(self, way: Way, act: Act) -> Platter {
   claim succeeds
     == (way.meter.signature != :four_four
@@ -88,8 +92,8 @@ pub fn Platter.with_act(self, way: Way, act: Act) -> Platter {
       and result.seasoned.has(way) == (from_the_cook(@groove, way).dish()?.plating != after.plating)
   }
 
-  if way.meter.is_original() { fail Objection.no_odd_bar }
-  :served(dish) = @outcome(way) else fail Objection.no_odd_bar
+  if way.meter.is_original() { fail NoOddBar {} }
+  :served(dish) = @outcome(way) else fail NoOddBar {}
   bar = seasoning.apply(dish.plating, @groove, act)
   if from_the_cook(@groove, way) is :served(cooks) and cooks.plating == bar {
     return @as_the_cook_made(way)

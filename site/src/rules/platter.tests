@@ -30,10 +30,10 @@ test "steadying the spatula can make the bar the cook's again" {
 
 test "4/4 can't be seasoned, and nor can a refit that's refused" {
   home = Way { ..sunny, meter: Signature.four_four.usual_meter() }
-  expect rock.with_act(home, :add(:bell, 1, :soft)) fails Objection.no_odd_bar
+  expect rock.with_act(home, :add(:bell, 1, :soft)) fails NoOddBar {}
   short = Way { ..sunny, meter: Signature.five_eight.usual_meter() }
   pinned = Platter(Special.rush.groove().with_all_pins(true))
-  expect pinned.with_act(short, :add(:bell, 1, :soft)) fails Objection.no_odd_bar
+  expect pinned.with_act(short, :add(:bell, 1, :soft)) fails NoOddBar {}
 }
 
 test "a pin takes the seasoning off just the bars that lack its hit, and a new accent off all" {

@@ -1,6 +1,7 @@
 // The acts by which a drummer changes a new bar by hand, and why one may be refused.
 import ./groove { Accent, Groove, Step, Voice, groove_steps }
-import ./plating { Plating }
+import ./plating { Plating, Survivor }
+import ./steady
 
 // A hit is `from` a step of the groove, and goes `to` or is `on` a step of the new bar.
 pub type Act =
@@ -11,17 +12,14 @@ pub type Act =
   | take_away(voice: Voice, on: Int)
   | steady_spatula
 
-pub data Survivor { voice: Voice, from: Step, on: Int }
-
 pub type Objection =
   | pinned(Survivor)
   | in_the_way(Survivor)
   | has_to_rejoin(Survivor)
   | keeps_its_accent(Survivor)
-  | steady_already
+  | nothing_to_steady(steady.Reason)
   | nothing_there
   | outside_the_bar
-  | no_odd_bar
 
 pub fn apply(plating: Plating, groove: Groove, act: Act) -> Plating {
   proved require plating.keeps_the_rules(groove, plating.added.size)
@@ -29,121 +27,71 @@ pub fn apply(plating: Plating, groove: Groove, act: Act) -> Plating {
   claim if succeeds { result.keeps_the_rules(groove, plating.added.size) }
   claim if succeeds { does_just_what_it_names(act, groove, plating, result) }
   claim if fails objection { is_fair(objection, plating, groove, act) }
-  claim if succeeds and act == :steady_spatula { is_steady_but_for_pins(result, groove) }
+  claim if succeeds and act == :steady_spatula { steady.is_steady_but_for_pins(result, groove) }
 
   var next = plating
   match act {
-    :move(from, to) => {
-      if survivor_from(plating, from) is none { fail Objection.nothing_there }
-      check_room(plating, from, to)
-      for index, voice in Voice.all {
-        invariant every step in 0..groove_steps {
-          every lane: Voice {
-            was = plating.place(lane, step)
-            next.place(lane, step)
-              == if step == from and Int(lane) < index and was is not none { some(to) } else { was }
-          }
-        }
-
-        invariant every step in 0..plating.added.size {
-          every lane: Voice {
-            next.stroke(lane, step)
-              == if step == to and Int(lane) < index and plating.place(lane, from) is not none {
-                none
-              } else {
-                plating.stroke(lane, step)
-              }
-          }
-        }
-
-        if plating.place(voice, from) is not none { land(edit next, voice, from, to) }
-      }
-    }
-    :drop(voice, from) => {
-      on = plating.place(voice, from) else fail Objection.nothing_there
-      if groove.hit(voice, from)?.is_pinned == true {
-        fail Objection.pinned(Survivor { voice, from, on })
-      }
-
-      next.places[from][Int(voice)] = none
-    }
-    :rescue(voice, from, to) => {
-      if groove.hit(voice, from) is none or plating.place(voice, from) is not none {
-        fail Objection.nothing_there
-      }
-
-      if survivor_from(plating, from) is some(mate) and mate.on != to {
-        fail Objection.has_to_rejoin(mate)
-      }
-
-      check_room(plating, from, to)
-      land(edit next, voice, from, to)
-    }
-    :add(voice, on, accent) => {
-      if not 0 <= on < plating.steps() { fail Objection.outside_the_bar }
-      if plating.origin(voice, on) is some(from) {
-        fail Objection.keeps_its_accent(Survivor { voice, from, on })
-      }
-
-      next.added[on][Int(voice)] = accent
-    }
-    :take_away(voice, on) => {
-      if plating.stroke(voice, on) is none { fail Objection.nothing_there }
-      next.added[on][Int(voice)] = none
-    }
+    :move(from, to) => move(edit next, from, to)
+    :drop(voice, from) => drop(edit next, groove, voice, from)
+    :rescue(voice, from, to) => rescue(edit next, groove, voice, from, to)
+    :add(voice, on, accent) => add(edit next, voice, on, accent)
+    :take_away(voice, on) => take_away(edit next, voice, on)
     :steady_spatula => {
-      next = with_steady_spatula(plating, groove)
-      if next == plating {
-        stray = scrapes_between_eighths(plating).first() else fail Objection.steady_already
-        fail Objection.pinned(stray)
-      }
+      next = steady.apply(plating, groove) catch reason { fail Objection.nothing_to_steady(reason) }
     }
   }
 
   next
 }
 
-// A step is a sixteenth note in every meter.
-fn is_eighth(step: Int) -> Bool { step % 2 == 0 }
+fn move(edit plating: Plating, from: Step, to: Int) {
+  proved require plating.is_in_order()
 
-// A pinned hit always survives, so a pinned scrape stays even between the eighth notes.
-fn with_steady_spatula(plating: Plating, groove: Groove) -> Plating {
-  var next = plating
-  for from in 0..groove_steps {
-    on = plating.place(:spatula, from) else continue
-    if not is_eighth(on) and groove.hit(:spatula, from)?.is_pinned != true {
-      next.places[from][Int(Voice.spatula)] = none
-    }
+  if survivor_from(plating, from) is none { fail Objection.nothing_there }
+  check_room(plating, from, to)
+  for index, voice in Voice.all {
+    invariant has_moved_lanes(old plating, plating, from, to, index)
+
+    if plating.place(voice, from) is not none { land(edit plating, voice, from, to) }
   }
-
-  for on in 0..plating.steps() {
-    if not is_eighth(on) {
-      next.added[on][Int(Voice.spatula)] = none
-    } else if plating.origin(:spatula, on) is none and plating.stroke(:spatula, on) is none {
-      next.added[on][Int(Voice.spatula)] = Accent.soft
-    }
-  }
-
-  next
 }
 
-// The survivors' scrapes that aren't on an eighth note.
-pub fn scrapes_between_eighths(plating: Plating) -> List<Survivor> {
-  claim every hit: Survivor {
-    result.has(hit) == (hit.voice == :spatula and is_there(hit, plating) and hit.on % 2 != 0)
+fn drop(edit plating: Plating, groove: Groove, voice: Voice, from: Step) {
+  on = plating.place(voice, from) else fail Objection.nothing_there
+  if groove.hit(voice, from)?.is_pinned == true {
+    fail Objection.pinned(Survivor { voice, from, on })
   }
 
-  claim result.is_empty() == every from in 0..groove_steps {
-    if plating.place(:spatula, from) is some(on) { on % 2 == 0 }
+  plating.places[from][Int(voice)] = none
+}
+
+fn rescue(edit plating: Plating, groove: Groove, voice: Voice, from: Step, to: Int) {
+  proved require plating.is_in_order()
+
+  if groove.hit(voice, from) is none or plating.place(voice, from) is not none {
+    fail Objection.nothing_there
   }
 
-  var found = List<Survivor>()
-  for from in 0..groove_steps {
-    on = plating.place(:spatula, from) else continue
-    if not is_eighth(on) { found.push(Survivor { voice: :spatula, from, on }) }
+  if survivor_from(plating, from) is some(mate) and mate.on != to {
+    fail Objection.has_to_rejoin(mate)
   }
 
-  found
+  check_room(plating, from, to)
+  land(edit plating, voice, from, to)
+}
+
+fn add(edit plating: Plating, voice: Voice, on: Int, accent: Accent) {
+  if not 0 <= on < plating.steps() { fail Objection.outside_the_bar }
+  if plating.origin(voice, on) is some(from) {
+    fail Objection.keeps_its_accent(Survivor { voice, from, on })
+  }
+
+  plating.added[on][Int(voice)] = accent
+}
+
+fn take_away(edit plating: Plating, voice: Voice, on: Int) {
+  if plating.stroke(voice, on) is none { fail Objection.nothing_there }
+  plating.added[on][Int(voice)] = none
 }
 
 // A hit that lands on an added stroke replaces it.
@@ -158,7 +106,7 @@ fn check_room(plating: Plating, from: Step, to: Int) {
   claim if fails objection {
     objection == :outside_the_bar
       or (objection is :in_the_way(hit)
-        and is_there(hit, plating)
+        and plating.has(hit)
         and is_in_the_way(hit.from, hit.on, from, to))
   }
 
@@ -188,7 +136,7 @@ pub fn openings(plating: Plating, from: Step) -> List<Int> {
 // finds a place by its drums sooner than by its cymbals.
 pub fn survivor_from(plating: Plating, from: Step) -> Survivor? {
   claim if result is some(hit) {
-    hit.from == from and is_there(hit, plating)
+    hit.from == from and plating.has(hit)
   } else {
     every voice: Voice { plating.place(voice, from) is none }
   }
@@ -198,7 +146,7 @@ pub fn survivor_from(plating: Plating, from: Step) -> Survivor? {
 }
 
 pub fn survivor_before(plating: Plating, from: Step) -> Survivor? {
-  claim if result is some(hit) { hit.from < from and is_there(hit, plating) }
+  claim if result is some(hit) { hit.from < from and plating.has(hit) }
   claim every step in ((result?.from else -1) + 1)..from {
     every voice: Voice { plating.place(voice, step) is none }
   }
@@ -211,7 +159,7 @@ pub fn survivor_before(plating: Plating, from: Step) -> Survivor? {
 }
 
 pub fn survivor_after(plating: Plating, from: Step) -> Survivor? {
-  claim if result is some(hit) { hit.from > from and is_there(hit, plating) }
+  claim if result is some(hit) { hit.from > from and plating.has(hit) }
   claim every step in (from + 1)..(result?.from else groove_steps) {
     every voice: Voice { plating.place(voice, step) is none }
   }
@@ -238,27 +186,8 @@ pub spec fn is_allowed(plating: Plating, groove: Groove, act: Act) -> Bool {
     :add(voice, on, _) => 0 <= on < plating.added.size
       and every from in 0..groove_steps { plating.place(voice, from) != on }
     :take_away(voice, on) => plating.stroke(voice, on) is not none
-    :steady_spatula => not is_steady_but_for_pins(plating, groove)
+    :steady_spatula => not steady.is_steady_but_for_pins(plating, groove)
   }
-}
-
-spec fn is_steady_but_for_pins(plating: Plating, groove: Groove) -> Bool {
-  (every from in 0..groove_steps { not is_loose_scrape(plating, groove, from) })
-    and every step in 0..plating.added.size {
-      if step % 2 == 0 { has_scrape(plating, step) } else { plating.stroke(:spatula, step) is none }
-    }
-}
-
-// It survives between the eighth notes, and no pin holds it there.
-spec fn is_loose_scrape(plating: Plating, groove: Groove, from: Step) -> Bool {
-  plating.place(:spatula, from) is some(on)
-    and on % 2 == 1
-    and groove.hit(:spatula, from)?.is_pinned == false
-}
-
-spec fn has_scrape(plating: Plating, step: Int) -> Bool {
-  plating.stroke(:spatula, step) is not none
-    or any from in 0..groove_steps { plating.place(:spatula, from) == step }
 }
 
 // Only survivors are ever in the way.
@@ -288,7 +217,7 @@ pub spec fn does_just_what_it_names(
         :move(from, to) if step == from and was is not none => some(to)
         :drop(voice, from) if lane == voice and step == from => none
         :rescue(voice, from, to) if lane == voice and step == from => some(to)
-        :steady_spatula if lane == :spatula and is_loose_scrape(before, groove, step) => none
+        :steady_spatula => steady.place_after(before, groove, lane, step)
         else => was
       }
     }
@@ -300,8 +229,7 @@ pub spec fn does_just_what_it_names(
           :rescue(voice, _, to) if lane == voice and step == to => none
           :add(voice, on, accent) if lane == voice and step == on => some(accent)
           :take_away(voice, on) if lane == voice and step == on => none
-          :steady_spatula if lane == :spatula and step % 2 == 1 => none
-          :steady_spatula if lane == :spatula and not has_scrape(before, step) => some(Accent.soft)
+          :steady_spatula => steady.stroke_after(before, lane, step)
           else => before.stroke(lane, step)
         }
       }
@@ -311,24 +239,32 @@ pub spec fn does_just_what_it_names(
 // The hit that a refusal names is where it's said to be, and really is the cause.
 spec fn is_fair(objection: Objection, plating: Plating, groove: Groove, act: Act) -> Bool {
   match objection {
-    :pinned(hit) => is_there(hit, plating)
-      and (act == :drop(hit.voice, hit.from)
-        or (act == :steady_spatula and hit.voice == :spatula and hit.on % 2 == 1))
+    :pinned(hit) => plating.has(hit)
+      and act == :drop(hit.voice, hit.from)
       and groove.hit(hit.voice, hit.from)?.is_pinned == true
-    :in_the_way(hit) => is_there(hit, plating)
+    :in_the_way(hit) => plating.has(hit)
       and act is :move(from, to) | :rescue(_, from, to)
       and is_in_the_way(hit.from, hit.on, from, to)
     :has_to_rejoin(hit) =>
-      is_there(hit, plating) and act is :rescue(_, from, to) and hit.from == from and hit.on != to
+      plating.has(hit) and act is :rescue(_, from, to) and hit.from == from and hit.on != to
     :keeps_its_accent(hit) =>
-      is_there(hit, plating) and act is :add(voice, on, _) and hit.voice == voice and hit.on == on
-    :steady_already => act == :steady_spatula
-      and every step in 0..plating.added.size { has_scrape(plating, step) == (step % 2 == 0) }
+      plating.has(hit) and act is :add(voice, on, _) and hit.voice == voice and hit.on == on
+    :nothing_to_steady(reason) => act == :steady_spatula and steady.is_fair(reason, plating, groove)
     :nothing_there | :outside_the_bar => true
-    :no_odd_bar => false
   }
 }
 
-spec fn is_there(hit: Survivor, plating: Plating) -> Bool {
-  plating.place(hit.voice, hit.from) == hit.on
+// A move is partly done. The hits in so many lanes have landed, and all else is as it was.
+spec fn has_moved_lanes(before: Plating, after: Plating, from: Step, to: Int, lanes: Int) -> Bool {
+  after.added.size == before.added.size and every voice: Voice {
+    has_moved = Int(voice) < lanes and before.place(voice, from) is not none
+    (every step in 0..groove_steps {
+      after.place(voice, step)
+        == if has_moved and step == from { some(to) } else { before.place(voice, step) }
+    })
+      and every step in 0..before.added.size {
+        after.stroke(voice, step)
+          == if has_moved and step == to { none } else { before.stroke(voice, step) }
+      }
+  }
 }

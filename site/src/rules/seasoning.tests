@@ -4,7 +4,7 @@ import ./meter { Signature }
 import ./notation
 import ./recipe { Recipe }
 import ./refit
-import ./samples { odd_meters, odd_ways, random_act, random_groove }
+import ./samples { odd_meters, random_act, random_groove }
 import ./specials { Special }
 
 const rock = Special.rock.groove()
@@ -36,29 +36,6 @@ test "a step with no hits left is in nobody's way" {
 
   moved = apply(apply(bar, rock, :drop(:spatula, 2)), rock, :move(0, 3))
   expect notation.write_lane(moved.serve(rock).bar, :toaster) == "---L--------m-m-----"
-}
-
-test "a steady spatula keeps a pinned scrape between the eighth notes, and then objects to it" {
-  pinned = rock.with_pin(:spatula, 10)
-  once = apply(rock_in(:five_four, 1, :scrambled), pinned, :steady_spatula)
-  expect notation.write_lane(once.serve(pinned).bar, :spatula) == "m-s-m-s-m-sSs-m-s-s-"
-  stray = Survivor { voice: :spatula, from: 10, on: 11 }
-  expect scrapes_between_eighths(once) == [stray]
-  expect apply(once, pinned, :steady_spatula) fails Objection.pinned(stray)
-
-  unpinned = apply(once, rock, :steady_spatula)
-  expect notation.write_lane(unpinned.serve(rock).bar, :spatula) == "m-s-m-s-m-s-s-m-s-s-"
-  expect apply(unpinned, rock, :steady_spatula) fails Objection.steady_already
-}
-
-test "in every odd bar, a steady spatula plays just the counts, and their &s if they're quarters" {
-  (groove, way) = (each(Groove {}, rock, Special.rush.groove()), odd_ways[each(0..odd_ways.size)])
-  var bar = plating.as_cooked(groove, refit.cook(groove, way.meter, way.recipe)).plating
-  bar = apply(bar, groove, :steady_spatula) catch :steady_already { bar }
-  lane = notation.write_lane(bar.serve(groove).bar, :spatula)
-  count = if way.meter.signature.label().ends_with("/4") { "x-x-" } else { "x-" }
-  expect lane.replace("s", "x").replace("m", "x").replace("l", "x")
-    == count.repeat(way.meter.signature.counts)
 }
 
 // The model is a plain list of what's in the bar. An added stroke is from nowhere.

@@ -2,8 +2,10 @@
 import widgets/toasts
 import ../rules/groove { Accent, Step, Voice }
 import ../rules/journey
-import ../rules/plating { Plating }
-import ../rules/seasoning { Act, Objection, Survivor }
+import ../rules/plating { Plating, Survivor }
+import ../rules/platter { NoOddBar }
+import ../rules/seasoning { Act, Objection }
+import ../rules/steady
 import ./counter
 import ./history
 import ./player
@@ -134,7 +136,7 @@ pub fn steady_spatula() {
   let_go()
   attempt(:steady_spatula)
   (none, :served(dish)) = (@complaint, counter.outcome) else return
-  places = seasoning.scrapes_between_eighths(dish.plating).map(hit => place_name(hit.on))
+  places = steady.scrapes_between_eighths(dish.plating).map(hit => place_name(hit.on))
   if places.is_empty() { return }
   toasts.show(
     "A pinned scrape is never dropped, so the spatula still plays on {places.join(", ")}.",
@@ -145,8 +147,12 @@ pub fn steady_spatula() {
 
 // After a refusal, whatever was held still is, so another place can be tried.
 fn attempt(act: Act) {
-  history.season(act) catch objection {
-    @complaint = explain(objection)
+  history.season(act) catch refusal {
+    @complaint = match refusal {
+      Objection(objection) => explain(objection)
+      NoOddBar(_) => "Only a bar that's served in an odd meter can be seasoned."
+    }
+
     return
   }
 
@@ -155,17 +161,16 @@ fn attempt(act: Act) {
 
 fn explain(objection: Objection) -> Text {
   match objection {
-    :pinned(hit) =>
+    :pinned(hit) | :nothing_to_steady(:pinned(hit)) =>
       "The {name(hit)} is pinned, so it can't be dropped. Unpin it in your groove first."
     :in_the_way(hit) =>
       "The {name(hit)} is in the way. Hits keep their order, and nothing gets pushed along."
     :has_to_rejoin(hit) => "It has to rejoin the {name(hit)}, which came from the same step."
     :keeps_its_accent(hit) =>
       "The {name(hit)} is from your groove, so its accent can't be changed here."
-    :steady_already => "The spatula is steady already."
+    :nothing_to_steady(:steady_already) => "The spatula is steady already."
     :nothing_there => "There's no stroke there."
     :outside_the_bar => "That's outside the bar."
-    :no_odd_bar => "Only a bar that's served in an odd meter can be seasoned."
   }
 }
 
