@@ -51,3 +51,8 @@ pub fn start_from(linked: Order) {
 
   @order = linked
 }
+
+// Names a step of the new bar, as in "4&".
+pub fn place_name(step: Int) -> Text {
+  journey.count_name(step, @order.meter.signature.steps_per_count)
+}

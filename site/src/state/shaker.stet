@@ -1,13 +1,12 @@
-// The tools for seasoning the new bar, and what a tap on it does.
-import widgets/toasts
+// The tools for seasoning the new bar, and what a tap on it does. views/advice.stet has the words.
 import ../rules/groove { Accent, Step, Voice }
-import ../rules/journey
 import ../rules/plating { Plating, Survivor }
 import ../rules/platter { NoOddBar }
 import ../rules/seasoning { Act, Objection }
 import ../rules/steady
 import ./counter
 import ./history
+import ./notices
 import ./player
 
 pub type Tool = move | drop | rescue | add(Accent)
@@ -20,8 +19,17 @@ pub type Held = survivor(Survivor) | dropped(Voice, Step)
 
 pub var held: Held? = none
 
+// The first two are the rules' refusals. A tool makes the others itself, before it asks for an act.
+pub type Complaint =
+  | objection(Objection)
+  | no_odd_bar
+  | no_dropped_hit_chosen
+  | added_stroke_stays
+  | no_survivor_on(Int)
+  | nowhere_to_go(Held, before: Survivor?, after: Survivor?)
+
 // Why the last thing that was tried was refused.
-pub var complaint: Text? = none
+pub var complaint: Complaint? = none
 
 pub live can_season = counter.outcome is :served(_) and not counter.order.meter.is_original()
 
@@ -35,13 +43,6 @@ pub fn Held.from(self) -> Step {
   match self {
     :survivor(hit) => hit.from
     :dropped(_, from) => from
-  }
-}
-
-pub fn Held.name(self) -> Text {
-  match self {
-    :survivor(hit) => name(hit)
-    :dropped(voice, from) => "{voice.stroke.lower_ascii()} from {journey.count_name(from)}"
   }
 }
 
@@ -67,7 +68,7 @@ pub fn tap(voice: Voice, on: Int) {
   if @held is some(hit) { return put_down(hit, on) }
   match chosen {
     :move => pick_up(dish.plating, voice, on)
-    :rescue => @complaint = "First choose a dropped hit to rescue."
+    :rescue => @complaint = :no_dropped_hit_chosen
     :drop => drop(dish.plating, voice, on)
     :add(accent) => add(dish.plating, voice, on, accent)
   }
@@ -76,7 +77,7 @@ pub fn tap(voice: Voice, on: Int) {
 // A tap on a silent place takes the survivors on its step.
 fn pick_up(bar: Plating, tapped: Voice, on: Int) {
   if bar.stroke(tapped, on) is not none {
-    @complaint = "An added stroke stays on its step. Take it away, and add another."
+    @complaint = :added_stroke_stays
     return
   }
 
@@ -85,7 +86,7 @@ fn pick_up(bar: Plating, tapped: Voice, on: Int) {
     return hold(bar, :survivor(Survivor { voice, from, on }), on)
   }
 
-  @complaint = "No hit of your groove is on {place_name(on)}."
+  @complaint = :no_survivor_on(on)
 }
 
 // Gives the step that the hit has rejoined, or else the first that it may be put on.
@@ -107,9 +108,9 @@ fn hold(bar: Plating, hit: Held, place: Int?) {
     return
   }
 
-  before = seasoning.survivor_before(bar, hit.from()).map(name) else "start of the bar"
-  after = seasoning.survivor_after(bar, hit.from()).map(name) else "end of the bar"
-  @complaint = "The {hit.name()} has nowhere to go, between the {before} and the {after}."
+  (before, after) =
+    (seasoning.survivor_before(bar, hit.from()), seasoning.survivor_after(bar, hit.from()))
+  @complaint = :nowhere_to_go(hit, before, after)
 }
 
 fn put_down(hit: Held, to: Int) {
@@ -136,47 +137,20 @@ pub fn steady_spatula() {
   let_go()
   attempt(:steady_spatula)
   (none, :served(dish)) = (@complaint, counter.outcome) else return
-  places = steady.scrapes_between_eighths(dish.plating).map(hit => place_name(hit.on))
-  if places.is_empty() { return }
-  toasts.show(
-    "A pinned scrape is never dropped, so the spatula still plays on {places.join(", ")}.",
-    kind: :warning,
-    duration: 8s,
-  )
+  strays = steady.scrapes_between_eighths(dish.plating)
+  if not strays.is_empty() { notices.pinned_scrapes_stay(strays) }
 }
 
 // After a refusal, whatever was held still is, so another place can be tried.
 fn attempt(act: Act) {
   history.season(act) catch refusal {
     @complaint = match refusal {
-      Objection(objection) => explain(objection)
-      NoOddBar(_) => "Only a bar that's served in an odd meter can be seasoned."
+      Objection(objection) => :objection(objection)
+      NoOddBar(_) => :no_odd_bar
     }
 
     return
   }
 
   let_go()
-}
-
-fn explain(objection: Objection) -> Text {
-  match objection {
-    :pinned(hit) | :nothing_to_steady(:pinned(hit)) =>
-      "The {name(hit)} is pinned, so it can't be dropped. Unpin it in your groove first."
-    :in_the_way(hit) =>
-      "The {name(hit)} is in the way. Hits keep their order, and nothing gets pushed along."
-    :has_to_rejoin(hit) => "It has to rejoin the {name(hit)}, which came from the same step."
-    :keeps_its_accent(hit) =>
-      "The {name(hit)} is from your groove, so its accent can't be changed here."
-    :nothing_to_steady(:steady_already) => "The spatula is steady already."
-    :nothing_there => "There's no stroke there."
-    :outside_the_bar => "That's outside the bar."
-  }
-}
-
-// As in "shell crack on 4&".
-fn name(hit: Survivor) -> Text { "{hit.voice.stroke.lower_ascii()} on {place_name(hit.on)}" }
-
-pub fn place_name(step: Int) -> Text {
-  journey.count_name(step, counter.order.meter.signature.steps_per_count)
 }

@@ -75,7 +75,7 @@ view Spot(dish: Dish, voice: Voice, step: Size, is_close_up: Bool, ...button) {
     class="spot plain"
     class.open={@is_open}
     class.held={@is_held}
-    aria-label="New bar, {voice.name} on {shaker.place_name(step)}: {describe(dish, voice, step)}{@note}"
+    aria-label="New bar, {voice.name} on {counter.place_name(step)}: {describe(dish, voice, step)}{@note}"
     on.focus={@last_focused = (voice, step)}
     on.click={shaker.tap(voice, step)}
     ...

@@ -6,6 +6,7 @@ import ../rules/plating { Dish }
 import ../state/counter
 import ../state/history
 import ../state/shaker { Tool }
+import ./advice
 import ./glyph { Glyph }
 import ./scale { Scale }
 import ./season_grid { SeasonGrid }
@@ -43,7 +44,7 @@ pub view SeasonPad(dish: Dish, scale: Scale, is_close_up: Bool, ...div) {
       <SeasonGrid dish={dish} scale={scale} is_close_up={is_close_up}/>
     }
     <div class="advice" class.objection={shaker.complaint is not none}>
-      <p role="status">"{shaker.complaint else advice()}"</p>
+      <p role="status">"{advice.text()}"</p>
       if shaker.held is not none {
         <button class="link" on.click={shaker.let_go()}>"Cancel"</button>
       }
@@ -82,28 +83,4 @@ view DroppedHits() {
       </button>
     }
   </div>
-}
-
-fn advice() -> Text {
-  if not shaker.can_season {
-    return "4/4 is always your own bar, so it can't be seasoned."
-  }
-
-  if (shaker.held, shaker.openings.first(), shaker.openings.last())
-      is (some(hit), some(first), some(last)) {
-    (start, end) = (shaker.place_name(first), shaker.place_name(last))
-    room = if first == last { "only on {start}" } else { "on any step from {start} to {end}" }
-    return "The {hit.name()} can go {room}. Tap a yellow step."
-  }
-
-  match shaker.tool {
-    none => "Nearly right? Choose a tool, and change the new bar by hand."
-    some(:move) => "Tap a hit in the new bar, and then its new step. Hits on one step go together."
-    some(:rescue) if counter.journeys.all(trip => trip.fate != :dropped) =>
-      "No hit has been dropped."
-    some(:rescue) => "Choose a dropped hit to bring back."
-    some(:drop) => "Tap a hit to drop it, or an added stroke to take it away."
-    some(:add(_)) =>
-      "Tap a silent place to add a stroke. Tap an added one to change it or take it away."
-  }
 }
