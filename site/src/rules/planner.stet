@@ -42,7 +42,8 @@ pub spec fn waste_nothing(
   }
 }
 
-pub fn wishes(groove: Groove, meter: Meter, recipe: Recipe) -> Landings {
+// What `refit.cook` promises about where hits land rests on these claims alone.
+pub fn plan(groove: Groove, meter: Meter, recipe: Recipe) -> Landings {
   claim follow_the_recipe(result, groove, meter, recipe)
   claim waste_nothing(result, groove, meter, recipe)
   claim seating.are_inside(result, meter.steps()) and seating.are_in_order(result)

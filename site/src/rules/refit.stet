@@ -72,9 +72,9 @@ pub fn cook(groove: Groove, meter: Meter, recipe: Recipe) -> Refit {
 
   pinned_steps = groove.pinned_steps()
   if pinned_steps > meter.steps() { fail TooManyPins { pinned_steps, steps: meter.steps() } }
-  landings = seating.seat(groove, meter.steps(), planner.wishes(groove, meter, recipe))
-  plated = seating.plate(groove, meter.steps(), landings)
-  Refit { bar: garnish.sprinkle(plated, garnish.steps(groove, meter, recipe)), landings }
+  landings = planner.plan(groove, meter, recipe)
+  bare = seating.fill_bar(groove, meter.steps(), landings)
+  Refit { bar: garnish.sprinkle(bare, garnish.steps(groove, meter, recipe)), landings }
 }
 
 // Pinning a hit that survives changes no hit's landing, and never gets the refit refused.
@@ -93,7 +93,7 @@ pub proof fn pinning_a_survivor_moves_nothing(
       and cook(groove, meter, recipe) returns dish
       and dish.landings[step] is not none {
     seating.later_pins_have_room(dish.landings, groove.with_pin(voice, step), meter.steps(), 0, 0)
-    planner.pinning_keeps_the_wishes(groove, meter, recipe, voice, step)
+    planner.pinning_keeps_the_plan(groove, meter, recipe, voice, step)
   }
 }
 

@@ -83,14 +83,26 @@ test "an empty groove gives an empty bar" {
   expect cook(Groove {}, each(odd_meters), each(Recipe.all)).bar.all(it => it.is_rest())
 }
 
-test "the planner never needs to be overruled" (groove: Groove, recipe: Recipe, pick: u8) {
+test "survivors land inside the bar and in order, and every pin but no rest is among them" (
+  groove: Groove,
+  recipe: Recipe,
+  pick: u8,
+) {
   meter = odd_meters[pick % odd_meters.size]
   refit = cook(groove, meter, recipe) catch refusal {
     expect refusal.pinned_steps > meter.steps()
     return
   }
 
-  expect refit.landings == planner.wishes(groove, meter, recipe)
+  var first_free = 0
+  for from, moment in groove.moments {
+    if refit.landings[from] is some(to) {
+      expect first_free <= to < meter.steps() and not moment.is_rest()
+      first_free = to + 1
+    } else {
+      expect not moment.has_pin()
+    }
+  }
 }
 
 fn expect_pins_on_survivors_to_move_nothing(groove: Groove, meter: Meter, recipe: Recipe) {

@@ -45,15 +45,15 @@ proof fn steps_line_up(first: [Load], second: [Load], count: Int) {
   if count > 0 { steps_line_up(first, second, count - 1) }
 }
 
-pub proof fn pinning_keeps_the_wishes(
+pub proof fn pinning_keeps_the_plan(
   groove: Groove,
   meter: Meter,
   recipe: Recipe,
   voice: Voice,
   step: Step,
 ) {
-  require wishes(groove, meter, recipe)[step] is not none
-  claim wishes(groove.with_pin(voice, step), meter, recipe) == wishes(groove, meter, recipe)
+  require plan(groove, meter, recipe)[step] is not none
+  claim plan(groove.with_pin(voice, step), meter, recipe) == plan(groove, meter, recipe)
 
   a_pin_weighs_nothing(groove, voice, step)
   (loads, pinned) = (weigh(groove), weigh(groove.with_pin(voice, step)))
