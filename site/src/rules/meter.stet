@@ -13,6 +13,9 @@ pub table Signature | counts: Int | steps_per_count: Int {
   four_four         | 4           | 4
 }
 
+// The longest bar is one of 9/4.
+pub const max_steps = Signature.nine_four.counts * Signature.nine_four.steps_per_count
+
 pub fn Signature.label(self) -> Text { "{@counts}/{16 / @steps_per_count}" }
 
 // Every way to make up the signature's counts from twos and threes, with the commonest first.

@@ -1,15 +1,15 @@
 // Finds the placing that a recipe likes best: the one with the highest sum of weight times fit.
 import ./groove { Groove, Step, Voice, groove_steps }
 import ./meter { Meter }
-import ./recipe { Load, Recipe }
-import ./search
+import ./recipe { Load, Recipe, max_misfit }
+import ./search { max_gain, pin_bonus }
 import ./seating { Landings }
-import ./weight
+import ./weight { max_weight }
 
 part proofs/planner
 
-// This is more than all the hits of a bar could gain or lose by their fit.
-const pin_bonus = 100_000_000
+// A gain is a weight times a fit, and the search allows for the largest of each.
+claim max_weight * max_misfit <= max_gain
 
 // Unpinned hits land only where the recipe allows.
 pub spec fn follow_the_recipe(
@@ -84,7 +84,7 @@ fn weigh(groove: Groove) -> List<Load> {
 
   claim result.count(load => load.is_pinned) == groove.pinned_steps()
   claim every load in result {
-    1 <= load.weight <= 72
+    1 <= load.weight <= max_weight
       and load.weight == weight.pooled(load.step, groove.moments[load.step])
       and load.is_pinned == groove.moments[load.step].has_pin()
       and load.is_heavy == weight.is_heavy(groove, load.step)
@@ -110,7 +110,8 @@ fn weigh(groove: Groove) -> List<Load> {
 
 // Gives a row for each load, with its score on each step of the new bar.
 fn score(loads: [Load], meter: Meter, recipe: Recipe) -> List<List<Int>> {
-  proved require loads.size <= groove_steps and every load in loads { 1 <= load.weight <= 72 }
+  proved require loads.size <= groove_steps
+    and every load in loads { 1 <= load.weight <= max_weight }
   claim result.size == loads.size and search.are_in_range(result, meter.steps())
   claim result.count(row => search.is_pinned(row)) == loads.count(load => load.is_pinned)
   claim every index, load in loads { is_fair_row(result[index], load, meter, recipe) }
@@ -132,7 +133,7 @@ fn score(loads: [Load], meter: Meter, recipe: Recipe) -> List<List<Int>> {
 }
 
 fn score_at(load: Load, meter: Meter, recipe: Recipe, to: Int) -> Int {
-  proved require 1 <= load.weight <= 72 and 0 <= to < meter.steps()
+  proved require 1 <= load.weight <= max_weight and 0 <= to < meter.steps()
   claim is_fair(result, load, meter, recipe, to)
 
   gain = weighted(load.weight, recipe.fit(load, meter, to))
@@ -140,8 +141,8 @@ fn score_at(load: Load, meter: Meter, recipe: Recipe, to: Int) -> Int {
 }
 
 fn weighted(heft: Int, fit: Int) -> Int {
-  proved require 1 <= heft <= 72 and -10_000 <= fit <= 10_000
-  claim -1_000_000 <= result <= 1_000_000
+  proved require 1 <= heft <= max_weight and -max_misfit <= fit <= max_misfit
+  claim -max_gain <= result <= max_gain
   claim (result > 0) == (fit > 0) and (result < 0) == (fit < 0)
 
   heft * fit
@@ -155,8 +156,11 @@ spec fn is_fair_row(row: [Int], load: Load, meter: Meter, recipe: Recipe) -> Boo
 
 // An unpinned load gains where the recipe welcomes it, and loses where it isn't allowed.
 spec fn is_fair(points: Int, load: Load, meter: Meter, recipe: Recipe, to: Int) -> Bool {
-  if load.is_pinned { return 99_000_000 <= points <= 101_000_000 }
-  -1_000_000 <= points <= 1_000_000
+  if load.is_pinned {
+    return pin_bonus - max_gain <= points <= pin_bonus + max_gain
+  }
+
+  -max_gain <= points <= max_gain
     and (points > 0 or not recipe.welcomes(load.step, load.is_heavy, meter, to))
     and (points < 0 or recipe.allows(load.step, load.is_heavy, meter, to))
 }

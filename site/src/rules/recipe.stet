@@ -2,7 +2,7 @@
 // old.
 import json { Json }
 import ./groove { Step }
-import ./meter { Group, Meter }
+import ./meter { Group, Meter, max_steps }
 
 pub table Recipe | label: Str      | verb: Str | blurb: Str {
   sunny          | "Sunny side up" | "Keep"    | "Strokes keep their spacing. Groups gain or lose time at the end."
@@ -57,11 +57,17 @@ spec fn stretched_eighths(group: Group, from: Int) -> Int {
 // place, no division below leaves a remainder.
 const perfect_fit = 160
 
+// In Sunny side up, one step away from its place is already worse than being dropped.
+const cost_per_step = perfect_fit * 3 / 2
+
+// No fit is further below 0 than this. Sunny side up's falls fastest, and can miss by a whole bar.
+pub const max_misfit = cost_per_step * max_steps
+
 // The fit is below 0 where the recipe would rather drop the hits. It goes on falling from there, so
 // that pinned hits still get the least bad place.
 pub fn Recipe.fit(self, load: Load, meter: Meter, to: Int) -> Int {
   proved require 0 <= to < meter.steps()
-  claim -10_000 <= result <= perfect_fit
+  claim -max_misfit <= result <= perfect_fit
   claim if @welcomes(load.step, load.is_heavy, meter, to) { result > 0 }
   claim if not @allows(load.step, load.is_heavy, meter, to) { result < 0 }
 
@@ -86,9 +92,9 @@ fn sunny_fit(load: Load, group: Group, to: Int) -> Int {
 }
 
 fn miss_cost(steps_off: Int) -> Int {
-  proved require -36 <= steps_off <= 36
+  proved require -max_steps <= steps_off <= max_steps
 
-  perfect_fit * 3 / 2 * steps_off.abs()
+  cost_per_step * steps_off.abs()
 }
 
 // The fit runs out 20 eighths of a step away. Of two steps that are equally near, an eighth note is
@@ -116,12 +122,13 @@ fn boiled_fit(load: Load, group: Group, to: Int, steps_per_count: Int) -> Int {
 // group, in eighths of a step. A group serves one beat or two, so that's a whole number.
 fn overshoot(load: Load, group: Group, to: Int) -> Int {
   proved require is_in_range(load, group, to)
-  claim result == 8 * to - stretched_eighths(group, load.step) and -288 <= result <= 288
+  claim result == 8 * to - stretched_eighths(group, load.step)
+  claim -8 * max_steps <= result <= 8 * max_steps
 
   eighths = 8 * (load.step - group.source.start) * group.target.length / group.source.length
   8 * (to - group.target.start) - eighths
 }
 
 spec fn is_in_range(load: Load, group: Group, to: Int) -> Bool {
-  group.is_inside(36) and group.source.has(load.step) and 0 <= to < 36
+  group.is_inside(max_steps) and group.source.has(load.step) and 0 <= to < max_steps
 }

@@ -1,17 +1,27 @@
 // Lines the old bar up with the new by dynamic programming, much as a diff lines up two files. It's
 // given a row of scores for each step that has hits, with a score for each step of the new bar.
+import ./groove { groove_steps }
+
 part proofs/search
 
-// A pinned row's scores are all near 100 million, which the other rows together can't outweigh.
-pub spec fn is_pinned(row: [Int]) -> Bool { row.size > 0 and row[0] >= 99_000_000 }
+// The most that a row can gain or lose by where it's put. planner.stet claims that this is enough.
+pub const max_gain = 1_000_000
+
+// Each score in a pinned row has this added. It's more than all the rows together could make up,
+// going from their worst places to their best, so no placing leaves out a pin that it has room for.
+pub const pin_bonus = 100 * max_gain
+
+claim pin_bonus > 2 * max_gain * groove_steps
+
+pub spec fn is_pinned(row: [Int]) -> Bool { row.size > 0 and row[0] >= pin_bonus - max_gain }
 
 pub spec fn are_in_range(scores: [List<Int>], steps: Int) -> Bool {
-  scores.size <= 16 and every row in scores {
+  scores.size <= groove_steps and every row in scores {
     row.size == steps and every score in row {
       if is_pinned(row) {
-        99_000_000 <= score <= 101_000_000
+        pin_bonus - max_gain <= score <= pin_bonus + max_gain
       } else {
-        -1_000_000 <= score <= 1_000_000
+        -max_gain <= score <= max_gain
       }
     }
   }

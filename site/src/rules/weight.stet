@@ -1,5 +1,5 @@
 // How much each hit matters to the groove. When hits compete for a place, the heavier ones win.
-import ./groove { Groove, Hit, Moment, Step, Voice, groove_steps, steps_per_beat }
+import ./groove { Accent, Groove, Hit, Moment, Step, Voice, groove_steps, steps_per_beat }
 
 pub table Role | weight: Int {
   anchor       | 6
@@ -18,6 +18,9 @@ pub table role(voice: Voice, step: Step) -> Role {
   :bell              | _                 => :signal
   :spatula           | _                 => :timekeeper
 }
+
+// No step weighs more than it would with a loud anchor in every voice.
+pub const max_weight = Voice.all.size * Role.anchor.weight * Accent.loud.weight
 
 pub fn of_hit(voice: Voice, step: Step, hit: Hit) -> Int {
   role(voice, step).weight * hit.accent.weight
@@ -46,7 +49,7 @@ pub fn carries_the_beat(step: Step, moment: Moment) -> Bool {
 
 // The hits on a step pool their weights, each of which is its role times its accent.
 pub spec fn pooled(step: Step, moment: Moment) -> Int {
-  claim if moment.is_rest() { result == 0 } else { 1 <= result <= 72 }
+  claim if moment.is_rest() { result == 0 } else { 1 <= result <= max_weight }
 
   Voice.all.sum(voice => role(voice, step).weight * (moment.hit(voice)?.accent.weight else 0))
 }

@@ -1,4 +1,3 @@
-import ./groove { Accent }
 import ./specials { Special }
 
 expect of_hit(:shell, 12, Hit { accent: :loud }) == 15

@@ -11,7 +11,7 @@ spec fn Grid.has(self, row: Int, to: Int) -> Bool {
 spec fn Grid.most(self, row: Int, to: Int) -> Int {
   decreases (@scores.size - row) + (@steps - to)
   require @has(row, to)
-  claim 0 <= result <= 101_000_000 * (@scores.size - row)
+  claim 0 <= result <= (pin_bonus + max_gain) * (@scores.size - row)
 
   if row == @scores.size or to == @steps { return 0 }
   max(@scores[row][to] + @most(row + 1, to + 1), max(@most(row + 1, to), @most(row, to + 1)))
@@ -50,13 +50,13 @@ spec fn Grid.pins_from(self, row: Int) -> Int {
   @scores[row..].count(it => is_pinned(it))
 }
 
-// An entry has 100 million for each pin that there's room for, give or take a little for each row.
+// An entry has the bonus for each pin that there's room for, give or take a little for each row.
 proof fn counts_the_pins(grid: Grid, row: Int, to: Int) {
   decreases (grid.scores.size - row) + (grid.steps - to)
   require grid.has(row, to)
 
-  spec bonus = 100_000_000 * min(grid.pins_from(row), grid.steps - to)
-  spec slack = 1_000_000 * (grid.scores.size - row)
+  spec bonus = pin_bonus * min(grid.pins_from(row), grid.steps - to)
+  spec slack = max_gain * (grid.scores.size - row)
   claim bonus - slack <= grid.most(row, to) <= bonus + slack
 
   if row < grid.scores.size and to < grid.steps {
