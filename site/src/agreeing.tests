@@ -8,7 +8,7 @@ import ./rules/groove { Voice }
 import ./rules/link
 import ./rules/notation
 import ./rules/order { Order }
-import ./rules/platter { Platter }
+import ./rules/platter { Platter, Way }
 import ./rules/recipe { Recipe }
 import ./rules/samples { all_meters, odd_ways, random_groove, random_platter }
 import ./sound/fake_speaker { FakeSpeaker }
@@ -35,22 +35,21 @@ fn lane_by_lines(tab: BrowserTab, voice: Voice, old_lane: Str, steps: Size) -> T
 test "in every meter, the new bar, its lines, its card, its sound and its MIDI file agree" {
   set_time_limit(10m)
   index = each(0..all_meters.size)
-  expect_outputs_to_agree(
-    Order(Platter(random_groove(u16(index))), all_meters[index], Recipe.all[index % 3])
-  )
+  way = Way { meter: all_meters[index], recipe: Recipe.all[index % 3] }
+  expect_outputs_to_agree(Order(Platter(random_groove(u16(index))), way))
 }
 
 test "at every odd length, they all agree about a seasoned bar" {
   set_time_limit(10m)
   (index, seed) = each((1, 1), (8, 6), (26, 2), (30, 5), (40, 10), (57, 11))
   way = odd_ways[index]
-  order = Order(random_platter(u16(seed), [way]), way.meter, way.recipe)
+  order = Order(random_platter(u16(seed), [way]), way)
   expect order.is_seasoned()
   expect_outputs_to_agree(order)
 }
 
 fn expect_outputs_to_agree(order: Order) {
-  steps = order.meter.steps()
+  steps = order.way.meter.steps()
   tab = open_tab("/?order={link.write(order)}&bpm=150")
   click_all(tab, ["MIDI to go", "New bar", "Play"])
   listen_for(100ms * steps)
@@ -62,7 +61,7 @@ fn expect_outputs_to_agree(order: Order) {
     seen = new_lane(tab, voice.name).lower_ascii()
     expect heard_lane(voice, steps) == seen
     expect song.lanes()[Int(voice)] == seen
-    expect preview_lane(tab, order.recipe.name, voice.name, steps) == seen
+    expect preview_lane(tab, order.way.recipe.name, voice.name, steps) == seen
     expect lane_by_lines(tab, voice, notation.write_lane(order.groove().moments, voice), steps)
       == new_lane(tab, voice.name, only: ":not(.garnish)")
   }

@@ -47,9 +47,7 @@ fn Model.keep(edit self, take replaced: Platter, replacement: Platter, is_pick: 
 
 const way = Way { meter: Signature.five_four.usual_meter(), recipe: :sunny }
 
-fn link_to(groove: Platter) -> Text {
-  "/?order={link.write(Order(groove, way.meter, way.recipe))}&bpm=100"
-}
+fn link_to(groove: Platter) -> Text { "/?order={link.write(Order(groove, way))}&bpm=100" }
 
 test "in three tabs, no groove that's replaced is lost, and the latest change is remembered" {
   set_time_limit(5m)

@@ -11,7 +11,7 @@ import ./recipe { Recipe }
 pub fn write(order: Order) -> Text {
   lanes = notation.write(order.groove().moments)
   bars = order.platter.seasoned.map((way, bar) => write_bar(way, bar))
-  "{(lanes + bars).join(".")}.{meter_code(order.meter)}.{order.recipe.name}"
+  "{(lanes + bars).join(".")}.{meter_code(order.way.meter)}.{order.way.recipe.name}"
 }
 
 pub fn parse(code: Str) -> Order? {
@@ -25,8 +25,7 @@ pub fn parse(code: Str) -> Order? {
   }
 
   groove = try notation.parse([bell, spatula, shell, toaster])
-  way = try parse_way(meter, recipe)
-  Order(try Platter.checked(groove, seasoned), way.meter, way.recipe)
+  Order(try Platter.checked(groove, seasoned), try parse_way(meter, recipe))
 }
 
 fn meter_code(meter: Meter) -> Text {

@@ -4,20 +4,22 @@ import ./specials { Special }
 
 test "an order reads back from its link" (groove: Groove, signature: Signature, recipe: Recipe) {
   for meter in signature.meters() {
-    order = Order(Platter(groove), meter, recipe)
+    order = Order(Platter(groove), Way { meter, recipe })
     expect parse(write(order)) == order
   }
 }
 
 test "a link that's cut short, or whose grouping doesn't add up, is refused" {
-  code = write(Order(Platter(Groove {}), Signature.five_four.usual_meter(), :sunny))
+  way = Way { meter: Signature.five_four.usual_meter(), recipe: :sunny }
+  code = write(Order(Platter(Groove {}), way))
   for size in 0..code.size { expect parse(code[..size]) is none }
   expect parse(code.replace("_32", "_33")) is none
 }
 
 test "seasoning reads back from its link" (seed: u16, first: u8, second: u8) {
   ways = [first, second].map(pick => odd_ways[pick % odd_ways.size])
-  order = Order(random_platter(seed, ways), Signature.four_four.usual_meter(), :boiled)
+  way = Way { meter: Signature.four_four.usual_meter(), recipe: :boiled }
+  order = Order(random_platter(seed, ways), way)
   expect parse(write(order)) == order
 }
 
@@ -31,7 +33,8 @@ test "a seasoned link is written as it always was, and is refused if it's cut sh
   platter = Platter(Special.rock.groove())
     .with_act(way, :rescue(:toaster, 10, 7))
     .with_act(way, :add(:bell, 1, :loud))
-  expect write(Order(platter, Signature.five_four.usual_meter(), :sunny)) == seasoned_link
+  expect write(Order(platter, Way { meter: Signature.five_four.usual_meter(), recipe: :sunny }))
+    == seasoned_link
   expect parse(seasoned_link)?.platter == platter
   for size in 0..seasoned_link.size { expect parse(seasoned_link[..size]) is none }
 }
@@ -68,6 +71,6 @@ test "the fullest groove, seasoned in all 60 bars, has a link of under 7,000 byt
   var platter = Platter(groove)
   for way in odd_ways { platter = platter.with_act(way, :drop(:bell, 0)) }
 
-  order = Order(platter, Signature.nine_eight.usual_meter(), :scrambled)
+  order = Order(platter, Way { meter: Signature.nine_eight.usual_meter(), recipe: :scrambled })
   expect platter.seasoned.size == 60 and write(order).size < 7000 and parse(write(order)) == order
 }

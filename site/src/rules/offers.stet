@@ -25,7 +25,7 @@ pub fn Offers.same_as(self, recipe: Recipe) -> Recipe? {
     if @is_earlier_twin(other, recipe) { result is some(twin) and Int(twin) <= Int(other) }
   }
 
-  if @order.meter.is_original() { return none }
+  if @order.way.meter.is_original() { return none }
   :served(dish) = @outcome(recipe) else return none
   Recipe.all[..Int(recipe)].first_where(
     earlier => @outcome(earlier) is :served(other) and sound_alike(other.bar, dish.bar)
@@ -35,7 +35,7 @@ pub fn Offers.same_as(self, recipe: Recipe) -> Recipe? {
 spec fn Offers.is_earlier_twin(self, twin: Recipe, recipe: Recipe) -> Bool {
   (:served(first), :served(second)) = (@outcome(twin), @outcome(recipe)) else return false
   Int(twin) < Int(recipe)
-    and @order.meter.signature != :four_four
+    and @order.way.meter.signature != :four_four
     and first.bar.size == second.bar.size
     and every step, moment in first.bar {
       every voice: Voice {

@@ -1,5 +1,5 @@
 import ./notation
-import ./platter { Platter }
+import ./platter { Platter, Way }
 import ./samples { all_meters, random_groove }
 
 fn twins(offers: Offers) -> List<Recipe?> { Recipe.all.map(recipe => offers.same_as(recipe)) }
@@ -8,7 +8,8 @@ test "a recipe is the same as the first one whose bar is written alike, but for 
   seed: u16,
   pick: u8,
 ) {
-  order = Order(Platter(random_groove(seed)), all_meters[pick % all_meters.size], :sunny)
+  way = Way { meter: all_meters[pick % all_meters.size], recipe: :sunny }
+  order = Order(Platter(random_groove(seed)), way)
   bars = Recipe.all.map(
     recipe => order.after(:recipe(recipe))
       .outcome()
@@ -16,7 +17,7 @@ test "a recipe is the same as the first one whose bar is written alike, but for 
       .map(dish => notation.write(dish.bar).join(".").lower_ascii())
   )
   for index, twin in twins(Offers(order)) {
-    first = if order.meter.is_original() or bars[index] is none {
+    first = if order.way.meter.is_original() or bars[index] is none {
       none
     } else {
       bars[..index].find(bars[index])

@@ -119,7 +119,7 @@ test "where two placings tie, pinning any one survivor moves nothing" {
   order = link.parse(
     "--m----mmm----s-.ss----l------l--.---l-ms------M-s.--M----------m-s.five_eight_23.scrambled"
   ) else panic("the link is written wrongly")
-  expect_pins_on_survivors_to_move_nothing(order.groove(), order.meter, order.recipe)
+  expect_pins_on_survivors_to_move_nothing(order.groove(), order.way.meter, order.way.recipe)
 }
 
 test "in any order, pinning any one survivor moves nothing" (seed: u16, recipe: Recipe, pick: u8) {

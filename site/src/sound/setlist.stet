@@ -43,13 +43,13 @@ pub fn next_cue(last: Position?, routine: Routine, order: Order, outcome: Outcom
   // Each bar is counted in its own meter.
   claim match result.position.side {
     :old_bar => result.meter.signature == :four_four
-    :new_bar => result.meter == order.meter
+    :new_bar => result.meter == order.way.meter
   }
 
   new_steps = if outcome is :served(refit) { refit.bar.size } else { 0 }
   position = next_position(last, routine, order.groove().moments.size, new_steps)
   if position.side == :new_bar and outcome is :served(refit) {
-    return Cue { position, moment: refit.bar[position.step], meter: order.meter }
+    return Cue { position, moment: refit.bar[position.step], meter: order.way.meter }
   }
 
   Cue {

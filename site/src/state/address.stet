@@ -6,14 +6,15 @@ import router
 import widgets/toasts
 import ../rules/link
 import ../rules/order { Order }
+import ../rules/platter { Way }
 import ./counter
 import ./memory { Slip }
 import ./player { Tempo }
 
 live current = Slip {
   platter: Flat(counter.order.platter),
-  meter: counter.order.meter,
-  recipe: counter.order.recipe,
+  meter: counter.order.way.meter,
+  recipe: counter.order.way.recipe,
   tempo: player.tempo,
 }
 
@@ -47,7 +48,7 @@ fn restore() {
   if linked is some(order) {
     counter.start_from(order)
   } else if last is some(slip) {
-    counter.start_from(Order(slip.platter.value, slip.meter, slip.recipe))
+    counter.start_from(Order(slip.platter.value, Way { meter: slip.meter, recipe: slip.recipe }))
     player.set_tempo(slip.tempo)
   }
 

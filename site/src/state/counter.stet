@@ -4,16 +4,17 @@
 import ../rules/journey
 import ../rules/meter { Signature }
 import ../rules/order { Choice, Order }
-import ../rules/platter { Platter }
+import ../rules/platter { Platter, Way }
 import ../rules/seasoning { Act }
 import ../rules/specials { Special }
 
-const the_usual = Order(Platter(Special.rock.groove()), Signature.five_four.usual_meter(), :sunny)
+const usual_way = Way { meter: Signature.five_four.usual_meter(), recipe: :sunny }
+const the_usual = Order(Platter(Special.rock.groove()), usual_way)
 
 pub var order = the_usual
 
 pub live outcome = @order.outcome()
-pub live journeys = journey.trace_all(@order.groove(), @order.meter, @outcome.dish())
+pub live journeys = journey.trace_all(@order.groove(), @order.way.meter, @outcome.dish())
 
 pub fn choose(choice: Choice) {
   claim @order == (old @order).after(choice)
@@ -41,7 +42,7 @@ pub fn unseason() {
 
 pub fn swap_groove(take edited: Platter) -> ignorable Platter {
   claim @order.platter == edited and result == old @order.platter
-  claim @order.meter == old @order.meter and @order.recipe == old @order.recipe
+  claim @order.way == old @order.way
 
   @order.swap_groove(edited)
 }
@@ -54,5 +55,5 @@ pub fn start_from(linked: Order) {
 
 // Names a step of the new bar, as in "4&".
 pub fn place_name(step: Int) -> Text {
-  journey.count_name(step, @order.meter.signature.steps_per_count)
+  journey.count_name(step, @order.way.meter.signature.steps_per_count)
 }

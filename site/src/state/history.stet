@@ -35,7 +35,7 @@ pub fn unseason() {
 }
 
 fn record_seasoning(take before: Platter) {
-  if before != counter.order.platter { record(before, :seasoning(counter.order.way())) }
+  if before != counter.order.platter { record(before, :seasoning(counter.order.way)) }
 }
 
 fn record(take before: Platter, take change: Change) {

@@ -31,7 +31,7 @@ pub type Complaint =
 // Why the last thing that was tried was refused.
 pub var complaint: Complaint? = none
 
-pub live can_season = counter.outcome is :served(_) and not counter.order.meter.is_original()
+pub live can_season = counter.outcome is :served(_) and not counter.order.way.meter.is_original()
 
 pub live openings: List<Int> = if (@held, counter.outcome) is (some(hit), :served(dish)) {
   seasoning.openings(dish.plating, hit.from())

@@ -32,7 +32,7 @@ task follow_window {
 }
 
 pub view Board() {
-  live fitted = scale.fit(counter.order.meter.steps(), @is_narrow)
+  live fitted = scale.fit(counter.order.way.meter.steps(), @is_narrow)
 
   <section class="panel board" aria-label="The two bars">
     <header>
@@ -55,7 +55,7 @@ pub view Board() {
 }
 
 view Served(dish: Dish, fitted: Scale) {
-  live meter = counter.order.meter
+  live meter = counter.order.way.meter
 
   <Lines scale={fitted}/>
   <div class="served">

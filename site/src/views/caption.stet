@@ -8,14 +8,14 @@ import ../state/pointing
 pub view Caption() {
   <p class="caption">
     if counter.journeys.first_where(it => it.id() == pointing.place) is some(trip) {
-      <b>{story(trip, counter.order.meter, counter.order.is_seasoned())}</b>
+      <b>{story(trip, counter.order.way.meter, counter.order.is_seasoned())}</b>
     } else if counter.order.is_seasoned() {
       "You've seasoned this bar. An × is a dropped hit, and a dashed ring is an added stroke."
     } else if counter.order.groove().is_empty() {
       "The griddle is bare. Tap some steps above, or pick one of today's specials."
     } else if counter.outcome is :refused(_) {
       "Choose Pin and tap a pinned hit to unpin it. A step is free once none of its hits is pinned."
-    } else if counter.order.meter.is_original() {
+    } else if counter.order.way.meter.is_original() {
       "Back in four, with every hit just where you left it."
     } else {
       "Heavier hits have thicker lines. An × is a dropped hit, and a dashed ring is a scrape added to keep time."

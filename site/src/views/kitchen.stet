@@ -9,7 +9,7 @@ pub view Kitchen() {
   <svg class="kitchen" viewBox="0 0 400 284" role="img" aria-label="The cook at his griddle">
     <Wall/>
     <OrderSlip side={:old_bar} meter={Signature.four_four.usual_meter()} x={68}/>
-    <OrderSlip side={:new_bar} meter={counter.order.meter} x={332}/>
+    <OrderSlip side={:new_bar} meter={counter.order.way.meter} x={332}/>
     <cook.Body/>
     <Counter/>
     <Bell/>

@@ -12,7 +12,7 @@ const drop_depth = 36
 pub view Lines(scale: Scale) {
   <div class="lines">
     <svg viewBox="0 0 100 100" preserveAspectRatio="none" aria-hidden="true">
-      for index, group in counter.order.meter.groups() key index {
+      for index, group in counter.order.way.meter.groups() key index {
         <path class="ribbon" d={ribbon(group, scale)}/>
       }
       for trip in counter.journeys key trip.id() {

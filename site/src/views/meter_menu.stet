@@ -3,7 +3,7 @@ import ../rules/meter { Signature }
 import ../state/counter
 
 pub view MeterMenu() {
-  live chosen = counter.order.meter
+  live chosen = counter.order.way.meter
 
   <section class="panel">
     <h2>"What'll it be?"</h2>

@@ -15,7 +15,7 @@ pub view RecipeCards() {
       id="recipes"
       aria-label="Three ways to cook it"
       items={Recipe.all}
-      selected={counter.order.recipe}
+      selected={counter.order.way.recipe}
       on.select={counter.choose(:recipe(value))}
     >
       view label(recipe) { <Card recipe={recipe} offers={@offers}/> }
@@ -29,8 +29,10 @@ view Card(recipe: Recipe, offers: Offers) {
     <span class="blurb">{recipe.blurb}</span>
     match offers.outcome(recipe) {
       :served(dish) => {
-        <Preview dish={dish} meter={offers.order.meter}/>
-        <span class="tally">{journey.tally(offers.order.groove(), offers.order.meter, dish)}</span>
+        <Preview dish={dish} meter={offers.order.way.meter}/>
+        <span class="tally">
+          {journey.tally(offers.order.groove(), offers.order.way.meter, dish)}
+        </span>
       }
       :refused(_) => <span class="tally">"Too many pins"</span>
     }

@@ -12,7 +12,7 @@ pub view Refusal(reason: TooManyPins) {
     <h2>"Can't do it, hon."</h2>
     <p role="alert">
       "You've pinned hits on {reason.pinned_steps} different steps, and a bar of "
-      "{counter.order.meter.signature.label()} has only {reason.steps}. "
+      "{counter.order.way.meter.signature.label()} has only {reason.steps}. "
       "Unpin {(reason.pinned_steps - reason.steps).with_noun("step", "steps")}, or order a longer bar."
     </p>
     if @roomier is some(signature) {

@@ -13,7 +13,7 @@ import ./scale { Scale }
 var last_focused: (Voice, Size) = (:bell, 0)
 
 pub view SeasonGrid(dish: Dish, scale: Scale, is_close_up: Bool) {
-  live meter = counter.order.meter
+  live meter = counter.order.way.meter
   live group_starts = @meter.groups().map(group => group.target.start)
   live steps = dish.bar.size
 

@@ -4,7 +4,7 @@ import ../state/player
 
 // The cook calls out the bar that he's playing, or else the one that's been ordered.
 pub view Speech() {
-  live meter = player.cue?.meter else counter.order.meter
+  live meter = player.cue?.meter else counter.order.way.meter
   live count = player.cue.map(cue => cue.position.step / cue.meter.signature.steps_per_count)
 
   <div class="speech">

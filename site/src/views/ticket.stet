@@ -74,7 +74,7 @@ view HitTable() {
     view cell(row, field) {
       match field {
         "from" => "{journey.count_name(row.from)}"
-        "to" => if row.fate is not none { "{landing_name(row.to, counter.order.meter)}" }
+        "to" => if row.fate is not none { "{landing_name(row.to, counter.order.way.meter)}" }
         "weight" => <span class="heft" style.width="{16 + 3 * row.weight}px">{row.weight}</span>
         else => "{@table.cell_text(row, field)}"
       }

@@ -15,7 +15,7 @@ pub view ToGo() {
 
 fn download_midi() {
   :served(dish) = counter.outcome else return
-  signature = counter.order.meter.signature
-  name = "eggs-in-{signature.name.replace("_", "-")}-{counter.order.recipe.name}.mid"
+  signature = counter.order.way.meter.signature
+  name = "eggs-in-{signature.name.replace("_", "-")}-{counter.order.way.recipe.name}.mid"
   Files.download(File([midi.file(dish.bar, signature, player.tempo)], name))
 }
