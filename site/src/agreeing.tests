@@ -63,6 +63,6 @@ fn expect_outputs_to_agree(order: Order) {
     expect song.lanes()[Int(voice)] == seen
     expect preview_lane(tab, order.way.recipe.name, voice.name, steps) == seen
     expect lane_by_lines(tab, voice, notation.write_lane(order.groove().moments, voice), steps)
-      == new_lane(tab, voice.name, only: ":not(.garnish)")
+      == new_lane(tab, voice.name, only: ":not(.added)")
   }
 }

@@ -9,7 +9,7 @@ test "the page opens on a rock groove, refitted into 5/4" {
   expect old_lane(tab, "toaster") == "L-------m-m-----"
   expect new_lane(tab, "toaster") == "L-----------m-m-----"
   expect new_lane(tab, "spatula") == "m-s-m-s-s-s-m-s-m-s-"
-  expect tab.count(css(".serving.garnish")) == 2
+  expect tab.count(css(".serving.added")) == 2
   expect lines(tab, "toaster") == "0>0 8>12 10>14"
   expect tab.texts(css(".signature")) == ["5/4 3+2 20 steps"]
 }

@@ -33,8 +33,8 @@ fn season_the_funk() -> BrowserTab {
 test "strokes are added, changed and taken away, on the page and in the MIDI file" {
   tab = season_the_funk()
   expect new_bar(tab) == seasoned_funk and old_lane(tab, "toaster") == "L--m--m---m-----"
-  expect new_lane(tab, "toaster", only: ".garnish") == "--------l-----------"
-  expect new_lane(tab, "spatula", only: ".garnish") == "----------------m---"
+  expect new_lane(tab, "toaster", only: ".added") == "--------l-----------"
+  expect new_lane(tab, "spatula", only: ".added") == "----------------m---"
   expect lines(tab, "toaster") == "0>0 3>3 6>6 10>10"
   expect seasoned_cards(tab) == [Recipe.sunny] and tab.texts(css(".tally"))[0] == "17 kept, 2 added"
   expect preview_lane(tab, "sunny", "toaster", 20) == "l--m--m-l-m---------"
@@ -180,8 +180,8 @@ test "added strokes stay put, are in nobody's way, and are replaced for good in 
   tab = open_tab("/")
   click_all(tab, ["Drop", spot(:spatula, "2"), "Add loud", spot(:toaster, "3&")])
   move(tab, :spatula, "2&", "3&")
-  expect new_lane(tab, "spatula", only: ".garnish") == "--------s-----------"
-  expect new_lane(tab, "toaster", only: ".garnish") == "----------l---------"
+  expect new_lane(tab, "spatula", only: ".added") == "--------s-----------"
+  expect new_lane(tab, "toaster", only: ".added") == "----------l---------"
   move(tab, :spatula, "3&", "2&")
   tab.click(spot(:toaster, "3&"))
   expect objection(tab).starts_with("An added stroke stays on its step.")

@@ -1,4 +1,9 @@
-// A groove with all of its seasoning.
+// A groove with all of its seasoning, and the bar that's served for each way of cooking it.
+//
+// The cook finds `Landings` for the groove's steps, and builds a `Refit` from them. A `Plating`
+// tells the same story hit by hit, so that seasoning can change it, and a `Dish` is a plating with
+// the bar that it makes. A `Platter` keeps a plating for each seasoned bar. It serves a dish from
+// that if it has one, and otherwise from a fresh refit.
 import json { Json }
 import ./groove { Groove, Voice, groove_steps, sound_alike }
 import ./meter { Meter }

@@ -27,17 +27,17 @@ fn firm_beats(groove: Groove) -> List<Int> {
 
 // A refit that's refused has no moves.
 fn moves(groove: Groove, meter: Meter, recipe: Recipe) -> List<Move> {
-  dish = refit.cook(groove, meter, recipe) catch _ { return [] }
+  cooked = refit.cook(groove, meter, recipe) catch _ { return [] }
   average = F64(weight.of_groove(groove)) / F64(groove.moments.count(it => not it.is_rest()))
   beats = firm_beats(groove)
   var found = List<Move>()
   for from, moment in groove.moments {
     if moment.is_rest() { continue }
-    previous = dish.landings[..from].filter_map(to => to).last() else -1
-    next = dish.landings[from + 1..].filter_map(to => to).first() else meter.steps()
+    previous = cooked.landings[..from].filter_map(to => to).last() else -1
+    next = cooked.landings[from + 1..].filter_map(to => to).first() else meter.steps()
     found.push(Move {
       from,
-      to: dish.landings[from],
+      to: cooked.landings[from],
       group: meter.groups().last_where(group => group.source.start <= from) else panic("no group"),
       weight: weight.of_moment(from, moment),
       is_heavy: F64(weight.of_moment(from, moment)) >= average or beats.has(from),

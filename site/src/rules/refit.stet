@@ -6,6 +6,7 @@ import ./planner
 import ./recipe { Recipe }
 import ./seating { Landings }
 
+// The cook's new bar, with the landings that led to it. He moves or drops whole steps.
 pub data Refit { bar: List<Moment>, landings: Landings }
 
 // Each survivor is in the bar, unchanged, where the landings say.
@@ -90,9 +91,9 @@ pub proof fn pinning_a_survivor_moves_nothing(
   }
 
   if not meter.is_original()
-      and cook(groove, meter, recipe) returns dish
-      and dish.landings[step] is not none {
-    seating.later_pins_have_room(dish.landings, groove.with_pin(voice, step), meter.steps(), 0, 0)
+      and cook(groove, meter, recipe) returns before
+      and before.landings[step] is not none {
+    seating.later_pins_have_room(before.landings, groove.with_pin(voice, step), meter.steps(), 0, 0)
     planner.pinning_keeps_the_plan(groove, meter, recipe, voice, step)
   }
 }

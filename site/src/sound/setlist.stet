@@ -46,10 +46,10 @@ pub fn next_cue(last: Position?, routine: Routine, order: Order, outcome: Outcom
     :new_bar => result.meter == order.way.meter
   }
 
-  new_steps = if outcome is :served(refit) { refit.bar.size } else { 0 }
+  new_steps = if outcome is :served(dish) { dish.bar.size } else { 0 }
   position = next_position(last, routine, order.groove().moments.size, new_steps)
-  if position.side == :new_bar and outcome is :served(refit) {
-    return Cue { position, moment: refit.bar[position.step], meter: order.way.meter }
+  if position.side == :new_bar and outcome is :served(dish) {
+    return Cue { position, moment: dish.bar[position.step], meter: order.way.meter }
   }
 
   Cue {

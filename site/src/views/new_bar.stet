@@ -32,7 +32,7 @@ pub view NewBar(dish: Dish, meter: Meter, scale: Scale, on.tap: (Voice, Int)) {
         </div>
       }
       // Each hit keeps its element from one refit to the next, so it slides to its new place.
-      // Garnish comes last, so that it never changes their order.
+      // Added strokes come last, so that they never change the order of those elements.
       for portion in journey.portions(dish).sorted_by(it => it.is_added()) key portion.id() {
         <Serving portion={portion} groups={@groups} scale={scale}/>
       }
@@ -50,7 +50,7 @@ pub view NewBar(dish: Dish, meter: Meter, scale: Scale, on.tap: (Voice, Int)) {
 view Serving(portion: Portion, groups: [Group], scale: Scale) {
   <span
     class="serving voice-{portion.voice.name}"
-    class.garnish={portion.is_added()}
+    class.added={portion.is_added()}
     class.first={groups.any(group => group.target.start == portion.step)}
     class.last={groups.any(group => group.target.end() - 1 == portion.step)}
     class.struck={player.is_at(:new_bar, portion.step)}
