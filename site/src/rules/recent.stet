@@ -85,7 +85,8 @@ pub fn Recent.note_replacement(edit self, change: Replacement) {
   // No pick shuffles the list under someone who is going through it.
   claim if change.is_pick { keep_their_order(old @entries, @entries) }
 
-  (groove, picked) = (change.outgoing, change.picked())
+  groove = change.outgoing
+  picked = change.picked()
   if groove == change.incoming or not is_own(groove) { return }
   if picked is not none and holds(@entries, groove) { return }
 
