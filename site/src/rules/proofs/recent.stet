@@ -20,8 +20,6 @@ proof fn a_new_groove_can_go_first(entries: [Entry], groove: Platter, letter: Le
 
   spec longer = [Entry { letter, platter: Flat(groove) }] + entries
   claim no_two(longer, share_a_groove) and no_two(longer, share_a_letter)
-
-  prove every entry in entries { groove != entry.platter.value }
 }
 
 // A groove is missing afterward only if there's no room, and never if it's being picked.
@@ -97,16 +95,6 @@ proof fn grooves_keep_their_letters(
 proof fn no_copy_is_picked(leaving: Platter, picked: read Platter?) {
   require leaving != picked
   claim every groove: Platter { leaving != groove or groove != picked }
-
-  prove every groove: Platter { leaving != groove or groove != picked } by {
-    if picked is some(one) { equals_agree(leaving, groove, one) }
-  }
-}
-
-proof fn equals_agree(one: Platter, other: Platter, third: Platter) {
-  claim if one == other {
-    (one == third) == (other == third) and (third == one) == (third == other)
-  }
 }
 
 proof fn the_two_oldest_differ(entries: [Entry], picked: read Platter?) {
