@@ -85,13 +85,13 @@ pub fn Recent.note_replacement(edit self, change: Replacement) {
   // No pick shuffles the list under someone who is going through it.
   claim if change.is_pick { keep_their_order(old @entries, @entries) }
 
+  proof has_once(@entries, change.outgoing)
+  proof has_once(@entries, change.incoming)
+
   groove = change.outgoing
   picked = change.picked()
   if groove == change.incoming or not is_own(groove) { return }
   if picked is not none and holds(@entries, groove) { return }
-
-  proof has_once(@entries, groove)
-  proof has_once(@entries, change.incoming)
   letter = letter_of(@entries, groove) else free_letter(none, it => uses(@entries, it))
   @entries.retain(entry => entry.platter.value != groove)
   if @entries.size == capacity {
@@ -107,8 +107,8 @@ fn is_own(platter: Platter) -> Bool {
   platter.is_seasoned() or not (platter.groove.is_empty() or special_grooves.has(platter.groove))
 }
 
-// This alone decides who leaves a full list. It's the oldest groove that isn't being picked, and an
-// unwanted one if there is any.
+// This alone decides who leaves a full list. It's the oldest unwanted groove, or else the oldest of
+// all, but never the one that's being picked.
 fn next_to_leave(
   entries: [Entry],
   picked: read Platter?,
@@ -151,7 +151,7 @@ pub fn Recent.catch_up(edit self, seen: Recent, stored: Recent, picked: read Pla
       or @entries.size == 5
   }
 
-  var entries = @below(stored.added_since(seen))
+  var entries = @topped_by(stored.added_since(seen))
 
   // What another tab has pushed out goes first, since that tab may have spared the oldest.
   unstored = @added_since(seen)
@@ -177,7 +177,7 @@ fn Recent.added_since(self, earlier: Recent) -> [Entry] {
 }
 
 // Lists the newcomers, and then the other grooves that are here. Two may share a letter.
-fn Recent.below(self, newcomers: [Entry]) -> List<Entry> {
+fn Recent.topped_by(self, newcomers: [Entry]) -> List<Entry> {
   proved require no_two(newcomers, share_a_groove)
   claim no_two(result, share_a_groove)
   claim every entry in newcomers { result.has(entry) }

@@ -1,5 +1,5 @@
-// Equal platters may list their bars in different orders, so the prover has to be shown that one
-// can stand for another.
+// The lemmas behind Recent's claims. Equal platters may list their bars in different orders, so
+// most are here to show the prover that one can stand for another.
 part of recent
 
 proof fn has_once(entries: [Entry], platter: Platter) {
